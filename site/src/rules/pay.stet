@@ -1,0 +1,59 @@
+// Turns a payment at any interval into a monthly figure.
+import json { Json }
+
+pub type Usd = Decimal(2)
+pub type Amount = Usd where 0.01 <= it <= 9_999_999.99, "Enter an amount from 0.01 to 9,999,999.99."
+
+pub table Interval | label: Str           | paydays_a_year: Int {
+  weekly           | "Every week"         | 52
+  every_two_weeks  | "Every two weeks"    | 26
+  twice_a_month    | "Twice a month"      | 24
+  monthly          | "Once a month"       | 12
+  quarterly        | "Every three months" | 4
+  yearly           | "Once a year"        | 1
+}
+
+pub table Source | label: Str {
+  job            | "Job"
+  own_business   | "Self-employment"
+  pension        | "Pension"
+  unemployment   | "Unemployment benefit"
+  disability     | "Disability benefit"
+  child_support  | "Child support"
+  other          | "Other income"
+}
+
+// An income has no default interval, so that nobody is given one that they didn't choose.
+pub data Income { key id: Int, source: Source, payer: Text, amount: Amount, interval: Interval }
+pub Income is Json
+
+pub fn per_year(amount: Amount, interval: Interval) -> Usd {
+  claim result.units
+    == amount.units * match interval {
+      :weekly => 52
+      :every_two_weeks => 52 / 2
+      :twice_a_month => 12 * 2
+      :monthly => 12
+      :quarterly => 12 / 3
+      :yearly => 1
+    }
+
+  amount * interval.paydays_a_year
+}
+
+// A twelfth of the year's pay, to the nearest cent. Half a cent rounds up.
+pub fn per_month(amount: Amount, interval: Interval) -> Usd {
+  claim -6 < result.units * 12 - per_year(amount, interval).units <= 6
+
+  Usd.units((per_year(amount, interval).units + 6) / 12)
+}
+
+pub fn Income.monthly(self) -> Usd { per_month(@amount, @interval) }
+
+// Pay every two weeks comes to two more payments a year than pay twice a month. Rounding can hide
+// that from the monthly figure only when a payment is under three cents.
+pub proof fn every_two_weeks_is_not_twice_a_month(amount: Amount) {
+  claim per_year(amount, :every_two_weeks) == per_year(amount, :twice_a_month) + amount * 2
+  claim per_month(amount, :twice_a_month) == amount * 2
+  claim if amount >= 0.03 { per_month(amount, :every_two_weeks) > amount * 2 }
+}
