@@ -1,0 +1,89 @@
+// The draft holds every answer that has been given, whether or not it turns out to matter.
+import json { Json }
+import ./kin { Kin }
+import ./person { Id, Person }
+
+pub data Draft {
+  people: List<Person> = [],
+  applicant_id: Id? = none,
+  // The entry for (a, b) says what a is to b. Each relationship is kept from both sides.
+  relationships: Map<(Id, Id), Kin> = Map(),
+  address: Text = "",
+  phone: Text = "",
+}
+
+pub Draft is Json
+
+pub fn Draft.find(self, id: Id) -> Person? { @people.first_where(person => person.id == id) }
+
+pub fn Draft.applicant(self) -> Person? { @find(try @applicant_id) }
+
+pub fn Draft.is_applicant(self, person: Person) -> Bool { @applicant_id == person.id }
+
+// What `person` is to `other`.
+pub fn Draft.kin(self, person: Id, other: Id) -> Kin? { @relationships.get((person, other)) }
+
+// Everyone, with the applicant first and then from the oldest down. Whatever is shown follows this
+// order, so that none of it depends on the order of entry.
+pub fn Draft.in_order(self) -> List<Person> {
+  claim is_permutation(result, @people)
+
+  @people.sorted_by(person => (not @is_applicant(person), -person.age, person.name[..], person.id))
+}
+
+// The first person to be added is the applicant. Adding someone twice does nothing.
+pub fn Draft.add(edit self, person: Person) {
+  if @find(person.id) is not none { return }
+  if @applicant() is none { @applicant_id = person.id }
+  @people.push(person)
+}
+
+// Does nothing if the person has gone, as when another tab has removed them.
+pub fn Draft.update(edit self, id: Id, change: fn(edit Person)) {
+  for edit person in @people {
+    if person.id == id { change(edit person) }
+  }
+}
+
+// Removes a person, and every answer that names them. The applicant can't be removed.
+pub fn Draft.remove(edit self, id: Id) {
+  if @applicant_id == id { return }
+  @people.retain(person => person.id != id)
+  @relationships.retain((pair, _) => pair.0 != id and pair.1 != id)
+  for edit person in @people {
+    if person.caregiver == id { person.caregiver = none }
+  }
+}
+
+// Records that `person` is `other`'s kin. A new partner takes the place of an earlier one.
+pub fn Draft.relate(edit self, person: Id, kin: Kin, other: Id) {
+  if person == other { return }
+  if kin == :partner {
+    @make_single(person)
+    @make_single(other)
+  }
+
+  @relationships[(person, other)] = kin
+  @relationships[(other, person)] = kin.reversed()
+}
+
+pub fn Draft.unrelate(edit self, person: Id, other: Id) {
+  @relationships.retain((pair, _) => pair != (person, other) and pair != (other, person))
+}
+
+pub fn Draft.make_single(edit self, id: Id) {
+  @relationships.retain((pair, kin) => kin != :partner or (pair.0 != id and pair.1 != id))
+}
+
+pub fn Draft.shop_alone(edit self, id: Id) {
+  var unused = 0
+  while @people.any(person => person.basket == unused) { unused += 1 }
+  @update(id, person => person.basket = unused)
+}
+
+// Moves a person to `other`'s basket, which answers the question for `other` too.
+pub fn Draft.shop_with(edit self, id: Id, other: Id) {
+  if @find(other)?.basket is none { @shop_alone(other) }
+  basket = @find(other)?.basket else return
+  @update(id, person => person.basket = basket)
+}

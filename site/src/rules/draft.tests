@@ -1,0 +1,46 @@
+import ./helpers { home }
+
+test "the applicant is shown first, and then the oldest" {
+  draft = home([("Ann", 30), ("Cy", 5), ("Dot", 70), ("Bo", 5)])
+  expect draft.in_order().map(person => person.name) == ["Ann", "Dot", "Bo", "Cy"]
+}
+
+test "a relationship reads both ways, and a later answer replaces it" {
+  var draft = home([("Ann", 60), ("Bo", 5)])
+  draft.relate(1, :child, 0)
+  expect draft.kin(0, 1) == :parent
+  draft.relate(0, :grandparent, 1)
+  expect draft.kin(1, 0) == :grandchild
+  draft.unrelate(1, 0)
+  expect draft.relationships.size == 0
+}
+
+test "nobody has two partners" {
+  var draft = home([("Ann", 30), ("Bo", 30), ("Cy", 30)])
+  draft.relate(0, :partner, 1)
+  draft.relate(2, :partner, 1)
+  expect draft.kin(0, 1) is none and draft.kin(1, 0) is none
+  expect draft.kin(1, 2) == :partner
+}
+
+test "removing someone removes the answers that name them, but the applicant stays" {
+  var draft = home([("Ann", 30), ("Bo", 30), ("Cy", 3)])
+  draft.relate(1, :sibling, 0)
+  draft.update(2, child => child.caregiver = 1)
+  draft.remove(1)
+  draft.remove(0)
+  expect draft.people.map(person => person.name) == ["Ann", "Cy"]
+  expect draft.relationships.size == 0 and draft.people[1].caregiver is none
+}
+
+test "leaving a basket leaves the others in it" {
+  var draft = home([("Ann", 30), ("Bo", 30), ("Cy", 30)])
+  draft.shop_with(1, 0)
+  draft.shop_with(2, 1)
+  draft.shop_alone(0)
+  expect draft.people.filter_map(person => person.basket) == [1, 0, 0]
+}
+
+test "a draft reads back as it was saved" (draft: Draft) {
+  expect json.try_decode<Draft>(json.encode(draft)) == draft
+}

@@ -1,0 +1,47 @@
+// The ways in which one person can be related to another.
+import json { Json }
+import ./person { Person }
+
+const youngest_partner = 16
+const youngest_parent = 12
+
+pub table Kin | noun: Str {
+  partner     | "spouse or partner"
+  child       | "child or stepchild"
+  parent      | "parent or stepparent"
+  sibling     | "brother or sister"
+  grandchild  | "grandchild"
+  grandparent | "grandparent"
+  relative    | "other relative"
+  housemate   | "friend or housemate"
+}
+
+pub Kin is Json
+
+// The same relationship, seen from the other side.
+pub fn Kin.reversed(self) -> Kin {
+  match self {
+    :child => :parent
+    :parent => :child
+    :grandchild => :grandparent
+    :grandparent => :grandchild
+    :partner | :sibling | :relative | :housemate => self
+  }
+}
+
+claim every kin: Kin { kin.reversed().reversed() == kin }
+
+// Whether the ages allow `person` to be `other`'s kin. This catches an answer that's given the
+// wrong way round, which would put people in the wrong household.
+pub fn Kin.fits_ages(self, person: Person, other: Person) -> Bool {
+  match self {
+    :partner => min(person.age, other.age) >= youngest_partner
+    :parent | :grandparent => could_be_parent(person, other)
+    :child | :grandchild => could_be_parent(other, person)
+    :sibling | :relative | :housemate => true
+  }
+}
+
+fn could_be_parent(parent: Person, child: Person) -> Bool {
+  parent.age > child.age and parent.age >= youngest_parent
+}

@@ -1,0 +1,78 @@
+// One person's answers, and the rules that need nobody else's.
+import json { Json }
+import ./pay { Income }
+
+pub const adult_age = 18
+pub const working_age = 16
+pub const independent_age = 22  // From this age, living with a parent no longer joins you to them.
+pub const nights_in_fortnight = 14
+
+pub type Id = Int
+pub type Age = Int where 0 <= it <= 125, "Enter an age from 0 to 125."
+
+// Whether a child sleeps here on each night of a usual two weeks, starting on a Monday.
+pub type Fortnight = [Bool; nights_in_fortnight]
+
+// An answer that's none hasn't been given yet. One that no longer applies is kept, and ignored.
+pub data Person {
+  key id: Id,
+  name: Text,
+  age: Age,
+  nights: Fortnight? = none,
+  is_registered_here: Bool? = none,  // Whether a child's school or doctor has this address.
+  caregiver: Id? = none,
+  basket: Int? = none,  // Adults who have the same basket buy food together.
+  is_in_school: Bool? = none,
+  incomes: List<Income> = [],
+  has_no_income: Bool = false,
+}
+
+pub Person is Json
+
+pub fn Person.is_adult(self) -> Bool { @age >= adult_age }
+
+pub fn Person.nights_here(self) -> Int? {
+  nights = try @nights
+  nights.count(is_here => is_here)
+}
+
+pub fn Person.splits_nights_evenly(self) -> Bool { @nights_here() == nights_in_fortnight / 2 }
+
+// A child is taken to live here until the answers say otherwise.
+pub fn Person.lives_here(self) -> Bool {
+  claim if @age >= 18 { result }
+  claim if @age < 18 and @nights_here() is some(nights) {
+    result == (nights >= 8 or (nights == 7 and @is_registered_here != false))
+  }
+
+  if @is_adult() { return true }
+  here = @nights_here() else return true
+  away = nights_in_fortnight - here
+  if here == away { @is_registered_here else true } else { here > away }
+}
+
+// If both of a child's homes apply, exactly one of them counts the child.
+pub proof fn a_child_counts_in_one_home(here: Person, there: Person) {
+  require here.age < 18 and there.age < 18
+  require here.nights_here() is some(nights) and there.nights_here() == 14 - nights
+  require here.is_registered_here is some(is_here) and there.is_registered_here == (not is_here)
+  claim here.lives_here() != there.lives_here()
+}
+
+pub fn Person.is_asked_about_school(self) -> Bool { working_age <= @age < adult_age }
+
+// Whether this person's income counts toward their household's.
+pub fn Person.is_earner(self) -> Bool {
+  claim result == (@age >= 18 or (@age >= 16 and @is_in_school == false))
+
+  @is_adult() or (@is_asked_about_school() and @is_in_school == false)
+}
+
+// Adds an income, or replaces the one that has its id.
+pub fn Person.save_income(edit self, income: Income) {
+  @has_no_income = false
+  match @incomes.find_where(other => other.id == income.id) {
+    some(at) => @incomes[at] = income
+    none => @incomes.push(income)
+  }
+}
