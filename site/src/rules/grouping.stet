@@ -1,0 +1,54 @@
+// Splits ids into the groups that a list of links joins. It knows nothing of the program's rules.
+import ./person { Id }
+
+pub data Link { a: Id, b: Id }
+
+// Ids that have the same label are in the same group.
+pub type Labels = Map<Id, Id>
+
+pub spec fn keeps_together(labels: Labels, links: [Link]) -> Bool {
+  every link in links { labels.get(link.a) == labels.get(link.b) }
+}
+
+// Each id is labeled with one that every way of keeping the links together has to put it with. So
+// nobody is in a group without a chain of links to the rest of it.
+pub spec fn joins_only_linked(labels: Labels, links: [Link]) -> Bool {
+  every other: Labels {
+    if keeps_together(other, links) {
+      every id, label in labels { other.get(id) == other.get(label) }
+    }
+  }
+}
+
+pub fn label_groups(ids: [Id], links: [Link]) -> Labels {
+  proved require every link in links { ids.has(link.a) and ids.has(link.b) }
+  claim every id in ids { result.has(id) }
+  claim keeps_together(result, links)
+  claim joins_only_linked(result, links)
+
+  var labels = Map.of(ids, id => (id, id))
+  for at, link in links {
+    invariant every id in ids { labels.has(id) }
+    invariant keeps_together(labels, links[..at])
+    invariant joins_only_linked(labels, links)
+
+    kept = labels.get(link.a) else panic("every id has a label")
+    dropped = labels.get(link.b) else panic("every id has a label")
+    labels = relabeled(labels, dropped, kept)
+  }
+
+  labels
+}
+
+fn relabeled(labels: Labels, from: Id, to: Id) -> Labels {
+  claim every id: Id {
+    result.get(id) == if labels.get(id) == from { some(to) } else { labels.get(id) }
+  }
+
+  var changed = Map<Id, Id>()
+  for id, label in labels {
+    changed[id] = if label == from { to } else { label }
+  }
+
+  changed
+}

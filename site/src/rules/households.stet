@@ -1,0 +1,166 @@
+// Sorts the people who live here into households.
+import ./draft { Draft }
+import ./grouping { Labels, Link, label_groups }
+import ./person { Person }
+import ./ties { are_tied }
+
+pub type Household = List<Person>
+
+pub spec fn are_together(groups: [Household], a: Person, b: Person) -> Bool {
+  any group in groups { group.has(a) and group.has(b) }
+}
+
+spec fn are_separate(groups: [Household]) -> Bool {
+  every later in 0..groups.size {
+    every earlier in 0..later {
+      every person: Person {
+        not (groups[earlier].has(person) and groups[later].has(person))
+      }
+    }
+  }
+}
+
+// A labeling of the people that splits no two whom the rules tie.
+spec fn obeys_ties(draft: Draft, labels: Labels) -> Bool {
+  every a in draft.people {
+    every b in draft.people {
+      if are_tied(draft, a, b) { labels.get(a.id) == labels.get(b.id) }
+    }
+  }
+}
+
+pub fn households(draft: Draft) -> List<Household> {
+  // Each resident belongs to exactly one household.
+  claim every person in draft.people {
+    if person.lives_here() {
+      any household in result { household.has(person) }
+    }
+  }
+
+  claim are_separate(result)
+
+  // A household has only residents, and is never empty.
+  claim every household in result {
+    household.size > 0
+      and every person in household { draft.people.has(person) and person.lives_here() }
+  }
+
+  claim every a in draft.people {
+    every b in draft.people {
+      if a.lives_here() and b.lives_here() {
+        are_together(result, a, b) == (labels_of(draft).get(a.id) == labels_of(draft).get(b.id))
+      }
+    }
+  }
+
+  split_by_label(draft.in_order().filter(person => person.lives_here()), labels_of(draft))
+}
+
+fn split_by_label(people: [Person], labels: Labels) -> List<Household> {
+  claim every person in people {
+    any group in result { group.has(person) }
+  }
+
+  claim are_separate(result)
+  claim every group in result { is_whole_group(group, people, labels) }
+
+  var groups = List<Household>()
+  for at, person in people {
+    invariant every done in people[..at] {
+      any group in groups { group.has(done) }
+    }
+
+    invariant are_separate(groups)
+    invariant every group in groups { is_whole_group(group, people, labels) }
+
+    if groups.any(group => group.has(person)) { continue }
+    groups.push(labeled_like(person, people, labels))
+  }
+
+  groups
+}
+
+// The group has all the people with some one label, and nobody else.
+spec fn is_whole_group(group: [Person], people: [Person], labels: Labels) -> Bool {
+  group.size > 0 and every person: Person {
+    group.has(person) == (people.has(person) and labels.get(person.id) == labels.get(group[0].id))
+  }
+}
+
+fn labeled_like(person: Person, people: [Person], labels: Labels) -> Household {
+  proved require people.has(person)
+  claim result.has(person) and is_whole_group(result, people, labels)
+
+  people.filter(other => labels.get(other.id) == labels.get(person.id))
+}
+
+fn labels_of(draft: Draft) -> Labels {
+  claim obeys_ties(draft, result)
+  claim every other: Labels {
+    if obeys_ties(draft, other) {
+      every person in draft.people {
+        result.get(person.id) is some(label) and other.get(person.id) == other.get(label)
+      }
+    }
+  }
+
+  label_groups(draft.people.map(person => person.id), links(draft))
+}
+
+fn links(draft: Draft) -> List<Link> {
+  claim every labels: Labels {
+    grouping.keeps_together(labels, result) == obeys_ties(draft, labels)
+  }
+
+  draft.people.flat_map(a => draft.people
+    .filter(b => are_tied(draft, a, b))
+    .map(b => Link { a: a.id, b: b.id }))
+}
+
+// People whom a rule ties are never split up.
+pub proof fn tied_people_are_together(draft: Draft, a: Person, b: Person) {
+  require draft.people.has(a) and draft.people.has(b) and are_tied(draft, a, b)
+  claim if households(draft) returns groups { are_together(groups, a, b) }
+}
+
+// Nobody is put in a household needlessly: any grouping that obeys the rules has them together too.
+pub proof fn only_ties_join_people(draft: Draft, a: Person, b: Person, other: Labels) {
+  require are_together(households(draft), a, b) and obeys_ties(draft, other)
+  claim other.get(a.id) == other.get(b.id)
+}
+
+// The same people are together, whatever order they were entered in.
+pub proof fn order_does_not_matter(draft: Draft, shuffled: Draft, a: Person, b: Person) {
+  require is_permutation(shuffled.people, draft.people)
+  require shuffled.relationships == draft.relationships
+  require households(draft) returns _ and households(shuffled) returns _
+  claim are_together(households(draft), a, b) == are_together(households(shuffled), a, b)
+
+  same_answers_give_same_ties(draft, shuffled)
+  if are_together(households(draft), a, b) {
+    only_ties_join_people(draft, a, b, labels_of(shuffled))
+  }
+
+  if are_together(households(shuffled), a, b) {
+    only_ties_join_people(shuffled, a, b, labels_of(draft))
+  }
+}
+
+proof fn same_answers_give_same_ties(draft: Draft, shuffled: Draft) {
+  require is_permutation(shuffled.people, draft.people)
+  require shuffled.relationships == draft.relationships
+  claim every labels: Labels { obeys_ties(draft, labels) == obeys_ties(shuffled, labels) }
+
+  prove every person: Person { draft.people.has(person) == shuffled.people.has(person) }
+  prove every a: Int {
+    every b: Int { draft.kin(a, b) == shuffled.kin(a, b) }
+  }
+
+  prove every child: Person {
+    ties.has_parent_here(draft, child) == ties.has_parent_here(shuffled, child)
+  }
+
+  prove every a: Person {
+    every b: Person { are_tied(draft, a, b) == are_tied(shuffled, a, b) }
+  }
+}
