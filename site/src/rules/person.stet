@@ -13,6 +13,12 @@ pub type Age = Int where 0 <= it <= 125, "Enter an age from 0 to 125."
 // Whether a child sleeps here on each night of a usual two weeks, starting on a Monday.
 pub type Fortnight = [Bool; nights_in_fortnight]
 
+pub fn fortnight_of(nights_here: [Int]) -> Fortnight {
+  var fortnight = [false; nights_in_fortnight]
+  for night in nights_here { fortnight[night] = true }
+  fortnight
+}
+
 // An answer that's none hasn't been given yet. One that no longer applies is kept, and ignored.
 pub data Person {
   key id: Id,

@@ -1,0 +1,107 @@
+// Explains each grouping: why people are together, and why others are apart.
+import ./draft { Draft }
+import ./person { Person, independent_age, nights_in_fortnight }
+import ./ties { Tie }
+
+// `person` is in the household because of their tie to `other`.
+pub data Reason { person: Person, tie: Tie, other: Person }
+
+// A reason for each member but the first. Each ties someone new to someone who's already explained,
+// so that together they read as a chain from the first member. Family ties come before food.
+pub fn why_together(draft: Draft, household: [Person]) -> List<Reason> {
+  claim every reason in result { is_true(reason, draft, household) }
+
+  first = household.first() else return []
+  var reasons = List<Reason>(), explained = Set.of([first.id])
+  candidates = all_reasons(draft, household)
+  loop {
+    next = candidates
+        .filter(reason => explained.has(reason.other.id) and not explained.has(reason.person.id))
+        .min_by(reason => Int(reason.tie))
+      else return reasons
+    explained.add(next.person.id)
+    reasons.push(next)
+  }
+}
+
+pub spec fn is_true(reason: Reason, draft: Draft, household: [Person]) -> Bool {
+  household.has(reason.person)
+    and household.has(reason.other)
+    and ties.tie(draft, reason.person, reason.other) == reason.tie
+}
+
+fn all_reasons(draft: Draft, household: [Person]) -> List<Reason> {
+  claim every reason in result { is_true(reason, draft, household) }
+
+  var reasons = List<Reason>()
+  for person in household {
+    for other in household {
+      if ties.tie(draft, person, other) is some(tie) { reasons.push(Reason { person, tie, other }) }
+    }
+  }
+
+  reasons
+}
+
+// A person's first name, or their whole name if someone else among `people` shares it.
+pub fn short_name(person: Person, people: [Person]) -> Text {
+  first = first_name(person)
+  is_shared =
+    people.any(other => other.id != person.id and first_name(other).equals_no_case_ascii(first))
+  if is_shared { person.name } else { first }
+}
+
+fn first_name(person: Person) -> Text { person.name.cut(' ').0 }
+
+pub fn Reason.sentence(self, people: [Person]) -> Text {
+  (name, other) = (short_name(@person, people), short_name(@other, people))
+  fact = match @tie {
+    :partner => "{name} and {other} are a couple"
+    :child => "{name} is under {independent_age} and lives with a parent, {other}"
+    :parent => "{name} is a parent of {other}, who is under {independent_age}"
+    :in_their_care => "{name} has no parent here and is in {other}’s care"
+    :caregiver => "{name} looks after {other}, who has no parent here"
+    :shares_food => "{name} buys food with {other}"
+  }
+
+  if @overrides_meals() {
+    "{fact}. That counts even though they buy food separately."
+  } else {
+    "{fact}."
+  }
+}
+
+fn Reason.overrides_meals(self) -> Bool {
+  [@person, @other].all(each => each.is_adult() and each.basket is not none)
+    and @person.basket != @other.basket
+}
+
+// Why `others` aren't part of `household`. It names each relationship that could be mistaken for a
+// tie between the two.
+pub fn why_apart(draft: Draft, others: [Person], household: [Person]) -> List<Text> {
+  others.flat_map(person => household.filter_map(member => why_not_tied(draft, person, member)))
+}
+
+fn why_not_tied(draft: Draft, person: Person, member: Person) -> Text? {
+  kin = try draft.kin(person.id, member.id)
+  (name, other) = (short_name(person, draft.people), short_name(member, draft.people))
+  match kin {
+    :child => "{name} is {other}’s child, but is {independent_age} or older."
+    :parent => "{name} is {other}’s parent, but {other} is {independent_age} or older."
+    else => "{name} is {other}’s {kin.noun}, which isn’t enough by itself."
+  }
+}
+
+// What a child's nights decide. It's none for an adult, and for a child who's always here.
+pub fn nights_sentence(child: Person, people: [Person]) -> Text? {
+  nights = try child.nights_here()
+  if child.is_adult() or nights == nights_in_fortnight { return none }
+
+  stays = "{short_name(child, people)} sleeps here {nights} of {nights_in_fortnight} nights"
+  match (child.splits_nights_evenly(), child.lives_here()) {
+    (false, true) => "{stays}, which is more than half, and so counts here."
+    (false, false) => "{stays}, which is less than half, and so counts at another home."
+    (true, true) => "{stays}, and counts here because the school or doctor has this address."
+    (true, false) => "{stays}, and counts at the address that the school or doctor has."
+  }
+}
