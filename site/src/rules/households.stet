@@ -56,6 +56,21 @@ pub fn households(draft: Draft) -> List<Household> {
   split_by_label(draft.in_order().filter(person => person.lives_here()), labels_of(draft))
 }
 
+// The household that's applying. It's empty until there's an applicant.
+pub fn own_household(draft: Draft) -> Household {
+  claim every person in result { draft.people.has(person) and person.lives_here() }
+  claim if draft.applicant() is some(applicant) {
+    every person: Person {
+      result.has(person) == are_together(households(draft), applicant, person)
+    }
+  } else {
+    result.is_empty()
+  }
+
+  applicant = draft.applicant() else return []
+  households(draft).first_where(household => household.has(applicant)) else []
+}
+
 fn split_by_label(people: [Person], labels: Labels) -> List<Household> {
   claim every person in people {
     any group in result { group.has(person) }

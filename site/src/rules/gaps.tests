@@ -1,0 +1,59 @@
+import ./example
+import ./helpers { home, nights }
+
+fn asked(draft: Draft) -> List<Text> {
+  gaps(Draft { ..draft, address: "1 Elm Road" }).map(gap => gap.question)
+}
+
+test "the example has every answer, and needs its address" {
+  expect gaps(example.draft()).is_empty()
+  expect gaps(Draft { ..example.draft(), address: " " }).map(gap => gap.step) == [:application]
+}
+
+test "an adult has to apply" {
+  expect asked(Draft {}) == ["Who is applying?"]
+  expect asked(home([("Ann", 17)])) == ["Are you 18 or older?"]
+}
+
+test "someone who lives alone is only asked about income" {
+  expect asked(home([("Ann", 18)])) == ["Does Ann have any income?"]
+}
+
+test "income is asked for last, and only from the applicant's household" {
+  var draft = home([("Ann", 40), ("Bo", 30)])
+  expect asked(draft) == ["How is Bo related to you?", "Who does Bo buy food with?"]
+  draft.relate(1, :sibling, 0)
+  draft.shop_alone(1)
+  expect asked(draft) == ["Does Ann have any income?"]
+  draft.shop_with(1, 0)
+  expect asked(draft) == ["Does Ann have any income?", "Does Bo have any income?"]
+}
+
+test "nothing more is asked about a child who counts at another home" {
+  var draft = home([("Ann", 40), ("Cy", 16)])
+  expect asked(draft)
+    == ["Which nights does Cy sleep here?", "How is Cy related to you?", "Who looks after Cy?"]
+  draft.update(1, child => child.nights = nights(7))
+  expect asked(draft)[0] == "Does Cy’s school or doctor have this address?"
+  draft.update(1, child => child.is_registered_here = false)
+  expect asked(draft) == ["Does Ann have any income?"]
+}
+
+test "a 16-year-old is asked about income only after leaving school" {
+  var draft = home([("Ann", 40), ("Cy", 16)])
+  draft.update(0, ann => ann.has_no_income = true)
+  draft.update(1, child => child.nights = nights(14))
+  draft.relate(1, :child, 0)
+  expect asked(draft) == ["Is Cy in school?"]
+  draft.update(1, child => child.is_in_school = true)
+  expect asked(draft).is_empty()
+  draft.update(1, child => child.is_in_school = false)
+  expect asked(draft) == ["Does Cy have any income?"]
+}
+
+test "a relationship given the wrong way round is asked about once" {
+  var draft = home([("Ann", 20), ("Bo", 50)])
+  draft.shop_alone(1)
+  draft.relate(1, :child, 0)
+  expect asked(draft) == ["Is Bo, 50, really the child or stepchild of Ann, 20?"]
+}
