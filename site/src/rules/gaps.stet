@@ -109,5 +109,5 @@ pub fn misfits(draft: Draft) -> List<Misfit> {
 
 pub fn Misfit.question(self, draft: Draft) -> Text {
   (name, other) = (short_name(@person, draft.people), short_name(@other, draft.people))
-  "Is {name}, {@person.age}, really the {@kin.noun} of {other}, {@other.age}?"
+  "Is {name}, {@person.age}, really the {@kin.noun()} of {other}, {@other.age}?"
 }

@@ -5,18 +5,20 @@ import ./person { Person }
 const youngest_partner = 16
 const youngest_parent = 12
 
-pub table Kin | noun: Str {
-  partner     | "spouse or partner"
-  child       | "child or stepchild"
-  parent      | "parent or stepparent"
-  sibling     | "brother or sister"
-  grandchild  | "grandchild"
-  grandparent | "grandparent"
-  relative    | "other relative"
-  housemate   | "friend or housemate"
+pub table Kin | label: Str {
+  partner     | "Spouse or partner"
+  child       | "Child or stepchild"
+  parent      | "Parent or stepparent"
+  sibling     | "Brother or sister"
+  grandchild  | "Grandchild"
+  grandparent | "Grandparent"
+  relative    | "Other relative"
+  housemate   | "Friend or housemate"
 }
 
 pub Kin is Json
+
+pub fn Kin.noun(self) -> Text { @label.lower_ascii() }
 
 // The same relationship, seen from the other side.
 pub fn Kin.reversed(self) -> Kin {

@@ -88,7 +88,7 @@ fn why_not_tied(draft: Draft, person: Person, member: Person) -> Text? {
   match kin {
     :child => "{name} is {other}’s child, but is {independent_age} or older."
     :parent => "{name} is {other}’s parent, but {other} is {independent_age} or older."
-    else => "{name} is {other}’s {kin.noun}, which isn’t enough by itself."
+    else => "{name} is {other}’s {kin.noun()}, which isn’t enough by itself."
   }
 }
 

@@ -1,0 +1,112 @@
+// The application is the part of the draft that's handed in.
+import ./documents { Document }
+import ./draft { Draft }
+import ./gaps { gaps }
+import ./households { own_household }
+import ./pay { Income, Usd }
+import ./person { Age, Id, Person }
+import ./reasons
+
+pub data Member { key id: Id, name: Text, age: Age, relationship: Text, reason: Text }
+pub data IncomeLine { person_id: Id, name: Text, income: Income }
+
+pub data Application {
+  applicant: Text,
+  address: Text,
+  phone: Text,
+  members: List<Member>,
+  incomes: List<IncomeLine>,
+  documents: List<Document>,
+}
+
+pub fn Application.monthly_income(self) -> Usd { monthly_total(@incomes) }
+
+pub fn monthly_total(lines: [IncomeLine]) -> Usd { lines.sum(line => line.income.monthly()) }
+
+// There's no application until every earlier step has its answers.
+pub fn prepare(draft: Draft) -> Application? {
+  claim if result is some(application) { is_only_about(application, own_household(draft)) }
+  claim if result is some(application) { leaves_out_nothing(application, own_household(draft)) }
+
+  if gaps(draft).any(gap => gap.step != :application) { return none }
+  household = own_household(draft)
+  applicant = try household.first_where(member => draft.is_applicant(member))
+  fill_in(draft, applicant, household)
+}
+
+// No member, income or proof belongs to anyone else, and no income to a child who isn't counted.
+spec fn is_only_about(application: Application, household: [Person]) -> Bool {
+  (every member in application.members {
+    any person in household { person.id == member.id and person.name == member.name }
+  })
+    and (every line in application.incomes { is_counted(line, household) })
+    and (every document in application.documents {
+      any person in household { person.id == document.person_id }
+    })
+}
+
+spec fn is_counted(line: IncomeLine, household: [Person]) -> Bool {
+  any person in household {
+    person.is_earner()
+      and person.id == line.person_id
+      and person.name == line.name
+      and person.incomes.has(line.income)
+  }
+}
+
+// Every member is there, and so is each income that counts, exactly once.
+spec fn leaves_out_nothing(application: Application, household: [Person]) -> Bool {
+  application.members.map(member => member.id) == household.map(person => person.id)
+    and application.incomes.map(line => line.income) == counted_incomes(household)
+}
+
+spec fn counted_incomes(household: [Person]) -> [Income] {
+  household.filter(person => person.is_earner()).flat_map(person => person.incomes)
+}
+
+fn fill_in(draft: Draft, applicant: Person, household: [Person]) -> Application {
+  proved require household.has(applicant)
+  claim is_only_about(result, household) and leaves_out_nothing(result, household)
+
+  links = reasons.why_together(draft, household)
+  Application {
+    applicant: applicant.name,
+    address: draft.address.trim(),
+    phone: draft.phone.trim(),
+    members: household.map(person => Member {
+      id: person.id,
+      name: person.name,
+      age: person.age,
+      relationship: draft.kin(person.id, applicant.id)?.label else "Applicant",
+      reason: why_counted(person, links, household),
+    }),
+    incomes: income_lines(household),
+    documents: documents.to_bring(applicant, household),
+  }
+}
+
+// This is given only the household, so its sentences can't mention anyone else.
+fn why_counted(person: Person, links: [reasons.Reason], household: [Person]) -> Text {
+  link = links.first_where(each => each.person.id == person.id) else return "Is applying."
+  tie = link.sentence(household)
+  nights = reasons.nights_sentence(person, household) else return tie
+  "{tie} {nights}"
+}
+
+pub fn income_lines(household: [Person]) -> List<IncomeLine> {
+  claim every line in result { is_counted(line, household) }
+  claim result.map(line => line.income) == counted_incomes(household)
+
+  var lines = List<IncomeLine>()
+  for person in household {
+    if person.is_earner() {
+      lines.append(person.incomes.map(income => IncomeLine {
+        person_id: person.id,
+        name: person.name,
+        income,
+      }))
+    }
+  }
+
+  lines
+}

@@ -1,0 +1,81 @@
+import ./example
+import ./gaps { misfits }
+import ./helpers { Answer, Stage, generated, home, nights }
+
+fn prepared(draft: Draft) -> Application {
+  prepare(draft) else panic("every question has an answer")
+}
+
+test "the example's application has five members and three incomes" {
+  application = prepared(example.draft())
+  expect application.members.map(member => "{member.name}: {member.relationship}") == [
+    "Dana Okafor: Applicant",
+    "Ruth Okafor: Parent or stepparent",
+    "Luis Ortega: Spouse or partner",
+    "Nia Okafor: Child or stepchild",
+    "Leo Okafor: Child or stepchild",
+  ]
+  expect application.incomes.map(line => line.income.monthly()) == [1950, 640, 1800]
+  expect application.monthly_income() == 4390
+}
+
+test "the example's proofs follow its answers" {
+  expect prepared(example.draft()).documents[2..].map(it => "{it.title}: {it.hint}") == [
+    "Job (Millbrook Clinic) for Dana Okafor: The last 3 pay stubs.",
+    "Pension for Ruth Okafor: The award letter or the latest statement.",
+    "Job (Harbor Bakery) for Luis Ortega: The last 2 pay stubs.",
+    "Proof that Leo Okafor lives here: A custody order, a written agreement or a calendar of nights.",
+  ]
+}
+
+test "there's no application while a question is open" {
+  expect prepare(Draft {}) is none
+  expect prepare(home([("Ann", 30)])) is none
+}
+
+test "a student's wages stay in the draft, and school is proved instead" {
+  var draft = home([("Ann", 40), ("Cy", 17)])
+  draft.relate(1, :child, 0)
+  draft.update(0, ann => ann.has_no_income = true)
+  draft.update(1, cy => {
+    cy.nights = nights(14)
+    cy.is_in_school = true
+    cy.save_income(Income { id: 1, source: :job, payer: "", amount: 80, interval: :weekly })
+  })
+
+  expect prepared(draft).incomes.is_empty()
+  expect prepared(draft).documents[2..].map(it => it.title) == ["Proof that Cy is in school"]
+}
+
+// Gives an answer to each question that a generated draft has left open.
+fn completed(take draft: Draft) -> Draft {
+  draft.update(0, applicant => applicant.age = max(applicant.age, 18))
+  for misfit in misfits(draft) { draft.unrelate(misfit.person.id, misfit.other.id) }
+  for id in 0..6 {
+    if draft.kin(id, 0) is none { draft.relate(id, :housemate, 0) }
+    if draft.people[id].basket is none { draft.shop_alone(id) }
+    has_adult = draft.people.any(it => it.is_adult() and draft.people[id].caregiver == it.id)
+    draft.update(id, person => {
+      if not has_adult { person.caregiver = 0 }
+      person.nights = person.nights else nights(14)
+      person.is_in_school = person.is_in_school else true
+      person.has_no_income = person.incomes.is_empty()
+    })
+  }
+
+  draft
+}
+
+test "the application reads the same as if nobody else had been entered" (
+  stages: [Stage; 6],
+  answers: List<Answer>,
+) {
+  draft = completed(generated(stages, answers))
+  var without_others = copy draft
+  for person in draft.people {
+    if not own_household(draft).has(person) { without_others.remove(person.id) }
+  }
+
+  without_others.people.reverse()
+  expect prepared(without_others) == prepared(draft)
+}
