@@ -1,6 +1,6 @@
 import ./example
 import ./gaps { misfits }
-import ./helpers { Answer, Stage, generated, home, nights }
+import ./samples { Answer, Stage, generated, home, nights }
 
 fn prepared(draft: Draft) -> Application {
   prepare(draft) else panic("every question has an answer")

@@ -1,4 +1,4 @@
-import ./helpers { home }
+import ./samples { home }
 
 test "the applicant is shown first, and then the oldest" {
   draft = home([("Ann", 30), ("Cy", 5), ("Dot", 70), ("Bo", 5)])

@@ -1,5 +1,5 @@
 import ./example
-import ./helpers { home, nights }
+import ./samples { home, nights }
 
 fn asked(draft: Draft) -> List<Text> {
   gaps(Draft { ..draft, address: "1 Elm Road" }).map(gap => gap.question)

@@ -1,5 +1,5 @@
 import random
-import ./helpers { Answer, Stage, generated, home, nights }
+import ./samples { Answer, Stage, generated, home, nights }
 
 fn grouped(draft: Draft) -> List<Text> {
   households(draft).map(household => household.map(person => person.name).join(" "))

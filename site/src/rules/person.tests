@@ -1,4 +1,4 @@
-import ./helpers { nights }
+import ./samples { nights }
 
 fn aged(age: Age) -> Person { Person { id: 1, name: "Kit", age } }
 

@@ -1,5 +1,5 @@
 import ./example
-import ./helpers { Answer, Stage, generated, home, nights }
+import ./samples { Answer, Stage, generated, home, nights }
 import ./households { households }
 
 fn sentences(draft: Draft) -> List<Text> {

@@ -1,0 +1,24 @@
+import json
+import test_tabs { BrowserTab, open_blank_tab }
+import ./rules/draft { Draft }
+import ./rules/gaps { Step }
+
+// Opens a step in a browser that has this draft saved.
+pub fn open_with(draft: Draft, step: Step) -> BrowserTab {
+  tab = open_blank_tab()
+  tab.store(:local, "draft", json.encode(draft))
+  tab.visit("/?step={step.name}")
+  tab
+}
+
+pub fn add_yourself(tab: BrowserTab, name: Str, age: Str) {
+  tab.type("Your full name", name)
+  tab.type("Your age", age)
+  tab.click("Add")
+}
+
+pub fn add_person(tab: BrowserTab, name: Str, age: Str) {
+  tab.type("Full name", name)
+  tab.type("Age", age)
+  tab.click("Add")
+}

@@ -1,0 +1,24 @@
+// The draft is the page's only lasting state. Everything else is worked out from it.
+import storage
+import ./rules/draft { Draft }
+import ./rules/gaps
+import ./rules/person { Id, Person }
+import ./rules/reasons { short_name }
+
+live saved = storage.slot("draft", Draft {})
+
+pub live answers = @saved.value
+pub live is_unreadable = @saved.is_unreadable
+pub live people = @answers.in_order()
+pub live open_questions = gaps.gaps(@answers)
+
+pub fn name_of(someone: Person) -> Text { short_name(someone, @answers.people) }
+
+pub fn change(make_change: pure fn(edit Draft)) { @saved.change(make_change) }
+
+pub fn update(id: Id, make_change: pure fn(edit Person)) {
+  @saved.change(it => it.update(id, make_change))
+}
+
+// Ids are random, so that they say nothing about the order of entry and two tabs don't share one.
+pub fn new_id() -> Id { Random.below(1 << 50) }

@@ -1,0 +1,63 @@
+import test_tabs { css, open_tab }
+import ../helpers { add_person, add_yourself, open_with }
+import ../rules/samples { home }
+
+with test_tabs
+
+test "people are listed from the applicant down, and outlast a reload" {
+  tab = open_tab("/?step=people")
+  add_yourself(tab, " Ann Lee ", "30")
+  add_person(tab, "Cy Lee", "0")
+  add_person(tab, "Bo Lee", "62")
+  expect tab.is_focused("Full name") and tab.value("Full name") == ""
+  tab.reload()
+  expect tab.texts(css(".roster h2")) == ["Ann Lee", "Bo Lee", "Cy Lee"]
+  expect tab.texts(css(".roster small")) == ["You, age 30", "Age 62", "Under 1"]
+}
+
+test "a mistake is explained, and adds nobody" {
+  tab = open_tab("/?step=people")
+  add_yourself(tab, " ", "30")
+  expect tab.is_visible("Enter a name.")
+  add_yourself(tab, "Ann", "17")
+  expect tab.is_visible("The person who applies has to be 18 or older.")
+  add_yourself(tab, "Ann", "18")
+  add_person(tab, "ann", "5")
+  expect tab.is_visible("Ann is already listed. For someone else, add a middle name or “Jr.”")
+  add_person(tab, "Cy", each("", "1.5", "-1", "126"))
+  expect tab.is_visible("Enter an age in whole years. For a baby, enter 0.")
+  expect tab.texts(css(".roster h2")) == ["Ann"]
+}
+
+test "an edit can be saved or canceled" {
+  tab = open_with(home([("Ann", 30), ("Bo", 5)]), :people)
+  tab.click("Edit Bo")
+  tab.type(css(".roster input[inputmode]"), "50")
+  tab.click("Cancel")
+  tab.click("Edit Bo")
+  expect tab.value(css(".roster input[inputmode]")) == "5"
+  tab.type(css(".roster input[inputmode]"), "6")
+  tab.click("Save")
+  expect tab.texts(css(".roster small")) == ["You, age 30", "Age 6"]
+}
+
+test "removing the only child asks first, and then Next skips the nights" {
+  tab = open_with(home([("Ann", 30), ("Bo", 5)]), :people)
+  tab.click("Remove Bo")
+  tab.click("Cancel")
+  expect tab.is_visible("Next: Nights")
+  tab.click("Remove Bo")
+  tab.click("Remove")
+  expect tab.texts(css(".roster h2")) == ["Ann"]
+  expect tab.is_visible("Next: Family")
+}
+
+test "two tabs add to one draft" {
+  first = open_with(home([("Ann", 30)]), :people)
+  second = open_tab("/?step=people")
+  first.type("Full name", "Bo")
+  add_person(second, "Cy", "5")
+  first.type("Age", "20")
+  first.click("Add")
+  expect second.texts(css(".roster h2")) == ["Ann", "Bo", "Cy"]
+}
