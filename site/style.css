@@ -3,8 +3,8 @@
 @palette { color: #23634d; gray: warm }
 
 :root {
-  --background: light-dark(#faf6ee, #191714);
-  --card: light-dark(#fffefb, #24211d);
+  --background: #faf6ee;
+  --card: #fffefb;
   --tint: color-mix(in srgb, var(--primary) 11%, var(--card));
   --radius: 12px;
   --spacing: 4.5px;
@@ -12,6 +12,10 @@
   --font-heading: "Iowan Old Style", Charter, "Bitstream Charter", Georgia, serif;
   --page-width: 74rem;
   --gutter: clamp(1rem, 4vw, 2rem);
+}
+
+@media screen and (prefers-color-scheme: dark) {
+  :root { --background: #191714; --card: #24211d }
 }
 
 .masthead { display: flex; align-items: center; gap: .25rem; max-width: var(--page-width); margin-inline: auto; padding: 1rem var(--gutter) .25rem }

@@ -2,6 +2,7 @@
 
 .progress ol { display: flex; margin: 0; padding: 1.25rem 0; list-style: none }
 .progress li { display: flex; flex: auto; align-items: center; margin: 0 }
+.progress li::before { content: none }
 .progress li:last-child { flex: none }
 .progress li:not(:last-child)::after { content: ""; flex: 1; height: 2px; margin-inline: .6rem; background: var(--border) }
 .progress li.done::after { background: var(--primary) }
@@ -15,6 +16,9 @@
 .workspace { display: grid; grid-template-columns: minmax(0, 1fr) 25rem; gap: 3.5rem; align-items: start; padding-block: 1.25rem 4rem }
 main { display: grid; grid-template-columns: minmax(0, 1fr); gap: 1rem }
 
+aside { position: sticky; top: 1rem; justify-self: center; width: 100%; max-width: 25rem }
+aside p { margin: .5rem 2rem; font-size: .875rem; text-align: center; text-wrap: balance }
+
 .way-on { display: flex; flex-wrap: wrap; align-items: center; gap: .5rem 1rem; margin-top: .75rem }
 .left { margin-inline-start: auto; font-size: .9rem }
 
@@ -25,6 +29,6 @@ main { display: grid; grid-template-columns: minmax(0, 1fr); gap: 1rem }
 }
 
 @media print {
-  .progress, .way-on { display: none }
+  .progress, .way-on, aside { display: none }
   .workspace, main { display: block; padding: 0 }
 }

@@ -1,5 +1,6 @@
 // What surrounds each step: the list of steps above it, and the way on below it.
 import icons { Icon }
+import ./house/picture { House }
 import ./rules/gaps { Step }
 import ./state
 
@@ -11,6 +12,12 @@ pub view StepFrame(step: Step, children: view()) {
       children()
       <WayOn step={step}/>
     </main>
+    <aside aria-label="Your home so far">
+      <House draft={state.answers}/>
+      <p class="muted">
+        "People who sit together are one household. They take their seats as you answer."
+      </p>
+    </aside>
   </div>
 }
 

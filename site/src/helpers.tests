@@ -1,5 +1,5 @@
 import json
-import test_tabs { BrowserTab, open_blank_tab }
+import test_tabs { BrowserTab, css, open_blank_tab }
 import ./rules/draft { Draft }
 import ./rules/gaps { Step }
 
@@ -22,3 +22,6 @@ pub fn add_person(tab: BrowserTab, name: Str, age: Str) {
   tab.type("Age", age)
   tab.click("Add")
 }
+
+// The picture of the house, as a screen reader hears it.
+pub fn pictured(tab: BrowserTab) -> Text? { tab.attribute(css(".house"), "aria-label") }

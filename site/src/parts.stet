@@ -1,4 +1,5 @@
 // Small views that several steps share.
+import ./house/figure { Portrait }
 import ./rules/person { Person }
 import ./state
 
@@ -12,6 +13,7 @@ pub view Heading(title: Str, children: view()) {
 
 pub view NameTag(person: Person) {
   <div class="name-tag">
+    <Portrait person={person} everyone={state.answers.people}/>
     <div>
       <h2>{person.name}</h2>
       <small>

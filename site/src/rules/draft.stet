@@ -23,8 +23,8 @@ pub fn Draft.is_applicant(self, person: Person) -> Bool { @applicant_id == perso
 // What `person` is to `other`.
 pub fn Draft.kin(self, person: Id, other: Id) -> Kin? { @relationships.get((person, other)) }
 
-// Everyone, with the applicant first and then from the oldest down. Whatever is shown follows this
-// order, so that none of it depends on the order of entry.
+// Everyone, with the applicant first and then from the oldest down. Every list follows this
+// order, so that none of them depends on the order of entry.
 pub fn Draft.in_order(self) -> List<Person> {
   claim is_permutation(result, @people)
 

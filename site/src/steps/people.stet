@@ -80,7 +80,7 @@ action remove(person: Person) {
 }
 
 // Edits `person`, or else describes someone new. Its children are its buttons.
-view PersonForm(person: Person? = none, is_you: Bool, on.save: (Text, Age), children: view()) {
+view PersonForm(person: read Person? = none, is_you: Bool, on.save: (Text, Age), children: view()) {
   var name = person?.name else ""
   var age = person.map(it => "{it.age}") else ""
   var problem: Text? = none
@@ -113,7 +113,7 @@ view PersonForm(person: Person? = none, is_you: Bool, on.save: (Text, Age), chil
   </form>
 }
 
-fn name_problem(name: Str, edited: Person?) -> Text? {
+fn name_problem(name: Str, edited: read Person?) -> Text? {
   if name.is_empty() { return "Enter a name." }
   namesake = try state.people.first_where(
     other => other.id != edited?.id and unicode.name_key(other.name) == unicode.name_key(name)

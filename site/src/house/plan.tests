@@ -1,0 +1,29 @@
+import ../rules/samples { Answer, Stage, generated }
+
+fn is_inside(seat: Seat, room: Room) -> Bool {
+  room.x <= seat.x - seat_width / 2
+    and seat.x + seat_width / 2 <= room.x + room.width
+    and room.y < seat.y < room.y + room.height
+}
+
+test "everyone has one seat, in their own group's room" (
+  stages: [Stage; 6],
+  answers: List<Answer>,
+) {
+  shown = groups.groups(generated(stages, answers))
+  plan = lay_out(shown)
+  expect plan.seats.map(seat => seat.person.id) == [0, 1, 2, 3, 4, 5]
+  for at, room in plan.rooms {
+    seated = plan.seats.filter(seat => is_inside(seat, room)).map(seat => seat.person.id)
+    expect seated == shown[at].people.map(person => person.id).sorted()
+    expect room.y + room.height < plan.height()
+  }
+}
+
+test "a large household gets more tables in the same room" {
+  people = List.filled_by(12, id => Person { id, name: "Kit", age: 30 })
+  plan = lay_out([Group { standing: :own, people }])
+  expect plan.rooms.map(room => room.rows.size) == [3]
+  expect plan.seats.all(seat => is_inside(seat, plan.rooms[0]))
+  expect Set.of(plan.seats.map(seat => (seat.x, seat.y))).size == 12
+}
