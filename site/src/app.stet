@@ -2,6 +2,7 @@ import icons { Icon }
 import widgets/dialog
 import ./frame { StepFrame }
 import ./rules/gaps { Step }
+import ./steps/nights { NightsStep }
 import ./steps/people { PeopleStep }
 
 // The step is in the query string, so that Back works and any static host can serve the page.
@@ -12,6 +13,7 @@ view Page(step: Step = :people) at "/" {
   <StepFrame step={step}>
     match step {
       :people => <PeopleStep/>
+      :nights => <NightsStep/>
       else => {}
     }
   </StepFrame>

@@ -25,3 +25,13 @@ pub fn add_person(tab: BrowserTab, name: Str, age: Str) {
 
 // The picture of the house, as a screen reader hears it.
 pub fn pictured(tab: BrowserTab) -> Text? { tab.attribute(css(".house"), "aria-label") }
+
+// The elements of some kind in the card that has this title.
+pub fn in_card(title: Str, selector: Str, text: Str? = none) -> Text {
+  css("section[aria-label='{title}'] {selector}", text: text)
+}
+
+// Picks an answer in a person's card.
+pub fn choose(tab: BrowserTab, name: Str, answer: Str) {
+  tab.click(in_card(name, ":is(label, button)", text: answer))
+}

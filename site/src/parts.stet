@@ -28,3 +28,51 @@ pub view NameTag(person: Person) {
     </div>
   </div>
 }
+
+// The questions about one person.
+pub view PersonCard(person: Person, children: view()) {
+  <section class="card stack" aria-label={person.name}>
+    <NameTag person={person}/>
+    children()
+  </section>
+}
+
+pub view Question(asks: Str, children: view()) {
+  <fieldset class="question">
+    <legend>{asks}</legend>
+    <div class="choices">children()</div>
+  </fieldset>
+}
+
+// A radio button or a checkbox, drawn large enough for a thumb.
+pub view Choice(children: view(), ...input) {
+  <label class="choice"><input .../><span>children()</span></label>
+}
+
+pub view YesOrNo(asks: Str, answer: Bool?, on.answer: Bool) {
+  var group = state.new_id()
+
+  <Question asks={asks}>
+    <Choice
+      type="radio"
+      name="yes-or-no-{@group}"
+      checked={answer == true}
+      on.change={on.answer(true)}
+    >
+      "Yes"
+    </Choice>
+    <Choice
+      type="radio"
+      name="yes-or-no-{@group}"
+      checked={answer == false}
+      on.change={on.answer(false)}
+    >
+      "No"
+    </Choice>
+  </Question>
+}
+
+// What follows from the answers, or why there's nothing to ask.
+pub view Note(children: view()) {
+  <p class="note" role="status">children()</p>
+}
