@@ -21,6 +21,9 @@
 .masthead { display: flex; align-items: center; gap: .25rem; max-width: var(--page-width); margin-inline: auto; padding: 1rem var(--gutter) .25rem }
 .wordmark { display: flex; align-items: center; gap: .5rem; margin-inline-end: auto; color: var(--primary-text); font: 700 1.3rem var(--font-heading); text-decoration: none; white-space: nowrap }
 
+.field-pair { display: grid; grid-template-columns: repeat(auto-fill, minmax(min(14rem, 100%), 1fr)); gap: 1rem; align-items: end }
+.field-pair select { width: 100% }
+
 @media print {
   :root { --background: white; --card: white }
   .masthead, .screen-only { display: none }

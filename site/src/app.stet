@@ -2,6 +2,7 @@ import icons { Icon }
 import widgets/dialog
 import ./frame { StepFrame }
 import ./rules/gaps { Step }
+import ./steps/family { FamilyStep }
 import ./steps/nights { NightsStep }
 import ./steps/people { PeopleStep }
 
@@ -14,6 +15,7 @@ view Page(step: Step = :people) at "/" {
     match step {
       :people => <PeopleStep/>
       :nights => <NightsStep/>
+      :family => <FamilyStep/>
       else => {}
     }
   </StepFrame>

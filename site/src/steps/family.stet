@@ -1,0 +1,129 @@
+import ../parts { Choice, Heading, Note, PersonCard, Question }
+import ../rules/gaps { Misfit, misfits }
+import ../rules/kin { Kin }
+import ../rules/person { Id, Person, independent_age }
+import ../rules/ties
+import ../state
+
+live residents = state.people.filter(person => person.lives_here())
+live others = @residents.filter(person => not state.answers.is_applicant(person))
+
+pub view FamilyStep() {
+  <Heading title="How is everyone related?">
+    "Couples always count together, and so do parents and their children under {independent_age}."
+  </Heading>
+  if @others.is_empty() {
+    <Note>"Nobody else lives here, so there’s nothing to ask."</Note>
+  }
+
+  applicant = state.answers.applicant() else return
+  doubts = misfits(state.answers)
+
+  for person in @others {
+    <PersonCard person={person}>
+      <div class="field-pair">
+        <KinToApplicant person={person} applicant={applicant}/>
+        <Partner person={person} applicant={applicant}/>
+      </div>
+      if person.age < independent_age { <Parents child={person}/> }
+      if ties.needs_caregiver(state.answers, person) { <Caregiver child={person}/> }
+      for misfit in doubts if misfit.person.id == person.id key misfit.other.id {
+        <Doubt misfit={misfit}/>
+      }
+    </PersonCard>
+  }
+}
+
+view KinToApplicant(person: Person, applicant: Person) {
+  <label>
+    "{state.name_of(person)} is your…"
+    <select
+      value={state.answers.kin(person.id, applicant.id)}
+      on.change={set_kin(person.id, value, applicant.id)}
+    >
+      <option value="">"Choose one"</option>
+      for kin in Kin.all { <option value={kin.name}>{kin.label}</option> }
+    </select>
+  </label>
+}
+
+fn set_kin(person: Id, answer: Kin?, other: Id) {
+  state.change(draft => match answer {
+    some(kin) => draft.relate(person, kin, other)
+    none => draft.unrelate(person, other)
+  })
+}
+
+// Those, apart from the applicant, who are or could be this kin of a person.
+fn candidates(kin: Kin, person: Person) -> List<Person> {
+  @others.filter(other => match state.answers.kin(other.id, person.id) {
+    some(given) => given == kin
+    none => other.id != person.id and kin.fits_ages(other, person)
+  })
+}
+
+view Partner(person: Person, applicant: Person) {
+  offered = candidates(:partner, person)
+    .filter(other => not ties.are_partners(state.answers, other, applicant))
+
+  if offered.is_empty() or ties.are_partners(state.answers, person, applicant) { return }
+
+  chosen = offered.first_where(other => ties.are_partners(state.answers, person, other))?.id
+
+  <label>
+    "{state.name_of(person)}’s spouse or partner"
+    <select value={chosen} on.change={set_partner(person.id, value)}>
+      <option value="">"Nobody here"</option>
+      for other in offered { <option value={other.id}>{other.name}</option> }
+    </select>
+  </label>
+}
+
+fn set_partner(person: Id, answer: Id?) {
+  state.change(draft => match answer {
+    some(partner) => draft.relate(person, :partner, partner)
+    none => draft.make_single(person)
+  })
+}
+
+view Parents(child: Person) {
+  offered = candidates(:parent, child)
+
+  if offered.is_empty() { return }
+
+  <Question asks="Is anyone else here {state.name_of(child)}’s parent or stepparent?">
+    for parent in offered {
+      <Choice
+        type="checkbox"
+        checked={ties.is_parent(state.answers, parent, child)}
+        on.change={set_kin(parent.id, if checked { :parent } else { none }, child.id)}
+      >
+        {state.name_of(parent)}
+      </Choice>
+    }
+  </Question>
+}
+
+view Caregiver(child: Person) {
+  <Question asks="With no parent here, who looks after {state.name_of(child)}?">
+    for adult in @residents if adult.is_adult() {
+      <Choice
+        type="radio"
+        name="caregiver-{child.id}"
+        checked={child.caregiver == adult.id}
+        on.change={state.update(child.id, it => it.caregiver = adult.id)}
+      >
+        if state.answers.is_applicant(adult) { "I do" } else { "{state.name_of(adult)} does" }
+      </Choice>
+    }
+  </Question>
+}
+
+view Doubt(misfit: Misfit) {
+  <div class="alert warning row" role="alert">
+    <span>"{misfit.question(state.answers)} Check their ages, or change the answer."</span>
+    <button class="small" on.click={set_kin(misfit.person.id, none, misfit.other.id)}>
+      "Clear this answer"
+    </button>
+  </div>
+}

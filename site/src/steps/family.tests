@@ -1,0 +1,59 @@
+import test_tabs
+import ../helpers { choose, in_card, open_with, pictured }
+import ../rules/draft { Draft }
+import ../rules/person { Age }
+import ../rules/samples { home, nights }
+
+with test_tabs
+
+// Everyone is here every night and shops alone, so only family can join them.
+fn apart(people: [(Str, Age)]) -> Draft {
+  var draft = home(people)
+  for id in 0..people.size {
+    draft.shop_alone(id)
+    draft.update(id, person => person.nights = nights(14))
+  }
+
+  draft
+}
+
+test "a grandchild moves to their parent's table once the parent is named" {
+  tab = open_with(apart([("Ann", 60), ("Bo", 30), ("Cy", 5)]), :family)
+  tab.type("Bo is your…", "Child or stepchild")
+  tab.type("Cy is your…", "Grandchild")
+  tab.click("I do")
+  expect pictured(tab) == "Your household: Ann, Cy. Separate household: Bo."
+  choose(tab, "Cy", "Bo")
+  expect pictured(tab) == "Your household: Ann. Separate household: Bo, Cy."
+  expect not tab.is_visible("I do")
+  choose(tab, "Cy", "Bo")
+  expect tab.is_checked("I do")
+}
+
+test "a couple shows on both cards, and ends when one of them has a new partner" {
+  tab = open_with(apart([("Ann", 30), ("Bo", 31), ("Cy", 29)]), :family)
+  tab.type("Bo is your…", "Friend or housemate")
+  tab.type("Cy is your…", "Brother or sister")
+  tab.type("Bo’s spouse or partner", "Cy")
+  expect tab.value("Cy’s spouse or partner") == "1"
+  expect pictured(tab) == "Your household: Ann. Separate household: Bo, Cy."
+  tab.type("Bo is your…", "Spouse or partner")
+  expect pictured(tab) == "Your household: Ann, Bo. Separate household: Cy."
+}
+
+test "an answer that the ages rule out can be cleared, even if its question is no longer asked" {
+  var draft = apart([("Ann", 40), ("Bo", 50), ("Cy", 30)])
+  draft.relate(2, :parent, 1)
+  tab = open_with(draft, :family)
+  expect tab.texts(in_card("Cy", ".alert span")) == [
+    "Is Cy, 30, really the parent or stepparent of Bo, 50? Check their ages, or change the answer.",
+  ]
+  tab.click("Clear this answer")
+  expect not tab.is_visible("Clear this answer")
+}
+
+test "nothing is asked about a child who counts at another home" {
+  var draft = apart([("Ann", 40), ("Cy", 5)])
+  draft.update(1, child => child.nights = nights(2))
+  expect open_with(draft, :family).is_visible("Nobody else lives here, so there’s nothing to ask.")
+}
