@@ -3,6 +3,7 @@ import widgets/dialog
 import ./frame { StepFrame }
 import ./rules/gaps { Step }
 import ./steps/family { FamilyStep }
+import ./steps/meals { MealsStep }
 import ./steps/nights { NightsStep }
 import ./steps/people { PeopleStep }
 
@@ -16,6 +17,7 @@ view Page(step: Step = :people) at "/" {
       :people => <PeopleStep/>
       :nights => <NightsStep/>
       :family => <FamilyStep/>
+      :meals => <MealsStep/>
       else => {}
     }
   </StepFrame>

@@ -78,12 +78,21 @@ pub fn Draft.make_single(edit self, id: Id) {
 pub fn Draft.shop_alone(edit self, id: Id) {
   var unused = 0
   while @people.any(person => person.basket == unused) { unused += 1 }
-  @update(id, person => person.basket = unused)
+  @move_to_basket(id, unused)
 }
 
 // Moves a person to `other`'s basket, which answers the question for `other` too.
 pub fn Draft.shop_with(edit self, id: Id, other: Id) {
   if @find(other)?.basket is none { @shop_alone(other) }
   basket = @find(other)?.basket else return
+  @move_to_basket(id, basket)
+}
+
+// Someone who's left alone by the move is asked again, since they never said that they shop alone.
+fn Draft.move_to_basket(edit self, id: Id, basket: Int) {
+  left = @find(id)?.basket
   @update(id, person => person.basket = basket)
+  if left != basket and @people.filter(person => person.basket == left) is [stranded] {
+    @update(stranded.id, person => person.basket = none)
+  }
 }

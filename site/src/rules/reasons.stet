@@ -72,8 +72,7 @@ pub fn Reason.sentence(self, people: [Person]) -> Text {
 }
 
 fn Reason.overrides_meals(self) -> Bool {
-  [@person, @other].all(each => each.is_adult() and each.basket is not none)
-    and @person.basket != @other.basket
+  @person.is_adult() and @other.is_adult() and not ties.share_food(@person, @other)
 }
 
 // Why `others` aren't part of `household`. It names each relationship that could be mistaken for a

@@ -1,0 +1,62 @@
+import ../parts { Choice, Heading, Note, PersonCard, Question }
+import ../rules/person { Person }
+import ../rules/ties { share_food }
+import ../state
+import ../words { and_list }
+
+live adults = state.people.filter(person => person.is_adult())
+
+pub view MealsStep() {
+  live others = @adults.filter(adult => not state.answers.is_applicant(adult))
+
+  <Heading title="Who buys food together?">
+    "Together means sharing the cost of most groceries and meals. A Sunday dinner or a shared fridge doesn’t count."
+  </Heading>
+  if @others.is_empty() {
+    <Note>"No other adults live here, so there’s nothing to ask."</Note>
+  }
+  for adult in @others {
+    <PersonCard person={adult}><Baskets adult={adult}/></PersonCard>
+  }
+}
+
+view Baskets(adult: Person) {
+  rest = @adults.filter(other => other.id != adult.id)
+
+  <Question asks="Who does {state.name_of(adult)} buy food with?">
+    for basket in baskets(rest) key basket[0].id {
+      <Choice
+        type="radio"
+        name="basket-{adult.id}"
+        checked={share_food(adult, basket[0])}
+        on.change={state.change(draft => draft.shop_with(adult.id, basket[0].id))}
+      >
+        "With {and_list(basket.map(person => you_or_name(person)))}"
+      </Choice>
+    }
+    <Choice
+      type="radio"
+      name="basket-{adult.id}"
+      checked={adult.basket is not none and not rest.any(other => share_food(adult, other))}
+      on.change={state.change(draft => draft.shop_alone(adult.id))}
+    >
+      "On their own"
+    </Choice>
+  </Question>
+}
+
+fn baskets(people: [Person]) -> List<List<Person>> {
+  var found = List<List<Person>>()
+  for person in people {
+    match found.find_where(basket => share_food(basket[0], person)) {
+      some(at) => found[at].push(person)
+      none => found.push([person])
+    }
+  }
+
+  found
+}
+
+fn you_or_name(person: Person) -> Text {
+  if state.answers.is_applicant(person) { "you" } else { state.name_of(person) }
+}

@@ -1,0 +1,30 @@
+import test_tabs
+import ../helpers { choose, in_card, open_with, pictured }
+import ../rules/example
+import ../rules/samples { home }
+
+with test_tabs
+
+test "someone who joins your groceries brings their partner into your household" {
+  tab = open_with(example.draft(), :meals)
+  expect tab.texts(in_card("Marcus Okafor", "label"))
+    == ["With you, Ruth and Luis", "With Priya", "With Nia", "On their own"]
+  choose(tab, "Marcus Okafor", "With you, Ruth and Luis")
+  expect pictured(tab)
+    == "Your household: Dana, Ruth, Luis, Marcus, Priya, Nia, Leo. Counted at another home: Sofia."
+}
+
+test "one answer covers both people, and taking it back asks the other again" {
+  tab = open_with(home([("Ann", 40), ("Bo", 30), ("Cy", 20)]), :meals)
+  expect tab.is_visible("2 questions left")
+  choose(tab, "Bo", "With Cy")
+  expect tab.is_checked("With Bo") and not tab.is_visible("1 question left")
+  choose(tab, "Bo", "With you")
+  expect tab.is_visible("1 question left")
+  expect tab.texts(in_card("Cy", "label")) == ["With you and Bo", "On their own"]
+}
+
+test "children aren't asked who they buy food with" {
+  tab = open_with(home([("Ann", 40), ("Cy", 17)]), :meals)
+  expect tab.is_visible("No other adults live here, so there’s nothing to ask.")
+}
