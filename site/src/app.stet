@@ -3,6 +3,7 @@ import widgets/dialog
 import ./frame { StepFrame }
 import ./rules/gaps { Step }
 import ./steps/family { FamilyStep }
+import ./steps/households { HouseholdsStep }
 import ./steps/meals { MealsStep }
 import ./steps/nights { NightsStep }
 import ./steps/people { PeopleStep }
@@ -18,6 +19,7 @@ view Page(step: Step = :people) at "/" {
       :nights => <NightsStep/>
       :family => <FamilyStep/>
       :meals => <MealsStep/>
+      :households => <HouseholdsStep/>
       else => {}
     }
   </StepFrame>

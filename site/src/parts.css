@@ -15,6 +15,7 @@
 .choice:has(:checked) { border-color: var(--primary); background: var(--tint) }
 
 .note { margin: 0; padding: .7rem 1rem; border-radius: var(--radius); background: var(--tint) }
+.missing { display: grid; gap: .5rem; margin: 0 }
 
 @media print {
   .heading { display: none }

@@ -1,5 +1,6 @@
 // Small views that several steps share.
 import ./house/figure { Portrait }
+import ./rules/gaps { Step }
 import ./rules/person { Person }
 import ./state
 
@@ -75,4 +76,22 @@ pub view YesOrNo(asks: Str, answer: Bool?, on.answer: Bool) {
 // What follows from the answers, or why there's nothing to ask.
 pub view Note(children: view()) {
   <p class="note" role="status">children()</p>
+}
+
+// Draws its children once the earlier steps are finished, and until then links to what's missing.
+pub view OnceAnswered(before: Step, children: view()) {
+  missing = state.open_questions.filter(gap => gap.step.is_before(before))
+
+  if missing.is_empty() {
+    children()
+  } else {
+    <section class="card stack" aria-label="Still to answer">
+      <h2>"First, we need to know"</h2>
+      <ul class="missing">
+        for at, gap in missing key at {
+          <li><a href="?step={gap.step.name}">{gap.question}</a></li>
+        }
+      </ul>
+    </section>
+  }
 }

@@ -2,6 +2,7 @@
 import storage
 import ./rules/draft { Draft }
 import ./rules/gaps
+import ./rules/households { own_household }
 import ./rules/person { Id, Person }
 import ./rules/reasons { short_name }
 
@@ -10,6 +11,7 @@ live saved = storage.slot("draft", Draft {})
 pub live answers = @saved.value
 pub live is_unreadable = @saved.is_unreadable
 pub live people = @answers.in_order()
+pub live household = own_household(@answers)
 pub live open_questions = gaps.gaps(@answers)
 
 pub fn name_of(someone: Person) -> Text { short_name(someone, @answers.people) }

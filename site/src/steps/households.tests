@@ -1,0 +1,40 @@
+import test_tabs { css }
+import ../helpers { in_card, open_with }
+import ../rules/example
+import ../rules/samples { home }
+
+with test_tabs
+
+test "each grouping is explained, with the rule behind it" {
+  tab = open_with(example.draft(), :households)
+  expect tab.texts(css("h2")) == [
+    "Your household: 5 people",
+    "Separate household: Marcus and Priya",
+    "Counted at another home",
+  ]
+  expect tab.texts(css("section li p")) == [
+    "Dana is applying.",
+    "Luis and Dana are a couple.",
+    "Nia is under 22 and lives with a parent, Dana. That counts even though they buy food separately.",
+    "Leo is under 22 and lives with a parent, Dana.",
+    "Ruth buys food with Dana.",
+    "Leo sleeps here 10 of 14 nights, which is more than half, and so counts here.",
+    "Priya and Marcus are a couple.",
+    "Sofia sleeps here 4 of 14 nights, which is less than half, and so counts at another home.",
+  ]
+  expect tab.texts(in_card("Your household", ".badge"))
+    == ["Rule 2: Couples", "Rule 3: Parents", "Rule 3: Parents", "Rule 5: Food", "Rule 1: Nights"]
+  expect tab.texts(css(".apart")) == [
+    "Marcus is Dana’s brother or sister, which isn’t enough by itself.",
+    "Priya is Dana’s friend or housemate, which isn’t enough by itself.",
+  ]
+}
+
+test "nothing is decided while questions are open, and each links to its step" {
+  tab = open_with(home([("Ann", 40), ("Bo", 30)]), :households)
+  expect tab.texts(css("h2")) == ["First, we need to know"]
+  expect tab.texts(css(".missing a")) == ["How is Bo related to you?", "Who does Bo buy food with?"]
+  expect tab.texts(css(".progress .done .name")) == ["People", "Nights"]
+  tab.click("Who does Bo buy food with?")
+  expect tab.is_focused(css("h1", text: "Who buys food together?"))
+}
