@@ -2,7 +2,7 @@
 import json { Json }
 
 pub type Usd = Decimal(2)
-pub type Amount = Usd where 0.01 <= it <= 9_999_999.99, "Enter an amount from 0.01 to 9,999,999.99."
+pub type Amount = Usd where 0.01 <= it <= 9_999_999.99
 
 pub table Interval | label: Str           | paydays_a_year: Int {
   weekly           | "Every week"         | 52
@@ -56,4 +56,41 @@ pub proof fn every_two_weeks_is_not_twice_a_month(amount: Amount) {
   claim per_year(amount, :every_two_weeks) == per_year(amount, :twice_a_month) + amount * 2
   claim per_month(amount, :twice_a_month) == amount * 2
   claim if amount >= 0.03 { per_month(amount, :every_two_weeks) > amount * 2 }
+}
+
+// How many paydays fall in each month of a typical year.
+pub fn paydays_by_month(interval: Interval) -> List<Int> {
+  match interval {
+    :weekly => every_so_many_days(7)
+    :every_two_weeks => every_so_many_days(14)
+    :twice_a_month => List.filled(12, 2)
+    :monthly => every_so_many_months(1)
+    :quarterly => every_so_many_months(3)
+    :yearly => every_so_many_months(12)
+  }
+}
+
+// The days gone by at the start of each month, and at the end of the year.
+const days_gone = [0, 31, 59, 90, 120, 151, 181, 212, 243, 273, 304, 334, 365]
+
+fn every_so_many_days(days: Int) -> List<Int> {
+  List.filled_by(12, month => days_gone[month + 1] / days - days_gone[month] / days)
+}
+
+fn every_so_many_months(months: Int) -> List<Int> {
+  List.filled_by(12, month => if (month + 1) % months == 0 { 1 } else { 0 })
+}
+
+// Reads an amount as it's printed on a pay stub, such as "$1,250.50". A comma that doesn't mark
+// thousands is refused, so that "12,50" is never taken for $1,250.
+pub fn read_amount(typed: Str) -> Amount? {
+  number = (typed.trim().strip_prefix("$") else typed).trim()
+  groups = number.cut('.').0.split(',').list()
+  has_stray_comma = groups[1..].any(group => group.size != 3) or number.cut('.').1?.has(',') == true
+  if has_stray_comma or not number.bytes.all(byte => byte is '0'..='9' | ',' | '.') { return none }
+  Amount.of(try Usd.read(number.replace(",", "")))
+}
+
+pub fn dollars(amount: Usd) -> Text {
+  "${(amount.units / 100).with_commas()}.{(amount.units % 100).zero_pad(2)}"
 }

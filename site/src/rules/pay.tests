@@ -15,3 +15,22 @@ test "half a cent rounds up, and less rounds down" {
 test "the largest amount is worked out exactly" {
   expect per_month(9_999_999.99, :weekly) == 43_333_333.29
 }
+
+test "a year's calendar has every payday" {
+  for interval in Interval.all {
+    expect paydays_by_month(interval).sum() == interval.paydays_a_year
+  }
+
+  expect paydays_by_month(:every_two_weeks).count(paydays => paydays == 3) == 2
+}
+
+test "an amount is read as it's printed on a pay stub" {
+  expect read_amount(" $ 1,250.5 ") == 1250.50
+  expect read_amount("900") == 900
+  expect read_amount(each("", "0", "-5", "12,50", "1.250,50", "1.2,5", "1.999", "1e3", "ten"))
+    is none
+}
+
+test "an amount reads back as it's shown" (amount: Amount) {
+  expect read_amount(dollars(amount)) == amount
+}

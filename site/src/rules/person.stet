@@ -8,7 +8,7 @@ pub const independent_age = 22  // From this age, living with a parent no longer
 pub const nights_in_fortnight = 14
 
 pub type Id = Int
-pub type Age = Int where 0 <= it <= 125, "Enter an age from 0 to 125."
+pub type Age = Int where 0 <= it <= 125
 
 // Whether a child sleeps here on each night of a usual two weeks, starting on a Monday.
 pub type Fortnight = [Bool; nights_in_fortnight]
