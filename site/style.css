@@ -24,6 +24,10 @@
 .field-pair { display: grid; grid-template-columns: repeat(auto-fill, minmax(min(14rem, 100%), 1fr)); gap: 1rem; align-items: end }
 .field-pair select { width: 100% }
 
+.footnote { padding: 1rem 1.4rem; border: 1px dashed var(--input); border-radius: var(--radius); color: var(--muted-foreground) }
+.footnote h2 { margin: 0; color: var(--foreground); font: 650 1rem var(--font-sans) }
+.footnote :is(ul, p) { margin: .4rem 0 0 }
+
 @media print {
   :root { --background: white; --card: white }
   .masthead, .screen-only { display: none }

@@ -1,9 +1,11 @@
 import icons { Icon }
 import widgets/dialog
+import widgets/toasts
 import ./frame { StepFrame }
 import ./rules/gaps { Step }
 import ./steps/family { FamilyStep }
 import ./steps/households { HouseholdsStep }
+import ./steps/income { IncomeStep }
 import ./steps/meals { MealsStep }
 import ./steps/nights { NightsStep }
 import ./steps/people { PeopleStep }
@@ -20,8 +22,10 @@ view Page(step: Step = :people) at "/" {
       :family => <FamilyStep/>
       :meals => <MealsStep/>
       :households => <HouseholdsStep/>
+      :income => <IncomeStep/>
       else => {}
     }
   </StepFrame>
   <dialog.ConfirmDialog/>
+  <toasts.ToastList/>
 }

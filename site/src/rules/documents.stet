@@ -32,10 +32,7 @@ fn for_member(member: Person) -> List<Document> {
 
   if member.is_earner() {
     for income in member.incomes {
-      payer = if income.payer.is_empty() { "" } else { " ({income.payer})" }
-      documents.push(
-        about(member, "{income.source.label}{payer} for {member.name}", income_hint(income))
-      )
+      documents.push(about(member, "{income.title()} for {member.name}", income_hint(income)))
     }
   }
 

@@ -48,6 +48,10 @@ pub fn per_month(amount: Amount, interval: Interval) -> Usd {
   Usd.units((per_year(amount, interval).units + 6) / 12)
 }
 
+pub fn Income.title(self) -> Text {
+  if @payer.is_empty() { @source.label } else { "{@source.label} ({@payer})" }
+}
+
 pub fn Income.monthly(self) -> Usd { per_month(@amount, @interval) }
 
 // Pay every two weeks comes to two more payments a year than pay twice a month. Rounding can hide

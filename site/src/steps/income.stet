@@ -1,0 +1,136 @@
+import icons { Icon }
+import widgets/toasts
+import ../parts { Choice, Heading, Note, OnceAnswered, PersonCard, YesOrNo }
+import ../rules/application { income_lines, monthly_total }
+import ../rules/pay { Income, dollars }
+import ../rules/person { Id, Person, working_age }
+import ../state
+import ./income_form { IncomeForm, working }
+
+pub view IncomeStep() {
+  <Heading title="What money comes in?">
+    "Enter each payment the way it arrives, and we’ll do the math. Put support or benefits for a child under the adult who receives them."
+  </Heading>
+  <OnceAnswered before={:income}>
+    for member in state.household if member.age >= working_age {
+      <PersonCard person={member}>
+        if member.is_asked_about_school() { <School teen={member}/> }
+        if member.is_earner() { <Incomes earner={member}/> }
+      </PersonCard>
+    }
+    <p class="total">
+      "Your household’s income each month"
+      <output>{dollars(monthly_total(income_lines(state.household)))}</output>
+    </p>
+    <NotAsked/>
+  </OnceAnswered>
+}
+
+view School(teen: Person) {
+  <YesOrNo
+    asks="Is {state.name_of(teen)} in school?"
+    answer={teen.is_in_school}
+    on.answer={state.update(teen.id, it => it.is_in_school = value)}
+  />
+  if teen.is_in_school == true {
+    <Note>"Then nothing that {state.name_of(teen)} earns is counted."</Note>
+  }
+}
+
+view Incomes(earner: Person) {
+  var is_open = false
+  var edited: Income? = none
+  live name = state.name_of(earner)
+
+  fn open(take income: Income?) { (@is_open, @edited) = (true, income) }
+
+  for income in earner.incomes {
+    <IncomeRow income={income} on.correct={open(income)} on.remove={remove(earner.id, income)}/>
+  }
+  <div class="row">
+    <button class="add" aria-label="Add income for {@name}" on.click={open(none)}>
+      <Icon name={icons.plus}/>"Add income"
+    </button>
+    if earner.incomes.is_empty() {
+      <Choice
+        type="checkbox"
+        checked={earner.has_no_income}
+        on.change={state.update(earner.id, it => it.has_no_income = checked)}
+      >
+        "{@name} has no income"
+      </Choice>
+    }
+  </div>
+  if @is_open {
+    <IncomeForm
+      key={@edited?.id}
+      name={@name}
+      edited={@edited}
+      on.save={
+        save(earner.id, value)
+        @is_open = false
+      }
+      on.close={@is_open = false}
+    />
+  }
+}
+
+fn save(earner: Id, income: Income) { state.update(earner, it => it.save_income(income)) }
+
+action remove(earner: Id, income: Income) {
+  overlap if running
+
+  state.update(earner, it => it.incomes.retain(other => other.id != income.id))
+  if await toasts.show_with_button("Removed: {income.title()}", "Undo") { save(earner, income) }
+}
+
+view IncomeRow(income: Income, on.correct, on.remove) {
+  <div class="income">
+    <div class="what">
+      <strong>{income.title()}</strong>
+      <small>"{income.interval.label}: {working(income.amount, income.interval)}"</small>
+    </div>
+    <div class="monthly"><strong>{dollars(income.monthly())}</strong><small>"a month"</small></div>
+    <button class="ghost icon" aria-label="Edit {income.title()}" on.click={on.correct()}>
+      <Icon name={icons.pencil}/>
+    </button>
+    <button class="ghost icon" aria-label="Remove {income.title()}" on.click={on.remove()}>
+      <Icon name={icons.trash}/>
+    </button>
+  </div>
+}
+
+view NotAsked() {
+  sentences = state.people.filter_map(person => why_not_asked(person))
+
+  if sentences.is_empty() { return }
+
+  <section class="footnote" aria-label="Income we don’t need">
+    <h2>"Income we don’t need"</h2>
+    <ul>
+      for at, sentence in sentences key at { <li>{sentence}</li> }
+    </ul>
+  </section>
+}
+
+fn why_not_asked(person: Person) -> Text? {
+  reason = if not person.lives_here() {
+    "counts at another home"
+  } else if not state.household.has(person) {
+    "is in a separate household"
+  } else if person.age < working_age {
+    "is under {working_age}"
+  } else if person.is_asked_about_school() and person.is_in_school == true {
+    "is in school"
+  } else {
+    return none
+  }
+
+  kept = if person.incomes.is_empty() {
+    ""
+  } else {
+    " The income you entered stays in your draft, and out of the application."
+  }
+
+  "{state.name_of(person)} {reason}.{kept}"
+}

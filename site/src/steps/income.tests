@@ -1,0 +1,87 @@
+import test_tabs { BrowserTab, css }
+import ../helpers { choose, in_card, open_with }
+import ../rules/example
+
+with test_tabs
+
+const amount_field = "Dollars in one payment, before taxes"
+
+fn total(tab: BrowserTab) -> Text { tab.texts(css(".total output")).join("") }
+
+test "only the household's earners are asked, and only their income is added up" {
+  tab = open_with(example.draft(), :income)
+  expect tab.texts(css(".card h2")) == ["Dana Okafor", "Ruth Okafor", "Luis Ortega", "Nia Okafor"]
+  expect tab.texts(css(".monthly strong")) == ["$1,950.00", "$640.00", "$1,800.00"]
+  expect total(tab) == "$4,390.00"
+  expect tab.texts(css(".footnote li")) == [
+    "Marcus is in a separate household. The income you entered stays in your draft, and out of the application.",
+    "Priya is in a separate household.",
+    "Leo is under 16.",
+    "Sofia counts at another home.",
+  ]
+}
+
+test "every two weeks and twice a month are worked out and drawn differently" {
+  tab = open_with(example.draft(), :income)
+  tab.click("Add income for Nia")
+  tab.type(amount_field, "$1,000")
+  tab.click("Twice a month")
+  expect tab.is_visible("$1,000.00 × 24 paydays ÷ 12 = $2,000.00 a month")
+  expect tab.count(css(".coin")) == 24
+  tab.click("Every two weeks")
+  expect tab.is_visible("$1,000.00 × 26 paydays ÷ 12 = $2,166.67 a month")
+  expect tab.count(css(".coin")) == 26
+  tab.click("Save income")
+  expect tab.texts(in_card("Nia Okafor", ".what small"))
+    == ["Every two weeks: $1,000.00 × 26 paydays ÷ 12"]
+  expect total(tab) == "$6,556.67"
+}
+
+test "an income isn't saved without an amount and an interval" {
+  tab = open_with(example.draft(), :income)
+  tab.click("Add income for Dana")
+  tab.type(amount_field, "12,50")
+  tab.click("Save income")
+  expect tab.texts(css("dialog .danger"))
+    == ["Enter an amount such as 850 or 1,250.50.", "Choose how often it’s paid."]
+  tab.type(amount_field, "12.50")
+  tab.click("Save income")
+  expect tab.texts(css("dialog .danger")) == ["Choose how often it’s paid."]
+  tab.press("escape")
+  expect total(tab) == "$4,390.00"
+}
+
+test "editing an income keeps its interval, and the next form starts blank" {
+  tab = open_with(example.draft(), :income)
+  tab.click("Edit Job (Millbrook Clinic)")
+  tab.type(amount_field, "600")
+  tab.click("Save income")
+  expect tab.texts(in_card("Dana Okafor", ".monthly strong")) == ["$1,300.00"]
+  tab.click("Add income for Dana")
+  expect tab.value(amount_field) == "" and not tab.is_checked("Every two weeks")
+}
+
+test "removing someone's only income asks about them again, and can be undone" {
+  tab = open_with(example.draft(), :income)
+  tab.click("Remove Pension")
+  expect total(tab) == "$3,750.00" and tab.is_visible("1 question left")
+  tab.click("Undo")
+  expect total(tab) == "$4,390.00"
+}
+
+test "a teenager's wages count only while they're out of school" {
+  var draft = example.draft()
+  draft.update(5, leo => leo.age = 16)
+  tab = open_with(draft, :income)
+  expect not tab.is_visible("Add income for Leo")
+  choose(tab, "Leo Okafor", "No")
+  tab.click("Add income for Leo")
+  tab.type(amount_field, "30")
+  tab.click("Every week")
+  tab.click("Save income")
+  expect total(tab) == "$4,520.00"
+  choose(tab, "Leo Okafor", "Yes")
+  expect total(tab) == "$4,390.00"
+  choose(tab, "Leo Okafor", "No")
+  expect total(tab) == "$4,520.00"
+}

@@ -1,0 +1,13 @@
+.income-form { width: min(46rem, 100vw - 1.5rem); max-width: none }
+form { max-width: none; gap: 1rem }
+form p { margin: 0 }
+form :global(.choices) { display: grid; grid-template-columns: repeat(auto-fit, minmax(12rem, 1fr)) }
+small { display: block; color: var(--muted-foreground) }
+
+.paydays { display: grid; gap: .4rem; padding: .9rem 1rem; border-radius: var(--radius); background: var(--tint); text-align: center }
+.paydays p { font-size: .9rem }
+.paydays output { font-weight: 700 }
+.year { display: grid; grid-template-columns: repeat(12, minmax(0, 1fr)) }
+.year div { display: flex; flex-direction: column-reverse; align-items: center; gap: 2px }
+.year small { font-size: .65rem }
+.coin { width: min(1.6rem, 80%); height: .45rem; border: 1px solid #a87413; border-radius: 1rem; background: #f0bd4b }
