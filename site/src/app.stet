@@ -4,6 +4,7 @@ import widgets/toasts
 import ./frame { StepFrame }
 import ./rules/gaps { Step }
 import ./steps/family { FamilyStep }
+import ./steps/finish { ApplicationStep }
 import ./steps/households { HouseholdsStep }
 import ./steps/income { IncomeStep }
 import ./steps/meals { MealsStep }
@@ -23,7 +24,7 @@ view Page(step: Step = :people) at "/" {
       :meals => <MealsStep/>
       :households => <HouseholdsStep/>
       :income => <IncomeStep/>
-      else => {}
+      :application => <ApplicationStep/>
     }
   </StepFrame>
   <dialog.ConfirmDialog/>

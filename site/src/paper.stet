@@ -1,0 +1,104 @@
+// The sheets that are printed. These views are given the application and never the draft, so they
+// have no way to show an answer that was left out.
+import fields
+import extra/data_table { Column }
+import ./rules/application { Application, IncomeLine, Member }
+import ./rules/documents { Document }
+import ./rules/pay { dollars }
+
+pub view ApplicationSheet(application: Application) {
+  <article class="sheet" aria-label="Application">
+    <header>
+      <small>"Common Table, a made-up program"</small>
+      <h2>"Application for food assistance"</h2>
+    </header>
+    <dl class="facts">
+      <Fact label="Applicant" value={application.applicant}/>
+      <Fact label="Address" value={application.address}/>
+      <Fact label="Phone" value={application.phone}/>
+    </dl>
+    <h3>"Household of {application.members.size}"</h3>
+    <Members members={application.members}/>
+    <h3>"Income before taxes"</h3>
+    if not application.incomes.is_empty() { <Incomes lines={application.incomes}/> }
+    <p class="sum">"Total each month" <strong>{dollars(application.monthly_income())}</strong></p>
+    <p class="oath">
+      "This lists everyone in my household and all of the income that counts. It is true, as far as I know."
+    </p>
+    <div class="signature"><span>"Signature"</span><span>"Date"</span></div>
+  </article>
+}
+
+view Fact(label: Str, value: Str) {
+  <div>
+    <dt>{label}</dt>
+    <dd>
+      if value.is_empty() { "Not given" } else { {value} }
+    </dd>
+  </div>
+}
+
+// One endless page draws every row, whereas a table with no pages draws only the rows in view.
+const every_row = data_table.Query { page_size: 0xffff_ffff }
+
+fn column(field: Str, label: Str, numeric: Bool = false) -> Column {
+  data_table.column(field, label, sortable: false, numeric: numeric, cell_class: "wrap")
+}
+
+data MemberRow { id: Int, name: Text, age: Int, relationship: Text, reason: Text }
+MemberRow is fields.Fields
+
+view Members(members: [Member]) {
+  live rows = members.map(it => MemberRow {
+    id: it.id,
+    name: it.name,
+    age: it.age,
+    relationship: it.relationship,
+    reason: it.reason,
+  })
+
+  live columns = [
+    column("name", "Name"), column("age", "Age"), column("relationship", "Relationship"),
+    column("reason", "Why they count"),
+  ]
+  live table = data_table.table(@rows, row => "{row.id}", @columns, query: every_row)
+
+  <data_table.Table table={@table} label="Members"/>
+}
+
+data IncomeRow { id: Int, name: Text, source: Text, paid: Text, monthly: Text }
+IncomeRow is fields.Fields
+
+view Incomes(lines: [IncomeLine]) {
+  live rows = lines.map(line => IncomeRow {
+    id: line.income.id,
+    name: line.name,
+    source: line.income.title(),
+    paid: "{dollars(line.income.amount)} {line.income.interval.label.lower_ascii()}",
+    monthly: dollars(line.income.monthly()),
+  })
+
+  live columns = [
+    column("name", "Name"),
+    column("source", "Source"),
+    column("paid", "Paid"),
+    column("monthly", "Each month", numeric: true),
+  ]
+  live table = data_table.table(@rows, row => "{row.id}", @columns, query: every_row)
+
+  <data_table.Table table={@table} label="Income"/>
+}
+
+pub view ProofsSheet(documents: [Document]) {
+  <article class="sheet proofs" aria-label="Proofs to bring">
+    <header>
+      <small>"Copies or photos are fine"</small>
+      <h2>"{documents.size} things to bring"</h2>
+    </header>
+    <ul>
+      for at, document in documents key at {
+        <li><div><strong>{document.title}</strong><small>{document.hint}</small></div></li>
+      }
+    </ul>
+  </article>
+}

@@ -1,0 +1,89 @@
+import test_tabs { BrowserTab, css }
+import ../helpers { choose, open_with }
+import ../rules/example
+import ../rules/pay { Income }
+import ../rules/person { Person }
+
+with test_tabs
+
+fn sheets(tab: BrowserTab) -> Text { tab.texts(css(".sheet")).join("\n") }
+
+fn cells(tab: BrowserTab, table: Str, column: Int) -> List<Text> {
+  tab.texts(css("table[aria-label={table}] tbody tr > :nth-child({column}):not(:empty)"))
+}
+
+test "the sheets have the household, its income and its proofs" {
+  tab = open_with(example.draft(), :application)
+  expect tab.texts(css(".facts dd")) == ["Dana Okafor", "48 Alder Street, Millbrook", "555-0142"]
+  expect tab.is_visible("Household of 5")
+  expect cells(tab, "Members", 1)
+    == ["Dana Okafor", "Ruth Okafor", "Luis Ortega", "Nia Okafor", "Leo Okafor"]
+  expect cells(tab, "Members", 2) == ["41", "68", "43", "19", "9"]
+  expect cells(tab, "Members", 3)[1] == "Parent or stepparent"
+  expect cells(tab, "Members", 4)[1] == "Ruth buys food with Dana."
+  expect cells(tab, "Income", 1) == ["Dana Okafor", "Ruth Okafor", "Luis Ortega"]
+  expect cells(tab, "Income", 3)
+    == ["$900.00 every two weeks", "$640.00 once a month", "$900.00 twice a month"]
+  expect cells(tab, "Income", 4) == ["$1,950.00", "$640.00", "$1,800.00"]
+  expect tab.texts(css(".sum strong")) == ["$4,390.00"]
+  expect tab.is_visible("6 things to bring")
+  expect tab.texts(css(".proofs strong")) == [
+    "Photo ID for Dana Okafor",
+    "Proof of your address",
+    "Job (Millbrook Clinic) for Dana Okafor",
+    "Pension for Ruth Okafor",
+    "Job (Harbor Bakery) for Luis Ortega",
+    "Proof that Leo Okafor lives here",
+  ]
+}
+
+test "someone's income waits in the draft, and is on the sheets only while they count" {
+  tab = open_with(example.draft(), :application)
+  before = sheets(tab)
+  for word in ["Marcus", "Priya", "Sofia", "Northside", "710"] { expect not before.contains(word) }
+  expect tab.has_text(css(".footnote"), "Nothing about Marcus, Priya and Sofia is on these sheets.")
+
+  tab.click("Meals")
+  choose(tab, "Marcus Okafor", "With you, Ruth and Luis")
+  choose(tab, "Priya Shah", "On their own")
+  tab.click("Application")
+  expect sheets(tab) == ""
+  tab.click("Does Priya have any income?")
+  tab.click("Priya has no income")
+  tab.click("Application")
+  expect sheets(tab).contains("Northside")
+  expect tab.texts(css(".sum strong")) == ["$7,466.67"]
+
+  tab.click("Meals")
+  choose(tab, "Marcus Okafor", "With Priya")
+  tab.click("Application")
+  expect sheets(tab) == before
+  expect tab.stored(:local, "draft")?.contains("Northside") == true
+}
+
+test "printing needs an address" {
+  tab = open_with(example.draft(), :application)
+  tab.type("Home address", " ")
+  tab.click("Print or save as PDF")
+  expect tab.is_visible("Enter your address before you print.") and tab.is_focused("Home address")
+  tab.type("Home address", "1 Elm Road")
+  expect tab.texts(css(".facts dd"))[1] == "1 Elm Road"
+}
+
+test "a very large household is on the sheet in full" {
+  var draft = example.draft()
+  for id in 100..140 {
+    draft.add(Person { id, name: "Cousin{id}", age: 30, basket: 0 })
+    draft.relate(id, :relative, 1)
+    draft.update(id, it => it.save_income(Income {
+      id,
+      source: :job,
+      payer: "",
+      amount: 1,
+      interval: :monthly,
+    }))
+  }
+
+  tab = open_with(draft, :application)
+  expect cells(tab, "Members", 1).size == 45 and cells(tab, "Income", 1).size == 43
+}
