@@ -15,6 +15,7 @@
 
 .workspace { display: grid; grid-template-columns: minmax(0, 1fr) 25rem; gap: 3.5rem; align-items: start; padding-block: 1.25rem 4rem }
 main { display: grid; grid-template-columns: minmax(0, 1fr); gap: 1rem }
+main :global(:is(.card, .footnote)) { overflow-wrap: anywhere }
 
 aside { position: sticky; top: 1rem; justify-self: center; width: 100%; max-width: 25rem }
 aside p { margin: .5rem 2rem; font-size: .875rem; text-align: center; text-wrap: balance }

@@ -22,5 +22,12 @@ pub fn update(id: Id, make_change: pure fn(edit Person)) {
   @saved.change(it => it.update(id, make_change))
 }
 
+// The slot keeps copies of a draft that it couldn't read in full. They're as private as the draft.
+pub fn erase() {
+  @saved.set(Draft {})
+  _ = Storage.set(:local, "draft.unread", none)
+  _ = Storage.set(:local, "draft.replaced", none)
+}
+
 // Ids are random, so that they say nothing about the order of entry and two tabs don't share one.
 pub fn new_id() -> Id { Random.below(1 << 50) }

@@ -12,18 +12,15 @@ const sofia = 6
 const marcus = 7
 const priya = 8
 
+const school_nights = fortnight_of([0, 1, 2, 3, 6, 7, 8, 9, 10, 13])
+
 pub fn draft() -> Draft {
   var home = Draft { address: "48 Alder Street, Millbrook", phone: "555-0142" }
   home.add(Person { id: dana, name: "Dana Okafor", age: 41, basket: 0 })
   home.add(Person { id: luis, name: "Luis Ortega", age: 43, basket: 0 })
   home.add(Person { id: ruth, name: "Ruth Okafor", age: 68, basket: 0 })
   home.add(Person { id: nia, name: "Nia Okafor", age: 19, basket: 1, has_no_income: true })
-  home.add(Person {
-    id: leo,
-    name: "Leo Okafor",
-    age: 9,
-    nights: fortnight_of([0, 1, 2, 3, 6, 7, 8, 9, 10, 13]),
-  })
+  home.add(Person { id: leo, name: "Leo Okafor", age: 9, nights: school_nights })
 
   home.add(Person { id: sofia, name: "Sofia Ortega", age: 7, nights: fortnight_of([4, 5, 11, 12]) })
   home.add(Person { id: marcus, name: "Marcus Okafor", age: 34, basket: 2 })
@@ -70,4 +67,18 @@ fn add_incomes(edit home: Draft) {
   ]
 
   for (id, income) in incomes { home.update(id, person => person.save_income(income)) }
+}
+
+pub data WhatIf {
+  marcus_shares: Bool = false,
+  nia_is_older: Bool = false,
+  sofia_stays: Bool = false,
+}
+
+pub fn supposing(what_if: WhatIf) -> Draft {
+  var home = draft()
+  if what_if.marcus_shares { home.update(marcus, it => it.basket = 0) }
+  if what_if.nia_is_older { home.update(nia, it => it.age = 22) }
+  if what_if.sofia_stays { home.update(sofia, it => it.nights = school_nights) }
+  home
 }

@@ -24,8 +24,11 @@ test "a mistake is explained, and adds nobody" {
   add_yourself(tab, "Ann", "18")
   add_person(tab, "ann", "5")
   expect tab.is_visible("Ann is already listed. For someone else, add a middle name or “Jr.”")
-  add_person(tab, "Cy", each("", "1.5", "-1", "126"))
-  expect tab.is_visible("Enter an age in whole years. For a baby, enter 0.")
+  for age in ["", "1.5", "-1", "126"] {
+    add_person(tab, "Cy", age)
+    expect tab.is_visible("Enter an age in whole years. For a baby, enter 0.")
+  }
+
   expect tab.texts(css(".roster h2")) == ["Ann"]
 }
 

@@ -1,0 +1,103 @@
+import test_tabs { css, open_blank_tab, open_tab }
+import ./helpers { add_person, add_yourself, choose, open_with, pictured }
+import ./rules/example
+
+with test_tabs
+
+test "a family applies from start to finish, in either order of entry" {
+  set_time_limit(120s)
+  tab = open_tab("/")
+  tab.click("Start an application")
+  add_yourself(tab, "Ann Lee", "35")
+  others = [("Cy Lee", "6"), ("Bo Ray", "40")].list()
+  for (name, age) in each(others, others.reversed()) { add_person(tab, name, age) }
+  tab.click("Next: Nights")
+  tab.click("Every other week")
+  tab.click("Yes")
+  tab.click("Next: Family")
+  tab.type("Cy is your…", "Child or stepchild")
+  tab.type("Bo is your…", "Friend or housemate")
+  tab.click("Next: Meals")
+  choose(tab, "Bo Ray", "On their own")
+  tab.click("Next: Households")
+  expect pictured(tab) == "Your household: Ann, Cy. Separate household: Bo."
+  tab.click("Next: Income")
+  tab.click("Add income for Ann")
+  tab.type("Dollars in one payment, before taxes", "600")
+  tab.click("Every two weeks")
+  tab.click("Save income")
+  tab.click("Next: Application")
+  expect tab.texts(css(".sum strong")) == ["$1,300.00"]
+  expect tab.texts(css(".proofs li small"))[2..]
+    == ["The last 3 pay stubs.", "A letter from the school or doctor that shows this address."]
+}
+
+test "the first screen's switches regroup the example, and save nothing" {
+  tab = open_tab("/")
+  tab.click("Marcus bought food with Dana?")
+  tab.click("Nia, who buys her own food, turned 22?")
+  tab.click("Sofia stayed on school nights?")
+  expect pictured(tab)
+    == "Your household: Dana, Ruth, Luis, Marcus, Priya, Leo, Sofia. Separate household: Nia."
+  expect tab.stored(:local, "draft") is none
+}
+
+test "a draft continues at its first open question" {
+  tab = open_tab("/?step=people")
+  add_yourself(tab, "Ann", "35")
+  add_person(tab, "Bo", "40")
+  tab.visit("/")
+  expect not tab.is_visible("Try it with this family")
+  tab.click("Continue your draft")
+  expect tab.is_visible("How is everyone related?")
+}
+
+test "starting over asks first, and then erases the draft" {
+  tab = open_tab("/")
+  tab.click("Try it with this family")
+  tab.click("Start over")
+  tab.click("Cancel")
+  expect tab.is_visible("Your household: 5 people")
+  tab.click("Start over")
+  tab.click("Erase my answers")
+  expect tab.is_visible("Start an application")
+  expect tab.stored(:local, "draft")?.contains("Dana") == false
+}
+
+test "a damaged draft is reported, and starting over erases its copy too" {
+  tab = open_blank_tab()
+  tab.store(:local, "draft", "Dana's damaged draft")
+  tab.visit("/?step=people")
+  expect tab.is_visible("Your saved draft couldn’t be read, so this is a new one.")
+  add_yourself(tab, "Ann", "35")
+  expect tab.stored(:local, "draft.unread") is not none
+  tab.click("Start over")
+  tab.click("Erase my answers")
+  expect tab.stored(:local, "draft.unread") is none
+}
+
+test "every step opens with nobody listed" {
+  set_time_limit(120s)
+  tab = open_tab("/?step=people")
+  for step in Step.all {
+    tab.click(step.label)
+    expect tab.count(css("h1")) == 1 and pictured(tab) == "An empty house."
+  }
+}
+
+test "every step fits a small phone, even with a long name" {
+  set_time_limit(120s)
+  var draft = example.draft()
+  draft.update(2, luis => luis.name = "Wolfeschlegelsteinhausenbergerdorff-Featherstonehaugh")
+  tab = open_with(draft, :people)
+  tab.resize(340, 700)
+  for step in Step.all {
+    tab.click(step.label)
+    expect (step, tab.overflows_horizontally(css("html"))) == (step, false)
+  }
+}
+
+test "random clicking and typing never breaks the page" {
+  set_time_limit(240s)
+  open_with(example.draft(), each(Step.family, Step.income)).run_random_steps(60)
+}
