@@ -64,3 +64,25 @@ test "two tabs add to one draft" {
   first.click("Add")
   expect second.texts(css(".roster h2")) == ["Ann", "Bo", "Cy"]
 }
+
+test "going on with someone typed but not added asks first" {
+  tab = open_with(home([("Ann", 30)]), :people)
+  tab.type("Full name", "Bo")
+  tab.click("Next: Family")
+  tab.click("Stay and finish")
+  expect tab.value("Full name") == "Bo"
+  tab.click("Next: Family")
+  tab.click("Go on anyway")
+  expect tab.is_visible("How is everyone related?")
+}
+
+test "two unfinished forms each ask once, and then let you go on" {
+  tab = open_with(home([("Ann", 30)]), :people)
+  tab.type("Full name", "Bo")
+  tab.click("Edit Ann")
+  tab.type("Your age", "31")
+  tab.click("Next: Family")
+  tab.click("Go on anyway")
+  tab.click("Go on anyway")
+  expect tab.is_visible("How is everyone related?")
+}
