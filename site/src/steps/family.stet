@@ -25,7 +25,7 @@ pub view FamilyStep() {
         <KinToApplicant person={person} applicant={applicant}/>
         <Partner person={person} applicant={applicant}/>
       </div>
-      if person.age < independent_age { <Parents child={person}/> }
+      <Parents child={person}/>
       if ties.needs_caregiver(state.answers, person) { <Caregiver child={person}/> }
       for misfit in doubts if misfit.person.id == person.id key misfit.other.id {
         <Doubt misfit={misfit}/>
@@ -86,10 +86,13 @@ fn set_partner(person: Id, answer: Id?) {
   })
 }
 
+// A parent who has been named stays in view after an age is corrected, so that it can be undone.
 view Parents(child: Person) {
   offered = candidates(:parent, child)
 
-  if offered.is_empty() { return }
+  is_answered = offered.any(parent => ties.is_parent(state.answers, parent, child))
+
+  if offered.is_empty() or (child.age >= independent_age and not is_answered) { return }
 
   <Question asks="Is anyone else here {state.name_of(child)}’s parent or stepparent?">
     for parent in offered {

@@ -52,6 +52,14 @@ test "an answer that the ages rule out can be cleared, even if its question is n
   expect not tab.is_visible("Clear this answer")
 }
 
+test "parents aren't asked for at 22, but one named earlier can be taken back" {
+  var draft = apart([("Ann", 40), ("Bo", 50), ("Cy", 22)])
+  draft.relate(1, :parent, 2)
+  tab = open_with(draft, :family)
+  choose(tab, "Cy", "Bo")
+  expect tab.count(in_card("Cy", "fieldset")) == 0
+}
+
 test "nothing is asked about a child who counts at another home" {
   var draft = apart([("Ann", 40), ("Cy", 5)])
   draft.update(1, child => child.nights = nights(2))
