@@ -25,7 +25,8 @@ view Progress(current: Step) {
   <nav class="progress" aria-label="Steps">
     <ol>
       for step in Step.all {
-        is_done = state.open_questions.all(gap => step.is_before(gap.step))
+        is_done =
+          step.is_before(current) and state.open_questions.all(gap => step.is_before(gap.step))
         <li class.done={is_done}>
           <a
             href="?step={step.name}"

@@ -10,6 +10,15 @@ h3 { margin: 1.5rem 0 .25rem; font: 700 1.15rem var(--font-heading) }
 dt { color: var(--muted-foreground); font-size: .8rem }
 dd { margin: 0; font-weight: 600 }
 
+.sheet :global(:is(div:has(> table), table, thead, tbody, tr, th, td)) { min-width: 0; background: none }
+.members :global(td:last-child) { flex-basis: 100% }
+
+@media (width >= 44rem), print {
+  .sheet :global(td) { padding-block: .45rem }
+  .members :global(td:last-child) { width: 45% }
+  .members :global(td:nth-child(2)) { white-space: nowrap }
+}
+
 .sum { display: flex; align-items: baseline; justify-content: space-between; max-width: none; margin: 0; padding-top: .6rem; border-top: 2px solid var(--foreground) }
 .sum strong { font-size: 1.15rem }
 .oath { margin: 1.5rem 0 0; color: var(--muted-foreground) }

@@ -45,14 +45,14 @@ fn column(field: Str, label: Str, numeric: Bool = false) -> Column {
   data_table.column(field, label, sortable: false, numeric: numeric, cell_class: "wrap")
 }
 
-data MemberRow { id: Int, name: Text, age: Int, relationship: Text, reason: Text }
+data MemberRow { id: Int, name: Text, age: Text, relationship: Text, reason: Text }
 MemberRow is fields.Fields
 
 view Members(members: [Member]) {
   live rows = members.map(it => MemberRow {
     id: it.id,
     name: it.name,
-    age: it.age,
+    age: "{it.age}",
     relationship: it.relationship,
     reason: it.reason,
   })
@@ -63,7 +63,7 @@ view Members(members: [Member]) {
   ]
   live table = data_table.table(@rows, row => "{row.id}", @columns, query: every_row)
 
-  <data_table.Table table={@table} label="Members"/>
+  <data_table.Table table={@table} label="Members" class="members"/>
 }
 
 data IncomeRow { id: Int, name: Text, source: Text, paid: Text, monthly: Text }

@@ -9,6 +9,7 @@ pub const seat_width = 66
 const eaves = 78
 const wall = 6
 const headroom = 30
+const first_tabletop = headroom + 58
 const row_height = 100
 const seats_in_row = 5
 
@@ -62,7 +63,7 @@ fn Plan.add_room(edit self, group: Group, x: Int, width: Int) -> Int {
   for people in group.people.chunks(seats_in_row) {
     row = Row {
       x: x + (width - people.size * seat_width) / 2,
-      y: @ground + headroom + rows.size * row_height + 58,
+      y: @ground + first_tabletop + rows.size * row_height,
       width: people.size * seat_width,
     }
 
@@ -74,7 +75,12 @@ fn Plan.add_room(edit self, group: Group, x: Int, width: Int) -> Int {
     rows.push(row)
   }
 
-  height = headroom + max(rows.size, 1) * row_height
+  // An empty house still has a table waiting.
+  if rows.is_empty() {
+    rows.push(Row { x: x + width / 3, y: @ground + first_tabletop, width: width / 3 })
+  }
+
+  height = headroom + rows.size * row_height
   @rooms.push(Room { standing: group.standing, x, y: @ground, width, height, rows })
   height
 }

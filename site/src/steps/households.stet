@@ -32,7 +32,9 @@ view OwnHousehold() {
       <p>"This is who goes on the application."</p>
     </hgroup>
     <ul>
-      <Finding person={applicant} says="{state.name_of(applicant)} is applying."/>
+      <Findings person={applicant}>
+        <Finding says="{state.name_of(applicant)} is applying."/>
+      </Findings>
       <WhyTogether people={state.household}/>
     </ul>
   </section>
@@ -48,9 +50,11 @@ view SeparateHousehold(people: [Person]) {
         "They don’t buy food with anyone in your household, and no family rule ties them to it. They can apply for themselves."
       </p>
     </hgroup>
-    for sentence in why_apart(state.answers, people, state.household) {
-      <p class="apart">{sentence}</p>
-    }
+    <div>
+      for sentence in why_apart(state.answers, people, state.household) {
+        <p class="apart">{sentence}</p>
+      }
+    </div>
     if people.size > 1 { <ul><WhyTogether people={people}/></ul> }
   </section>
 }
@@ -61,34 +65,36 @@ view Visitors(people: [Person]) {
       <h2>"Counted at another home"</h2>
       <p>"A child belongs to just one household, so their other home can apply for them."</p>
     </hgroup>
-    <ul><WhereChildrenCount people={people}/></ul>
+    <ul>
+      for child in people { <Findings person={child}/> }
+    </ul>
   </section>
 }
 
 view WhyTogether(people: [Person]) {
   for reason in why_together(state.answers, people) key reason.person.id {
-    <Finding
-      person={reason.person}
-      says={reason.sentence(state.people)}
-      rule={rule_behind(reason.tie)}
-    />
-  }
-  <WhereChildrenCount people={people}/>
-}
-
-view WhereChildrenCount(people: [Person]) {
-  for person in people {
-    sentence = nights_sentence(person, state.people) else continue
-    <Finding person={person} says={sentence} rule={:nights}/>
+    <Findings person={reason.person}>
+      <Finding says={reason.sentence(state.people)} rule={rule_behind(reason.tie)}/>
+    </Findings>
   }
 }
 
-view Finding(person: Person, says: Str, rule: Rule? = none) {
+// One row for a person, which ends with what their nights decide if they have another home.
+view Findings(person: Person, children: view()) {
   <li>
     <Portrait person={person} everyone={state.answers.people}/>
-    <div>
-      <p>{says}</p>
-      if rule is some(applied) { <RuleBadge rule={applied}/> }
+    <div class="findings">
+      children()
+      if nights_sentence(person, state.people) is some(sentence) {
+        <Finding says={sentence} rule={:nights}/>
+      }
     </div>
   </li>
+}
+
+view Finding(says: Str, rule: Rule? = none) {
+  <div class="finding">
+    <p>{says}</p>
+    if rule is some(applied) { <RuleBadge rule={applied}/> }
+  </div>
 }

@@ -17,13 +17,13 @@ test "each grouping is explained, with the rule behind it" {
     "Luis and Dana are a couple.",
     "Nia is under 22 and lives with a parent, Dana. That counts even though they buy food separately.",
     "Leo is under 22 and lives with a parent, Dana.",
-    "Ruth buys food with Dana.",
     "Leo sleeps here 10 of 14 nights, which is more than half, and so counts here.",
+    "Ruth buys food with Dana.",
     "Priya and Marcus are a couple.",
     "Sofia sleeps here 4 of 14 nights, which is less than half, and so counts at another home.",
   ]
   expect tab.texts(in_card("Your household", ".badge"))
-    == ["Rule 2: Couples", "Rule 3: Parents", "Rule 3: Parents", "Rule 5: Food", "Rule 1: Nights"]
+    == ["Rule 2: Couples", "Rule 3: Parents", "Rule 3: Parents", "Rule 1: Nights", "Rule 5: Food"]
   expect tab.texts(css(".apart")) == [
     "Marcus is Dana’s brother or sister, which isn’t enough by itself.",
     "Priya is Dana’s friend or housemate, which isn’t enough by itself.",

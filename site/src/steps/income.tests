@@ -44,6 +44,7 @@ test "an income isn't saved without an amount and an interval" {
   tab.click("Save income")
   expect tab.texts(css("dialog .danger"))
     == ["Enter an amount such as 850 or 1,250.50.", "Choose how often it’s paid."]
+  expect tab.is_focused(amount_field)
   tab.type(amount_field, "12.50")
   tab.click("Save income")
   expect tab.texts(css("dialog .danger")) == ["Choose how often it’s paid."]

@@ -1,5 +1,6 @@
 .income-form { width: min(46rem, 100vw - 1.5rem); max-width: none }
 form { max-width: none; gap: 1rem }
+h2 { margin: 0; font: 700 1.4rem var(--font-heading) }
 form p { margin: 0 }
 form :global(.choices) { display: grid; grid-template-columns: repeat(auto-fit, minmax(12rem, 1fr)) }
 small { display: block; color: var(--muted-foreground) }

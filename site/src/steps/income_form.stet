@@ -27,6 +27,7 @@ pub view IncomeForm(name: Str, edited: read Income?, on.save: Income, on.close) 
 
   fn submit() {
     @has_tried = true
+    if @amount is none { Window.focus("amount") }
     if @amount is some(amount) and @interval is some(interval) {
       on.save(Income { id: @id, source: @source, payer: unicode.trim(@payer), amount, interval })
     }
@@ -51,7 +52,7 @@ pub view IncomeForm(name: Str, edited: read Income?, on.save: Income, on.close) 
         } else {
           "Dollars in one payment, before taxes"
         }
-        <input inputmode="decimal" autocomplete="off" value={edit @typed}/>
+        <input id="amount" inputmode="decimal" autocomplete="off" value={edit @typed}/>
       </label>
       if @has_tried and @amount is none {
         <p class="danger" role="alert">"Enter an amount such as 850 or 1,250.50."</p>
