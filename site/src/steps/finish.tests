@@ -61,6 +61,15 @@ test "someone's income waits in the draft, and is on the sheets only while they 
   expect tab.stored(:local, "draft")?.contains("Northside") == true
 }
 
+test "the printout has the sheets, and none of the names that the screen shows beside them" {
+  set_time_limit(120s)
+  tab = open_with(example.draft(), :application)
+  expect tab.screen().contains("Marcus")
+  tab.set_printing(true)
+  expect tab.is_visible("Household of 5") and tab.is_visible("6 things to bring")
+  for name in ["Marcus", "Priya", "Sofia"] { expect not tab.screen().contains(name) }
+}
+
 test "printing needs an address" {
   tab = open_with(example.draft(), :application)
   tab.type("Home address", " ")
