@@ -21,10 +21,15 @@ pub data Application {
 
 pub fn Application.monthly_income(self) -> Usd { monthly_total(@incomes) }
 
-pub fn monthly_total(lines: [IncomeLine]) -> Usd { lines.sum(line => line.income.monthly()) }
+pub fn monthly_total(lines: [IncomeLine]) -> Usd {
+  claim result == lines.sum(line => pay.per_month(line.income.amount, line.income.interval))
+
+  lines.sum(line => line.income.monthly())
+}
 
 // There's no application until every earlier step has its answers.
 pub fn prepare(draft: Draft) -> Application? {
+  claim (result is none) == gaps(draft).any(gap => gap.step != :application)
   claim if result is some(application) { is_only_about(application, own_household(draft)) }
   claim if result is some(application) { leaves_out_nothing(application, own_household(draft)) }
 

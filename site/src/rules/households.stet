@@ -138,6 +138,16 @@ pub proof fn tied_people_are_together(draft: Draft, a: Person, b: Person) {
   claim if households(draft) returns groups { are_together(groups, a, b) }
 }
 
+// Whatever else is answered, a child who lives here is never parted from a parent who does.
+pub proof fn no_child_is_parted_from_a_parent(draft: Draft, child: Person, parent: Person) {
+  require draft.people.has(child) and child.lives_here() and child.age < 18
+  require draft.people.has(parent) and parent.lives_here()
+  require draft.kin(parent.id, child.id) == :parent
+  claim if households(draft) returns groups { are_together(groups, child, parent) }
+
+  tied_people_are_together(draft, child, parent)
+}
+
 // Nobody is put in a household needlessly: any grouping that obeys the rules has them together too.
 pub proof fn only_ties_join_people(draft: Draft, a: Person, b: Person, other: Labels) {
   require are_together(households(draft), a, b) and obeys_ties(draft, other)
