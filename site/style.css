@@ -32,5 +32,6 @@
 .footnote :is(ul, p) { margin: .4rem 0 0 }
 
 @media print {
+  :root { color-scheme: light }
   .masthead, .screen-only { display: none }
 }
