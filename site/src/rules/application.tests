@@ -47,6 +47,12 @@ test "a student's wages stay in the draft, and school is proved instead" {
   expect prepared(draft).documents[2..].map(it => it.title) == ["Proof that Cy is in school"]
 }
 
+test "an outsider who shares a member's first name changes nothing" {
+  var draft = example.draft()
+  draft.update(8, priya => priya.name = "Dana Shah")
+  expect prepared(draft) == prepared(example.draft())
+}
+
 // Gives an answer to each question that a generated draft has left open.
 fn completed(take draft: Draft) -> Draft {
   draft.update(0, applicant => applicant.age = max(applicant.age, 18))

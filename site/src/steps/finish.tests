@@ -76,7 +76,8 @@ test "printing needs an address" {
   tab.click("Print or save as PDF")
   expect tab.is_visible("Enter your address before you print.") and tab.is_focused("Home address")
   tab.type("Home address", "1 Elm Road")
-  expect tab.texts(css(".facts dd"))[1] == "1 Elm Road"
+  tab.type("Phone (optional)", "")
+  expect tab.texts(css(".facts dd")) == ["Dana Okafor", "1 Elm Road", "Not given"]
 }
 
 test "a very large household is on the sheet in full" {

@@ -62,6 +62,21 @@ test "editing an income keeps its interval, and the next form starts blank" {
   expect tab.value(amount_field) == "" and not tab.is_checked("Every two weeks")
 }
 
+test "an income's kind and payer decide what's asked, and which proof to bring" {
+  tab = open_with(example.draft(), :income)
+  tab.click("Add income for Dana")
+  tab.type("Kind of income", "Self-employment")
+  tab.type("Who pays it (optional)", " Dog walking ")
+  tab.type("Dollars each time, after business costs", "300")
+  tab.click("Every three months")
+  tab.click("Save income")
+  expect total(tab) == "$4,490.00"
+  tab.click("Next: Application")
+  expect tab.texts(css(".proofs strong"))[3] == "Self-employment (Dog walking) for Dana Okafor"
+  expect tab.texts(css(".proofs li small"))[3]
+    == "Last year’s tax return, or three months of records."
+}
+
 test "removing someone's only income asks about them again, and can be undone" {
   tab = open_with(example.draft(), :income)
   tab.click("Remove Pension")
