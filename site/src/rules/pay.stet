@@ -85,15 +85,19 @@ fn every_so_many_months(months: Int) -> List<Int> {
   List.filled_by(12, month => if (month + 1) % months == 0 { 1 } else { 0 })
 }
 
-// Reads an amount as it's printed on a pay stub, such as "$1,250.50". A comma that doesn't mark
-// thousands is refused, so that "12,50" is never taken for $1,250.
+// Reads an amount as it's printed on a pay stub, such as "$1,250.50". Many countries swap the comma
+// and the point, so "12,50" is refused and not taken for $1,250, and "1.250" isn't taken for $1.25.
 pub fn read_amount(typed: Str) -> Amount? {
   number = (typed.trim().strip_prefix("$") else typed).trim()
-  groups = number.cut('.').0.split(',').list()
-  has_stray_comma = groups[1..].any(group => group.size != 3) or number.cut('.').1?.has(',') == true
-  if has_stray_comma or not number.bytes.all(byte => byte is '0'..='9' | ',' | '.') { return none }
-  Amount.of(try Usd.read(number.replace(",", "")))
+  (whole, after_point) = number.cut('.')
+  cents = after_point else ""
+  digits = whole.replace(",", "")
+  if not is_digits(digits) or not is_digits(cents) or cents.size > 2 { return none }
+  if whole.has(',') and whole != (try digits.to_int()).with_commas() { return none }
+  Amount.of(try Usd.read("{digits}.{cents}"))
 }
+
+fn is_digits(text: Str) -> Bool { text.bytes.all(byte => byte.is_digit()) }
 
 pub fn dollars(amount: Usd) -> Text {
   "${(amount.units / 100).with_commas()}.{(amount.units % 100).zero_pad(2)}"

@@ -31,6 +31,40 @@ test "an amount is read as it's printed on a pay stub" {
     is none
 }
 
+test "a comma that doesn't mark thousands is refused" {
+  expect read_amount(each("0,500", ",500", "1234,567", "01,500", "500,", "1,,500")) is none
+}
+
+test "a point that may mark thousands is refused" {
+  expect read_amount(each("1.250", "2.000")) is none
+}
+
+// Reads digits, commas and points one at a time, with nothing shared with read_amount.
+fn model_cents(text: Str) -> Int? {
+  point = text.find('.') else text.size
+  var cents = 0, scale = 100
+  for at, byte in text.bytes {
+    if text.has(',') and at < point and (point - at) % 4 == 0 {
+      if byte != ',' or text[0] is '0' | ',' { return none }
+    } else if at != point {
+      cents = cents * 10 + (try byte.to_digit(10))
+      if at > point { scale /= 10 }
+    }
+  }
+
+  if 1 <= cents * scale <= 999_999_999 { cents * scale } else { none }
+}
+
+test "every short text of digits, commas and points is read as a slow model reads it" {
+  var texts: List<Text> = [""]
+  for _ in 0..8 {
+    texts = texts.flat_map(text => ["0", "7", ",", "."].map(next => "{text}{next}"))
+    for text in texts {
+      expect (text, read_amount(text)?.units) == (text, model_cents(text))
+    }
+  }
+}
+
 test "an amount reads back as it's shown" (amount: Amount) {
   expect read_amount(dollars(amount)) == amount
 }
