@@ -6,7 +6,7 @@ import ./rules/households { own_household }
 import ./rules/person { Id, Person }
 import ./rules/reasons { short_name }
 
-live saved = storage.slot("draft", Draft {})
+live saved = storage.slot("draft", Draft())
 
 pub live answers = @saved.value
 pub live is_unreadable = @saved.is_unreadable
@@ -24,7 +24,7 @@ pub fn update(id: Id, make_change: pure fn(edit Person)) {
 
 // The slot keeps copies of a draft that it couldn't read in full. They're as private as the draft.
 pub fn erase() {
-  @saved.set(Draft {})
+  @saved.set(Draft())
   _ = Storage.set(:local, "draft.unread", none)
   _ = Storage.set(:local, "draft.replaced", none)
 }

@@ -1,3 +1,4 @@
+import ./draft { shuffled }
 import ./example
 import ./gaps { misfits }
 import ./samples { Answer, Stage, generated, home, nights }
@@ -29,7 +30,7 @@ test "the example's proofs follow its answers" {
 }
 
 test "there's no application while a question is open" {
-  expect prepare(Draft {}) is none
+  expect prepare(Draft()) is none
   expect prepare(home([("Ann", 30)])) is none
 }
 
@@ -75,6 +76,7 @@ fn completed(take draft: Draft) -> Draft {
 test "the application reads the same as if nobody else had been entered" (
   stages: [Stage; 6],
   answers: List<Answer>,
+  seed: u32,
 ) {
   draft = completed(generated(stages, answers))
   var without_others = copy draft
@@ -82,6 +84,5 @@ test "the application reads the same as if nobody else had been entered" (
     if not own_household(draft).has(person) { without_others.remove(person.id) }
   }
 
-  without_others.people.reverse()
-  expect prepared(without_others) == prepared(draft)
+  expect prepared(shuffled(without_others, seed)) == prepared(draft)
 }

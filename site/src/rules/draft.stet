@@ -3,16 +3,40 @@ import json { Json }
 import ./kin { Kin }
 import ./person { Id, Person }
 
-pub data Draft {
-  people: List<Person> = [],
-  applicant_id: Id? = none,
+pub type Draft {
+  pub readonly people: List<Person> = [],
+  pub readonly applicant_id: Id? = none,
   // The entry for (a, b) says what a is to b. Each relationship is kept from both sides.
-  relationships: Map<(Id, Id), Kin> = Map(),
-  address: Text = "",
-  phone: Text = "",
+  pub readonly relationships: Map<(Id, Id), Kin> = Map(),
+  pub address: Text = "",
+  pub phone: Text = "",
 }
+  // Nobody is listed twice.
+  // allow(slow-guard): a home has few people.
+  claim have_distinct_ids(@people)
+  // A relationship joins two different people, and agrees from both sides.
+  claim every pair, kin in @relationships {
+    pair.0 != pair.1 and @relationships.get((pair.1, pair.0)) == kin.reversed()
+  }
+  // Nobody has two partners.
+  // allow(slow-guard): a home has few couples.
+  claim every pair, kin in @relationships {
+    if kin == :partner {
+      every other, other_kin in @relationships {
+        if other_kin == :partner and other.0 == pair.0 { other.1 == pair.1 }
+      }
+    }
+  }
 
 pub Draft is Json
+
+pub spec fn have_distinct_ids(people: [Person]) -> Bool {
+  every later in 0..people.size {
+    every earlier in 0..later { people[later].id != people[earlier].id }
+  }
+}
+
+pub fn Draft.new() -> Draft { Draft {} }
 
 pub fn Draft.find(self, id: Id) -> Person? { @people.first_where(person => person.id == id) }
 
@@ -38,10 +62,14 @@ pub fn Draft.add(edit self, person: Person) {
   @people.push(person)
 }
 
-// Does nothing if the person has gone, as when another tab has removed them.
+// Does nothing if the person has gone, as when another tab has removed them. An id can't be
+// changed.
 pub fn Draft.update(edit self, id: Id, change: fn(edit Person)) {
   for edit person in @people {
-    if person.id == id { change(edit person) }
+    if person.id == id {
+      change(edit person)
+      person.id = id
+    }
   }
 }
 

@@ -1,4 +1,12 @@
-import ./samples { home }
+import random
+import ./samples { Answer, Stage, generated, home }
+
+// The same answers, with the people in another order.
+pub fn shuffled(take draft: Draft, seed: u32) -> Draft {
+  var rng = random.new(seed)
+  rng.shuffle(edit draft.people)
+  draft
+}
 
 test "the applicant is shown first, and then the oldest" {
   draft = home([("Ann", 30), ("Cy", 5), ("Dot", 70), ("Bo", 5)])
@@ -41,6 +49,32 @@ test "leaving a basket leaves the others in it" {
   expect draft.people.filter_map(person => person.basket) == [1, 0, 0]
 }
 
-test "a draft reads back as it was saved" (draft: Draft) {
+test "adding someone twice, or changing an id, lists nobody twice" {
+  var draft = home([("Ann", 30), ("Bo", 30)])
+  draft.add(Person { id: 1, name: "Bo again", age: 30 })
+  draft.update(1, bo => bo.id = 0)
+  expect draft == home([("Ann", 30), ("Bo", 30)])
+}
+
+test "a saved draft that contradicts itself isn't read" {
+  var draft = home([("Ann", 50), ("Bo", 50), ("Cy", 20), ("Dot", 50)])
+  draft.relate(1, :partner, 0)
+  draft.relate(2, :child, 0)
+  draft.relate(3, :sibling, 0)
+  saved = json.encode(draft)
+  expect json.try_decode<Draft>(saved) == draft
+  expect json.try_decode<Draft>(saved.replace(`"id":3`, `"id":1`)) is none
+  expect json.try_decode<Draft>(saved.replace(`"parent"`, `"child"`)) is none
+  expect json.try_decode<Draft>(saved.replace(`"sibling"`, `"partner"`)) is none
+}
+
+test "a draft reads back as it was saved" (people: List<Person>, address: Text, phone: Text) {
+  var draft = Draft { address, phone }
+  for person in people { draft.add(person) }
+  expect json.try_decode<Draft>(json.encode(draft)) == draft
+}
+
+test "a draft with relationships reads back too" (stages: [Stage; 6], answers: List<Answer>) {
+  draft = generated(stages, answers)
   expect json.try_decode<Draft>(json.encode(draft)) == draft
 }

@@ -15,7 +15,8 @@ const priya = 8
 const school_nights = fortnight_of([0, 1, 2, 3, 6, 7, 8, 9, 10, 13])
 
 pub fn draft() -> Draft {
-  var home = Draft { address: "48 Alder Street, Millbrook", phone: "555-0142" }
+  var home = Draft()
+  (home.address, home.phone) = ("48 Alder Street, Millbrook", "555-0142")
   home.add(Person { id: dana, name: "Dana Okafor", age: 41, basket: 0 })
   home.add(Person { id: luis, name: "Luis Ortega", age: 43, basket: 0 })
   home.add(Person { id: ruth, name: "Ruth Okafor", age: 68, basket: 0 })

@@ -1,17 +1,20 @@
 import ./example
 import ./samples { home, nights }
 
-fn asked(draft: Draft) -> List<Text> {
-  gaps(Draft { ..draft, address: "1 Elm Road" }).map(gap => gap.question)
+fn asked(take draft: Draft) -> List<Text> {
+  draft.address = "1 Elm Road"
+  gaps(draft).map(gap => gap.question)
 }
 
 test "the example has every answer, and needs its address" {
-  expect gaps(example.draft()).is_empty()
-  expect gaps(Draft { ..example.draft(), address: " " }).map(gap => gap.step) == [:application]
+  var draft = example.draft()
+  expect gaps(draft).is_empty()
+  draft.address = " "
+  expect gaps(draft).map(gap => gap.step) == [:application]
 }
 
 test "an adult has to apply" {
-  expect asked(Draft {}) == ["Who is applying?"]
+  expect asked(Draft()) == ["Who is applying?"]
   expect asked(home([("Ann", 17)])) == ["Are you 18 or older?"]
 }
 

@@ -1,11 +1,11 @@
-import random
+import ./draft { shuffled }
 import ./samples { Answer, Stage, generated, home, nights }
 
 fn grouped(draft: Draft) -> List<Text> {
   households(draft).map(household => household.map(person => person.name).join(" "))
 }
 
-test "an empty draft has no households" { expect households(Draft {}).is_empty() }
+test "an empty draft has no households" { expect households(Draft()).is_empty() }
 
 test "partners are one household even if they shop apart, and siblings aren't" {
   var draft = home([("Ann", 40), ("Bo", 39), ("Cy", 38)])
@@ -89,7 +89,5 @@ test "households are listed in the same order, however people were entered" (
   seed: u32,
 ) {
   draft = generated(stages, answers)
-  var shuffled = copy draft, rng = random.new(seed)
-  rng.shuffle(edit shuffled.people)
-  expect households(shuffled) == households(draft)
+  expect households(shuffled(draft, seed)) == households(draft)
 }

@@ -38,6 +38,12 @@ pub Person is Json
 pub fn Person.is_adult(self) -> Bool { @age >= adult_age }
 
 pub fn Person.nights_here(self) -> Int? {
+  claim if @nights is some(marked) {
+    result == marked.count(it => it == true)
+  } else {
+    result is none
+  }
+
   nights = try @nights
   nights.count(is_here => is_here)
 }
@@ -46,7 +52,7 @@ pub fn Person.splits_nights_evenly(self) -> Bool { @nights_here() == nights_in_f
 
 // A child is taken to live here until the answers say otherwise.
 pub fn Person.lives_here(self) -> Bool {
-  claim if @age >= 18 { result }
+  claim if @age >= 18 or @nights is none { result }
   claim if @age < 18 and @nights_here() is some(nights) {
     result == (nights >= 8 or (nights == 7 and @is_registered_here != false))
   }

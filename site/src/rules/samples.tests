@@ -12,7 +12,7 @@ pub fn nights(count: Int) -> Fortnight {
 
 // A draft whose people have the ids 0, 1, 2 and so on. The first of them is applying.
 pub fn home(people: [(Str, Age)]) -> Draft {
-  var draft = Draft {}
+  var draft = Draft()
   for id, (name, age) in people { draft.add(Person { id, name, age }) }
   draft
 }
@@ -42,7 +42,7 @@ pub type Answer =
   | earns(Who, Income)
 
 pub fn generated(stages: [Stage; 6], answers: [Answer]) -> Draft {
-  var draft = Draft {}
+  var draft = Draft()
   for id, stage in stages { draft.add(Person { id, name: "Person{id}", age: stage.age }) }
   for answer in answers {
     match answer {

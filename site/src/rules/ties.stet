@@ -5,6 +5,31 @@ import ./person { Person, independent_age }
 // What one person is to another. Where several ties hold, the first of these is the one given.
 pub type Tie = partner | child | parent | in_their_care | caregiver | shares_food
 
+// Rules 2 to 5 as README.md words them. This shares no helper or age limit with the code below.
+pub spec fn rule_holds(kind: Tie, draft: Draft, person: Person, other: Person) -> Bool {
+  kin = draft.relationships.get((person.id, other.id))
+  person.lives_here() and other.lives_here() and match kind {
+    :partner => kin == :partner
+    :child => kin == :child and person.age < 22
+    :parent => kin == :parent and other.age < 22
+    :in_their_care => is_in_care_of(draft, person, other)
+    :caregiver => is_in_care_of(draft, other, person)
+    :shares_food => person.age >= 18
+      and other.age >= 18
+      and person.basket is some(basket)
+      and other.basket == basket
+  }
+}
+
+spec fn is_in_care_of(draft: Draft, child: Person, adult: Person) -> Bool {
+  child.age < 18
+    and adult.age >= 18
+    and child.caregiver == adult.id
+    and every person in draft.people {
+      if person.lives_here() { draft.relationships.get((person.id, child.id)) != :parent }
+    }
+}
+
 pub fn is_parent(draft: Draft, parent: Person, child: Person) -> Bool {
   draft.kin(parent.id, child.id) == :parent
 }
@@ -31,6 +56,11 @@ pub fn share_food(a: Person, b: Person) -> Bool {
 
 // What ties `person` directly to `other`, if anything does.
 pub fn tie(draft: Draft, person: Person, other: Person) -> Tie? {
+  claim if result is some(found) { rule_holds(found, draft, person, other) }
+  claim every kind: Tie {
+    if rule_holds(kind, draft, person, other) { result is some(found) and Int(found) <= Int(kind) }
+  }
+
   if not person.lives_here() or not other.lives_here() { return none }
   if are_partners(draft, person, other) { return :partner }
   if person.age < independent_age and is_parent(draft, other, person) { return :child }
