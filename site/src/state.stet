@@ -1,9 +1,10 @@
 // The draft is the page's only lasting state. Everything else is worked out from it.
 import storage
+import ./rules/changes { Change }
 import ./rules/draft { Draft }
 import ./rules/gaps
 import ./rules/households { own_household }
-import ./rules/person { Id, Person }
+import ./rules/person { Answer, Id, Person }
 import ./rules/reasons { short_name }
 
 live saved = storage.slot("draft", Draft())
@@ -16,11 +17,9 @@ pub live open_questions = gaps.gaps(@answers)
 
 pub fn name_of(someone: Person) -> Text { short_name(someone, @answers.people) }
 
-pub fn change(make_change: pure fn(edit Draft)) { @saved.change(make_change) }
+pub fn change(made: Change) { @saved.change(it => changes.apply(edit it, made)) }
 
-pub fn update(id: Id, make_change: pure fn(edit Person)) {
-  @saved.change(it => it.update(id, make_change))
-}
+pub fn answer(id: Id, given: Answer) { change(:answer(id, given)) }
 
 // The slot keeps copies of a draft that it couldn't read in full. They're as private as the draft.
 pub fn erase() {

@@ -43,7 +43,7 @@ view WaysIn() {
 }
 
 fn open_example() {
-  state.change(draft => if draft.people.is_empty() { draft = example.draft() })
+  state.change(:open_example)
   router.push("?step=households")
 }
 

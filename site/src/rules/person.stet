@@ -9,6 +9,7 @@ pub const nights_in_fortnight = 14
 
 pub type Id = Int
 pub type Age = Int where 0 <= it <= 125
+pub type Night = Int where 0 <= it < nights_in_fortnight
 
 // Whether a child sleeps here on each night of a usual two weeks, starting on a Monday.
 pub type Fortnight = [Bool; nights_in_fortnight]
@@ -78,6 +79,36 @@ pub fn Person.is_earner(self) -> Bool {
   claim result == (@age >= 18 or (@age >= 16 and @is_in_school == false))
 
   @is_adult() or (@is_asked_about_school() and @is_in_school == false)
+}
+
+// A new answer to one of the questions about a person.
+pub type Answer =
+  | name_and_age(Text, Age)
+  | nights(Fortnight)
+  | night(Night, Bool)
+  | registered_here(Bool)
+  | caregiver(Id)
+  | in_school(Bool)
+  | no_income(Bool)
+  | income(Income)
+  | income_removed(Int)
+
+pub fn Person.record(edit self, answer: Answer) {
+  match answer {
+    :name_and_age(name, age) => (@name, @age) = (name, age)
+    :nights(nights) => @nights = nights
+    :night(night, is_here) => {
+      var nights = @nights else [false; nights_in_fortnight]
+      nights[night] = is_here
+      @nights = nights
+    }
+    :registered_here(is_here) => @is_registered_here = is_here
+    :caregiver(adult) => @caregiver = adult
+    :in_school(is_in_school) => @is_in_school = is_in_school
+    :no_income(has_none) => @has_no_income = has_none
+    :income(income) => @save_income(income)
+    :income_removed(id) => @incomes.retain(income => income.id != id)
+  }
 }
 
 // Adds an income, or replaces the one that has its id.

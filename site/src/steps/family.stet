@@ -48,9 +48,9 @@ view KinToApplicant(person: Person, applicant: Person) {
 }
 
 fn set_kin(person: Id, answer: Kin?, other: Id) {
-  state.change(draft => match answer {
-    some(kin) => draft.relate(person, kin, other)
-    none => draft.unrelate(person, other)
+  state.change(match answer {
+    some(kin) => :relate(person, kin, other)
+    none => :unrelate(person, other)
   })
 }
 
@@ -80,9 +80,9 @@ view Partner(person: Person, applicant: Person) {
 }
 
 fn set_partner(person: Id, answer: Id?) {
-  state.change(draft => match answer {
-    some(partner) => draft.relate(person, :partner, partner)
-    none => draft.make_single(person)
+  state.change(match answer {
+    some(partner) => :relate(person, :partner, partner)
+    none => :make_single(person)
   })
 }
 
@@ -114,7 +114,7 @@ view Caregiver(child: Person) {
         type="radio"
         name="caregiver-{child.id}"
         checked={child.caregiver == adult.id}
-        on.change={state.update(child.id, it => it.caregiver = adult.id)}
+        on.change={state.answer(child.id, :caregiver(adult.id))}
       >
         if state.answers.is_applicant(adult) { "I do" } else { "{state.name_of(adult)} does" }
       </Choice>

@@ -38,7 +38,7 @@ view Contact() {
           id="address"
           autocomplete="street-address"
           value={state.answers.address}
-          on.input={state.change(draft => draft.address = copy value)}
+          on.input={state.change(:address(value))}
         />
       </label>
       <label>
@@ -47,7 +47,7 @@ view Contact() {
           type="tel"
           autocomplete="tel"
           value={state.answers.phone}
-          on.input={state.change(draft => draft.phone = copy value)}
+          on.input={state.change(:phone(value))}
         />
       </label>
     </div>

@@ -30,7 +30,7 @@ view School(teen: Person) {
   <YesOrNo
     asks="Is {state.name_of(teen)} in school?"
     answer={teen.is_in_school}
-    on.answer={state.update(teen.id, it => it.is_in_school = value)}
+    on.answer={state.answer(teen.id, :in_school(value))}
   />
   if teen.is_in_school == true {
     <Note>"Then nothing that {state.name_of(teen)} earns is counted."</Note>
@@ -55,7 +55,7 @@ view Incomes(earner: Person) {
       <Choice
         type="checkbox"
         checked={earner.has_no_income}
-        on.change={state.update(earner.id, it => it.has_no_income = checked)}
+        on.change={state.answer(earner.id, :no_income(checked))}
       >
         "{@name} has no income"
       </Choice>
@@ -75,12 +75,12 @@ view Incomes(earner: Person) {
   }
 }
 
-fn save(earner: Id, income: Income) { state.update(earner, it => it.save_income(income)) }
+fn save(earner: Id, income: Income) { state.answer(earner, :income(income)) }
 
 action remove(earner: Id, income: Income) {
   overlap if running
 
-  state.update(earner, it => it.incomes.retain(other => other.id != income.id))
+  state.answer(earner, :income_removed(income.id))
   if await toasts.show_with_button("Removed: {income.title()}", "Undo") { save(earner, income) }
 }
 

@@ -29,7 +29,7 @@ view Baskets(adult: Person) {
         type="radio"
         name="basket-{adult.id}"
         checked={share_food(adult, basket[0])}
-        on.change={state.change(draft => draft.shop_with(adult.id, basket[0].id))}
+        on.change={state.change(:shop_with(adult.id, basket[0].id))}
       >
         "With {and_list(basket.map(person => you_or_name(person)))}"
       </Choice>
@@ -38,7 +38,7 @@ view Baskets(adult: Person) {
       type="radio"
       name="basket-{adult.id}"
       checked={adult.basket is not none and not rest.any(other => share_food(adult, other))}
-      on.change={state.change(draft => draft.shop_alone(adult.id))}
+      on.change={state.change(:shop_alone(adult.id))}
     >
       "On their own"
     </Choice>

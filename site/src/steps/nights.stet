@@ -42,7 +42,7 @@ view Routines(child: Person) {
       <button
         class="routine"
         aria-pressed={child.nights == nights}
-        on.click={state.update(child.id, it => it.nights = nights)}
+        on.click={state.answer(child.id, :nights(nights))}
       >
         {routine.label}
       </button>
@@ -59,20 +59,12 @@ view Calendar(child: Person) {
         class="plain"
         aria-label="{day}, week {night / 7 + 1}"
         aria-pressed={is_here}
-        on.click={mark(child, night, not is_here)}
+        on.click={state.answer(child.id, :night(night, not is_here))}
       >
         <Icon name={icons.moon}/>{day.first_bytes(3)}
       </button>
     }
   </div>
-}
-
-fn mark(child: Person, night: Int, is_here: Bool) {
-  state.update(child.id, it => {
-    var nights = it.nights else fortnight_of([])
-    nights[night] = is_here
-    it.nights = nights
-  })
 }
 
 view Outcome(child: Person) {
@@ -83,7 +75,7 @@ view Outcome(child: Person) {
     <YesOrNo
       asks="That’s exactly half. Does {name}’s school or doctor have this as their main address?"
       answer={child.is_registered_here}
-      on.answer={state.update(child.id, it => it.is_registered_here = value)}
+      on.answer={state.answer(child.id, :registered_here(value))}
     />
     if child.is_registered_here is none { return }
   }

@@ -29,7 +29,7 @@ pub view PeopleStep() {
 
 fn add(name: Str, age: Age) {
   added = Person { id: state.new_id(), name, age }
-  state.change(draft => draft.add(added))
+  state.change(:add(added))
   Window.focus("new-name")
 }
 
@@ -38,7 +38,7 @@ view Row(person: Person) {
   live is_you = state.answers.is_applicant(person)
 
   fn save(name: Str, age: Age) {
-    state.update(copy person.id, it => (it.name, it.age) = (name, age))
+    state.answer(person.id, :name_and_age(name, age))
     @is_editing = false
   }
 
@@ -76,7 +76,7 @@ action remove(person: Person) {
     accept: "Remove",
     is_destructive: true,
   ) {
-    state.change(draft => draft.remove(person.id))
+    state.change(:remove(person.id))
   }
 }
 
