@@ -10,9 +10,10 @@ test "everyone has one seat, in their own group's room" (
   stages: [Stage; 6],
   answers: List<Answer>,
 ) {
-  shown = groups.groups(generated(stages, answers))
+  draft = generated(stages, answers)
+  shown = groups.groups(draft)
   plan = lay_out(shown)
-  expect plan.seats.map(seat => seat.person.id) == [0, 1, 2, 3, 4, 5]
+  expect plan.seats.map(seat => seat.person.id) == draft.people.map(person => person.id).sorted()
   for at, room in plan.rooms {
     seated = plan.seats.filter(seat => is_inside(seat, room)).map(seat => seat.person.id)
     expect seated == shown[at].people.map(person => person.id).sorted()

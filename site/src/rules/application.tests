@@ -58,10 +58,10 @@ test "an outsider who shares a member's first name changes nothing" {
 fn completed(take draft: Draft) -> Draft {
   draft.update(0, applicant => applicant.age = max(applicant.age, 18))
   for misfit in misfits(draft) { draft.unrelate(misfit.person.id, misfit.other.id) }
-  for id in 0..6 {
+  for id in draft.people.map(person => person.id) {
     if draft.kin(id, 0) is none { draft.relate(id, :housemate, 0) }
-    if draft.people[id].basket is none { draft.shop_alone(id) }
-    has_adult = draft.people.any(it => it.is_adult() and draft.people[id].caregiver == it.id)
+    if draft.find(id)?.basket is none { draft.shop_alone(id) }
+    has_adult = draft.people.any(it => it.is_adult() and draft.find(id)?.caregiver == it.id)
     draft.update(id, person => {
       if not has_adult { person.caregiver = 0 }
       person.nights = person.nights else nights(14)

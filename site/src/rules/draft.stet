@@ -40,6 +40,8 @@ pub fn Draft.new() -> Draft { Draft {} }
 
 pub fn Draft.find(self, id: Id) -> Person? { @people.first_where(person => person.id == id) }
 
+pub fn Draft.has(self, id: Id) -> Bool { @people.any(person => person.id == id) }
+
 pub fn Draft.applicant(self) -> Person? { @find(try @applicant_id) }
 
 pub fn Draft.is_applicant(self, person: Person) -> Bool { @applicant_id == person.id }
@@ -57,7 +59,7 @@ pub fn Draft.in_order(self) -> List<Person> {
 
 // The first person to be added is the applicant. Adding someone twice does nothing.
 pub fn Draft.add(edit self, person: Person) {
-  if @find(person.id) is not none { return }
+  if @has(person.id) { return }
   if @applicant() is none { @applicant_id = person.id }
   @people.push(person)
 }
@@ -85,7 +87,7 @@ pub fn Draft.remove(edit self, id: Id) {
 
 // Records that `person` is `other`'s kin. A new partner takes the place of an earlier one.
 pub fn Draft.relate(edit self, person: Id, kin: Kin, other: Id) {
-  if person == other { return }
+  if person == other or not @has(person) or not @has(other) { return }
   if kin == :partner {
     @make_single(person)
     @make_single(other)
@@ -111,16 +113,20 @@ pub fn Draft.shop_alone(edit self, id: Id) {
 
 // Moves a person to `other`'s basket, which answers the question for `other` too.
 pub fn Draft.shop_with(edit self, id: Id, other: Id) {
+  if not @has(id) { return }
   if @find(other)?.basket is none { @shop_alone(other) }
   basket = @find(other)?.basket else return
   @move_to_basket(id, basket)
 }
 
 // Someone who's left alone by the move is asked again, since they never said that they shop alone.
+// A child is no company: they only have a basket from before their age was corrected.
 fn Draft.move_to_basket(edit self, id: Id, basket: Int) {
   left = @find(id)?.basket
   @update(id, person => person.basket = basket)
-  if left != basket and @people.filter(person => person.basket == left) is [stranded] {
-    @update(stranded.id, person => person.basket = none)
+  if left != basket and @people.count(person => person.basket == left and person.is_adult()) < 2 {
+    for edit person in @people {
+      if person.basket == left { person.basket = none }
+    }
   }
 }

@@ -49,6 +49,27 @@ test "leaving a basket leaves the others in it" {
   expect draft.people.filter_map(person => person.basket) == [1, 0, 0]
 }
 
+test "an adult who's left in a basket with only a child is asked again" {
+  var draft = home([("Ann", 30), ("Bo", 30), ("Cy", 30), ("Dot", 18)])
+  draft.shop_with(2, 1)
+  draft.shop_with(3, 1)
+  draft.update(3, dot => dot.age = 17)
+  draft.shop_with(2, 0)
+  expect draft.people.filter(it => it.basket is none).map(it => it.name) == ["Bo", "Dot"]
+}
+
+test "an answer about someone whom another tab has removed changes nothing" {
+  var draft = home([("Ann", 30), ("Bo", 30), ("Cy", 30)])
+  draft.relate(1, :partner, 0)
+  draft.remove(2)
+  before = copy draft
+  draft.relate(2, :partner, 0)
+  draft.relate(1, :partner, 2)
+  draft.shop_with(2, 1)
+  draft.shop_with(1, 2)
+  expect draft == before
+}
+
 test "adding someone twice, or changing an id, lists nobody twice" {
   var draft = home([("Ann", 30), ("Bo", 30)])
   draft.add(Person { id: 1, name: "Bo again", age: 30 })

@@ -67,17 +67,17 @@ test "households match a slow model" (stages: [Stage; 6], answers: List<Answer>)
   people = draft.people
   var joined =
     people.map(a => people.map(b => model_joins(draft, a, b) or model_joins(draft, b, a)))
-  for via in 0..6 {
-    for a in 0..6 {
-      for b in 0..6 {
+  for via in 0..people.size {
+    for a in 0..people.size {
+      for b in 0..people.size {
         joined[a][b] = joined[a][b] or (joined[a][via] and joined[via][b])
       }
     }
   }
 
   found = households(draft)
-  for a in 0..6 {
-    for b in 0..6 {
+  for a in 0..people.size {
+    for b in 0..people.size {
       expect found.any(group => group.has(people[a]) and group.has(people[b])) == joined[a][b]
     }
   }

@@ -1,3 +1,4 @@
+import ./changes { Change, apply }
 import ./draft { Draft }
 import ./kin { Kin }
 import ./pay { Income }
@@ -40,25 +41,50 @@ pub type Answer =
   | stays(Who, NightCount, Bool)
   | studies(Who, Bool)
   | earns(Who, Income)
+  | unrelated(Who, Who)
+  | single(Who)
+  | earns_nothing(Who, Bool)
+  | loses_income(Who)
+  | aged(Who, Stage)
+  | leaves(Who)
+  | arrives(Stage)
 
+// The answers go in as the page's do. Ages are corrected and people come and go between them, so
+// some go stale, and some name a person who has gone.
 pub fn generated(stages: [Stage; 6], answers: [Answer]) -> Draft {
   var draft = Draft()
-  for id, stage in stages { draft.add(Person { id, name: "Person{id}", age: stage.age }) }
+  for id, stage in stages { draft.add(newcomer(id, stage)) }
   for answer in answers {
-    match answer {
-      :related(a, kin, b) => draft.relate(a, kin, b)
-      :parent(a, b) => draft.relate(a, :parent, b)
-      :cared_for(a, b) => draft.update(a, person => person.caregiver = b)
-      :shops_with(a, b) => draft.shop_with(a, b)
-      :shops_alone(a) => draft.shop_alone(a)
-      :stays(a, count, is_registered) => draft.update(a, person => {
-        person.nights = nights(count)
-        person.is_registered_here = is_registered
-      })
-      :studies(a, is_in_school) => draft.update(a, person => person.is_in_school = is_in_school)
-      :earns(a, income) => draft.update(a, person => person.save_income(income))
-    }
+    for change in changes_for(answer, draft) { apply(edit draft, change) }
   }
 
   draft
+}
+
+fn newcomer(id: Int, stage: Stage) -> Person { Person { id, name: "Person{id}", age: stage.age } }
+
+fn changes_for(answer: Answer, draft: Draft) -> List<Change> {
+  match answer {
+    :related(a, kin, b) => [:relate(a, kin, b)]
+    :parent(a, b) => [:relate(a, :parent, b)]
+    :cared_for(a, b) => [:answer(a, :caregiver(b))]
+    :shops_with(a, b) => [:shop_with(a, b)]
+    :shops_alone(a) => [:shop_alone(a)]
+    :stays(a, count, is_registered) => [
+      :answer(a, :nights(nights(count))),
+      :answer(a, :registered_here(is_registered)),
+    ]
+    :studies(a, is_in_school) => [:answer(a, :in_school(is_in_school))]
+    :earns(a, income) => [:answer(a, :income(income))]
+    :unrelated(a, b) => [:unrelate(a, b)]
+    :single(a) => [:make_single(a)]
+    :earns_nothing(a, has_none) => [:answer(a, :no_income(has_none))]
+    :loses_income(a) => [:answer(a, :income_removed(draft.find(a)?.incomes.first()?.id else 0))]
+    :aged(a, stage) => [:answer(a, :name_and_age("Person{a}", stage.age))]
+    :leaves(a) => [:remove(a)]
+    :arrives(stage) => {
+      id = [1, 2, 3, 4, 5].first_where(it => draft.find(it) is none) else return []
+      [:add(newcomer(id, stage))]
+    }
+  }
 }
