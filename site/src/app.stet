@@ -14,6 +14,11 @@ import ./steps/nights { NightsStep }
 import ./steps/people { PeopleStep }
 import ./welcome { Welcome }
 
+// No screen saves anything but a Change, or erases a person or the draft without asking.
+claim never uses Storage.set except [state.change, state.erase]
+claim before state.change(made) { made is not :remove(_) or dialog.confirm returned true }
+claim before state.erase() { dialog.confirm returned true }
+
 // The step is in the query string, so that Back works and any static host can serve the page.
 view Page(step: Step?) at "/" {
   <Masthead/>

@@ -3,7 +3,7 @@
 import ./draft { Draft }
 import ./example
 import ./kin { Kin }
-import ./person { Answer, Id, Person }
+import ./person { Answer, Id, Person, differs_only_by }
 
 pub type Change =
   | add(Person)
@@ -19,6 +19,35 @@ pub type Change =
   | open_example
 
 pub fn apply(edit draft: Draft, change: Change) {
+  // A change touches only the answer that it's about. So whoever stops counting because of it keeps
+  // all of theirs.
+  claim every was in (old draft).people {
+    change == :remove(was.id) or any now in draft.people { keeps_answers(was, now, change) }
+  }
+
+  claim every was in (old draft).people {
+    every now in draft.people {
+      if now.id == was.id {
+        now.basket == was.basket or may_change_basket(change, was, now, old draft)
+      }
+    }
+  }
+
+  claim every a: Id {
+    every b: Id {
+      draft.kin(a, b) == (old draft).kin(a, b) or may_change_kin(change, a, b, old draft)
+    }
+  }
+
+  claim if not (old draft).people.is_empty() {
+    (change is :address(_) or draft.address == (old draft).address)
+      and (change is :phone(_) or draft.phone == (old draft).phone)
+  }
+
+  claim if (old draft).applicant() is some(applicant) {
+    draft.applicant_id == applicant.id and draft.has(applicant.id)
+  }
+
   match change {
     :add(person) => draft.add(person)
     :remove(id) => draft.remove(id)
@@ -31,5 +60,38 @@ pub fn apply(edit draft: Draft, change: Change) {
     :address(address) => draft.address = address
     :phone(phone) => draft.phone = phone
     :open_example => if draft.people.is_empty() { draft = example.draft() }
+  }
+}
+
+spec fn keeps_answers(was: Person, now: Person, change: Change) -> Bool {
+  match change {
+    :answer(id, answer) if id == was.id => differs_only_by(answer, was, now)
+    :remove(id) if was.caregiver == id => now == Person { ..was, caregiver: now.caregiver }
+    else => now == Person { ..was, basket: now.basket }
+  }
+}
+
+// A move answers for the person who is joined, if they hadn't answered. It may also leave someone
+// behind, who is then asked again.
+spec fn may_change_basket(change: Change, was: Person, now: Person, before: Draft) -> Bool {
+  match change {
+    :shop_with(_, other) if other == was.id and was.basket is none => true
+    :shop_alone(id) | :shop_with(id, _) =>
+      id == was.id or (now.basket is none and before.find(id)?.basket == was.basket)
+    else => false
+  }
+}
+
+spec fn may_change_kin(change: Change, a: Id, b: Id, before: Draft) -> Bool {
+  were_partners = before.kin(a, b) == :partner
+  match change {
+    :relate(id, _, other) | :unrelate(id, other)
+      if (id, other) == (a, b) or (id, other) == (b, a) => true
+    :relate(id, :partner, other) =>
+      were_partners and (id == a or id == b or other == a or other == b)
+    :make_single(id) => were_partners and (id == a or id == b)
+    :remove(id) => id == a or id == b
+    :open_example => before.people.is_empty()
+    else => false
   }
 }

@@ -77,6 +77,11 @@ pub fn Draft.update(edit self, id: Id, change: fn(edit Person)) {
 
 // Removes a person, and every answer that names them. The applicant can't be removed.
 pub fn Draft.remove(edit self, id: Id) {
+  claim if @applicant_id != id {
+    (every person in @people { person.id != id and person.caregiver != id })
+      and every other: Id { @kin(id, other) is none }
+  }
+
   if @applicant_id == id { return }
   @people.retain(person => person.id != id)
   @relationships.retain((pair, _) => pair.0 != id and pair.1 != id)
@@ -87,6 +92,12 @@ pub fn Draft.remove(edit self, id: Id) {
 
 // Records that `person` is `other`'s kin. A new partner takes the place of an earlier one.
 pub fn Draft.relate(edit self, person: Id, kin: Kin, other: Id) {
+  claim if person != other and @has(person) and @has(other) {
+    @kin(person, other) == kin
+  } else {
+    identical(self, old self)
+  }
+
   if person == other or not @has(person) or not @has(other) { return }
   if kin == :partner {
     @make_single(person)
@@ -98,6 +109,8 @@ pub fn Draft.relate(edit self, person: Id, kin: Kin, other: Id) {
 }
 
 pub fn Draft.unrelate(edit self, person: Id, other: Id) {
+  claim @kin(person, other) is none
+
   @relationships.retain((pair, _) => pair != (person, other) and pair != (other, person))
 }
 
@@ -106,6 +119,14 @@ pub fn Draft.make_single(edit self, id: Id) {
 }
 
 pub fn Draft.shop_alone(edit self, id: Id) {
+  claim moves_only(id, old self, self)
+  claim every mover in @people {
+    if mover.id == id {
+      mover.basket is not none
+        and every other in @people { other.id == id or other.basket != mover.basket }
+    }
+  }
+
   var unused = 0
   while @people.any(person => person.basket == unused) { unused += 1 }
   @move_to_basket(id, unused)
@@ -113,6 +134,10 @@ pub fn Draft.shop_alone(edit self, id: Id) {
 
 // Moves a person to `other`'s basket, which answers the question for `other` too.
 pub fn Draft.shop_with(edit self, id: Id, other: Id) {
+  claim if @find(id) is some(mover) and @find(other) is some(joined) {
+    mover.basket is not none and mover.basket == joined.basket
+  }
+
   if not @has(id) { return }
   if @find(other)?.basket is none { @shop_alone(other) }
   basket = @find(other)?.basket else return
@@ -122,6 +147,11 @@ pub fn Draft.shop_with(edit self, id: Id, other: Id) {
 // Someone who's left alone by the move is asked again, since they never said that they shop alone.
 // A child is no company: they only have a basket from before their age was corrected.
 fn Draft.move_to_basket(edit self, id: Id, basket: Int) {
+  claim moves_only(id, old self, self)
+  claim every at, was in old @people {
+    if was.id == id or was.basket == basket { @people[at].basket == basket }
+  }
+
   left = @find(id)?.basket
   @update(id, person => person.basket = basket)
   if left != basket and @people.count(person => person.basket == left and person.is_adult()) < 2 {
@@ -129,4 +159,19 @@ fn Draft.move_to_basket(edit self, id: Id, basket: Int) {
       if person.basket == left { person.basket = none }
     }
   }
+}
+
+// Only baskets differ: the mover's, and those of any who were left behind and are asked again.
+pub spec fn moves_only(mover: Id, before: Draft, after: Draft) -> Bool {
+  (after.applicant_id, after.address, after.phone)
+      == (before.applicant_id, before.address, before.phone)
+    and identical(after.relationships, before.relationships)
+    and after.people.size == before.people.size
+    and every at, was in before.people {
+      now = after.people[at]
+      now == Person { ..was, basket: now.basket }
+        and (now.basket == was.basket
+          or was.id == mover
+          or (now.basket is none and before.find(mover)?.basket == was.basket))
+    }
 }

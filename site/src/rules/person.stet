@@ -93,7 +93,34 @@ pub type Answer =
   | income(Income)
   | income_removed(Int)
 
+// `now` has this answer, and every other one that `was` has.
+pub spec fn differs_only_by(answer: Answer, was: Person, now: Person) -> Bool {
+  match answer {
+    :name_and_age(name, age) => now == Person { ..was, name, age }
+    :nights(nights) => now == Person { ..was, nights }
+    :night(night, is_here) => now.nights is some(nights)
+      and now == Person { ..was, nights }
+      and every at in 0..14 {
+        nights[at] == if at == night { is_here } else { was.nights is some(before) and before[at] }
+      }
+    :registered_here(is_here) => now == Person { ..was, is_registered_here: is_here }
+    :caregiver(caregiver) => now == Person { ..was, caregiver }
+    :in_school(is_in_school) => now == Person { ..was, is_in_school }
+    :no_income(has_no_income) => now == Person { ..was, has_no_income }
+    :income(income) => now == Person { ..was, incomes: now.incomes, has_no_income: false }
+      and now.incomes.has(income)
+      and now.incomes.count(it => it.id == income.id)
+        == max(1, was.incomes.count(it => it.id == income.id))
+      and now.incomes.filter(it => it.id != income.id)
+        == was.incomes.filter(it => it.id != income.id)
+    :income_removed(id) => now == Person { ..was, incomes: now.incomes }
+      and now.incomes == was.incomes.filter(it => it.id != id)
+  }
+}
+
 pub fn Person.record(edit self, answer: Answer) {
+  claim differs_only_by(answer, old self, self)
+
   match answer {
     :name_and_age(name, age) => (@name, @age) = (name, age)
     :nights(nights) => @nights = nights

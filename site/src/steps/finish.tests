@@ -61,6 +61,43 @@ test "someone's income waits in the draft, and is on the sheets only while they 
   expect tab.stored(:local, "draft")?.contains("Northside") == true
 }
 
+test "a child's answers outlast a spell at another home, and a reload" {
+  var draft = example.draft()
+  draft.update(5, leo => {
+    (leo.age, leo.is_in_school) = (17, false)
+    leo.save_income(Income { id: 9, source: :job, payer: "Kiosk", amount: 30, interval: :weekly })
+  })
+
+  tab = open_with(draft, :application)
+  before = sheets(tab)
+  expect before.contains("Kiosk")
+  tab.click("Nights")
+  choose(tab, "Leo Okafor", "Weekends")
+  tab.reload()
+  tab.click("Application")
+  expect tab.is_visible("Household of 4")
+  expect not sheets(tab).contains("Leo") and not sheets(tab).contains("Kiosk")
+  tab.click("Nights")
+  choose(tab, "Leo Okafor", "School nights")
+  tab.click("Application")
+  expect sheets(tab) == before
+}
+
+test "a grown child's answers outlast an age that was mistyped" {
+  tab = open_with(example.draft(), :application)
+  before = sheets(tab)
+  for (age, heading) in [("29", "Household of 4"), ("19", "Household of 5")] {
+    tab.click("People")
+    tab.click("Edit Nia Okafor")
+    tab.type(css(".roster input[inputmode]"), age)
+    tab.click("Save")
+    tab.click("Application")
+    expect tab.is_visible(heading)
+  }
+
+  expect sheets(tab) == before
+}
+
 test "the printout has the sheets, and none of the names that the screen shows beside them" {
   set_time_limit(120s)
   tab = open_with(example.draft(), :application)
