@@ -53,8 +53,26 @@ pub fn Draft.kin(self, person: Id, other: Id) -> Kin? { @relationships.get((pers
 // order, so that none of them depends on the order of entry.
 pub fn Draft.in_order(self) -> List<Person> {
   claim is_permutation(result, @people)
+  claim is_in_order(result, @applicant_id)
 
   @people.sorted_by(person => (not @is_applicant(person), -person.age, person.name[..], person.id))
+}
+
+pub spec fn is_in_order(people: [Person], applicant: Id?) -> Bool {
+  opaque
+
+  claim if result { have_distinct_ids(people) }
+
+  every later in 0..people.size {
+    every earlier in 0..later { comes_before(people[earlier], people[later], applicant) }
+  }
+}
+
+pub spec fn comes_before(a: Person, b: Person, applicant: Id?) -> Bool {
+  if a.id == b.id { return false }
+  if a.id == applicant or b.id == applicant { return b.id != applicant }
+  if a.age != b.age { return a.age > b.age }
+  if a.name != b.name { a.name < b.name } else { a.id < b.id }
 }
 
 // The first person to be added is the applicant. Adding someone twice does nothing.

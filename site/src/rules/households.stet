@@ -1,7 +1,7 @@
 // Sorts the people who live here into households.
-import ./draft { Draft }
+import ./draft { Draft, have_distinct_ids, is_in_order }
 import ./grouping { Labels, Link, label_groups }
-import ./person { Person }
+import ./person { Id, Person }
 import ./ties { are_tied }
 
 pub type Household = List<Person>
@@ -39,6 +39,11 @@ pub fn households(draft: Draft) -> List<Household> {
 
   claim are_separate(result)
 
+  // Nobody is in their household twice.
+  claim every household in result {
+    have_distinct_ids(household) and is_in_order(household, draft.applicant_id)
+  }
+
   // A household has only residents, and is never empty.
   claim every household in result {
     household.size > 0
@@ -58,6 +63,7 @@ pub fn households(draft: Draft) -> List<Household> {
 
 // The household that's applying. It's empty until there's an applicant.
 pub fn own_household(draft: Draft) -> Household {
+  claim have_distinct_ids(result) and is_in_order(result, draft.applicant_id)
   claim every person in result { draft.people.has(person) and person.lives_here() }
   claim if draft.applicant() is some(applicant) {
     every person: Person {
@@ -78,10 +84,12 @@ fn split_by_label(people: [Person], labels: Labels) -> List<Household> {
 
   claim are_separate(result)
   claim every group in result { is_whole_group(group, people, labels) }
+  claim every group in result { keeps_order(group, people) }
 
   var groups = List<Household>()
   for person in people {
     invariant every group in groups { is_whole_group(group, people, labels) }
+    invariant every group in groups { keeps_order(group, people) }
 
     if groups.any(group => group.has(person)) { continue }
     groups.push(labeled_like(person, people, labels))
@@ -97,9 +105,17 @@ spec fn is_whole_group(group: [Person], people: [Person], labels: Labels) -> Boo
   }
 }
 
+spec fn keeps_order(group: [Person], people: [Person]) -> Bool {
+  every applicant: Id? {
+    if is_in_order(people, applicant) { is_in_order(group, applicant) }
+  }
+}
+
 fn labeled_like(person: Person, people: [Person], labels: Labels) -> Household {
   proved require people.has(person)
-  claim result.has(person) and is_whole_group(result, people, labels)
+  claim result.has(person)
+    and is_whole_group(result, people, labels)
+    and keeps_order(result, people)
 
   people.filter(other => labels.get(other.id) == labels.get(person.id))
 }
