@@ -1,7 +1,7 @@
 // The application is the part of the draft that's handed in.
 import ./documents { Document }
 import ./draft { Draft }
-import ./gaps { gaps }
+import ./gaps { gaps, is_finished }
 import ./households { own_household }
 import ./pay { Income, Usd }
 import ./person { Age, Id, Person }
@@ -29,6 +29,7 @@ pub fn monthly_total(lines: [IncomeLine]) -> Usd {
 
 // There's no application until every earlier step has its answers.
 pub fn prepare(draft: Draft) -> Application? {
+  claim (result is not none) == is_finished(draft)
   claim (result is none) == gaps(draft).any(gap => gap.step != :application)
   claim if result is some(application) { is_only_about(application, own_household(draft)) }
   claim if result is some(application) { leaves_out_nothing(application, own_household(draft)) }

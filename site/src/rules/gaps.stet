@@ -23,8 +23,59 @@ pub data Gap { step: Step, question: Text }
 // A relationship that the two people's ages rule out.
 pub data Misfit { person: Person, kin: Kin, other: Person }
 
+// An adult is applying, and every answer that decides the households has been given.
+pub spec fn is_settled(draft: Draft) -> Bool {
+  draft.applicant() is some(applicant)
+    and applicant.age >= 18
+    and ages_fit(draft)
+    and every person in draft.people { is_placed(draft, person, applicant) }
+}
+
+pub spec fn is_placed(draft: Draft, person: Person, applicant: Person) -> Bool {
+  if person.age < 18
+      and (person.nights is none
+        or (person.nights_here() == 7 and person.is_registered_here is none)) {
+    return false
+  }
+
+  if not person.lives_here() or person.id == applicant.id { return true }
+  if draft.kin(person.id, applicant.id) is none { return false }
+  if person.age >= 18 { return person.basket is not none }
+  any other in draft.people {
+    (other.lives_here() and draft.kin(other.id, person.id) == :parent)
+      or (other.age >= 18 and person.caregiver == other.id)
+  }
+}
+
+pub spec fn ages_fit(draft: Draft) -> Bool {
+  every a in draft.people {
+    every b in draft.people {
+      if a.lives_here() and b.lives_here() { pair_fits(draft, a, b) }
+    }
+  }
+}
+
+pub spec fn pair_fits(draft: Draft, a: Person, b: Person) -> Bool {
+  if draft.kin(a.id, b.id) is some(kin) { kin.fits_ages(a, b) } else { true }
+}
+
+// It's known whether this person's income counts, and if it does, they've listed it or said that
+// they have none.
+pub spec fn has_told_income(person: Person) -> Bool {
+  if 16 <= person.age <= 17 and person.is_in_school is none { return false }
+  not person.is_earner() or person.incomes.size > 0 or person.has_no_income
+}
+
+pub spec fn is_finished(draft: Draft) -> Bool {
+  is_settled(draft) and every member in own_household(draft) { has_told_income(member) }
+}
+
 // Income isn't asked about until it's known who is in the household.
 pub fn gaps(draft: Draft) -> List<Gap> {
+  claim result.any(gap => gap.step.is_before(:households)) == not is_settled(draft)
+  claim result.any(gap => gap.step != :application) == not is_finished(draft)
+  claim if result.any(gap => gap.step == :income) { is_settled(draft) }
+
   var found = grouping_gaps(draft)
   if found.is_empty() {
     found = own_household(draft).filter_map(member => income_gap(draft, member))
@@ -38,6 +89,9 @@ pub fn gaps(draft: Draft) -> List<Gap> {
 }
 
 fn grouping_gaps(draft: Draft) -> List<Gap> {
+  claim result.is_empty() == is_settled(draft)
+  claim every gap in result { gap.step.is_before(:households) }
+
   applicant = draft.applicant() else return [Gap { step: :people, question: "Who is applying?" }]
   if not applicant.is_adult() {
     return [Gap { step: :people, question: "Are you {adult_age} or older?" }]
@@ -50,6 +104,9 @@ fn grouping_gaps(draft: Draft) -> List<Gap> {
 
 // What has to be known about a person before they can be placed in a household.
 pub fn gaps_about(draft: Draft, person: Person, applicant: Person) -> List<Gap> {
+  claim result.is_empty() == is_placed(draft, person, applicant)
+  claim every gap in result { gap.step.is_before(:households) }
+
   name = short_name(person, draft.people)
   var found = List<Gap>()
   if nights_question(person, name) is some(question) { found.push(Gap { step: :nights, question }) }
@@ -82,6 +139,12 @@ fn nights_question(person: Person, name: Str) -> Text? {
 }
 
 fn income_gap(draft: Draft, member: Person) -> Gap? {
+  claim if result is some(gap) {
+    gap.step == :income and not has_told_income(member)
+  } else {
+    has_told_income(member)
+  }
+
   name = short_name(member, draft.people)
   if member.is_asked_about_school() and member.is_in_school is none {
     return Gap { step: :income, question: "Is {name} in school?" }
@@ -95,16 +158,39 @@ fn income_gap(draft: Draft, member: Person) -> Gap? {
 }
 
 pub fn misfits(draft: Draft) -> List<Misfit> {
-  residents = draft.in_order().filter(person => person.lives_here())
+  claim result.is_empty() == ages_fit(draft)
+
+  misfits_among(draft, draft.in_order().filter(person => person.lives_here()))
+}
+
+fn misfits_among(draft: Draft, people: [Person]) -> List<Misfit> {
+  claim result.is_empty() == all_fit(draft, people)
+
   var found = List<Misfit>()
-  for at, person in residents {
-    for other in residents[..at] {
-      kin = draft.kin(person.id, other.id) else continue
-      if not kin.fits_ages(person, other) { found.push(Misfit { person, kin, other }) }
-    }
+  for at, person in people {
+    invariant found.is_empty() == all_fit(draft, people[..at])
+
+    found.append(misfits_with(draft, person, people[..at]))
   }
 
   found
+}
+
+spec fn all_fit(draft: Draft, people: [Person]) -> Bool {
+  every a in people {
+    every b in people { pair_fits(draft, a, b) }
+  }
+}
+
+fn misfits_with(draft: Draft, person: Person, others: [Person]) -> List<Misfit> {
+  claim result.is_empty() == every other in others {
+    pair_fits(draft, person, other) and pair_fits(draft, other, person)
+  }
+
+  others.filter_map(other => {
+    kin = try draft.kin(person.id, other.id)
+    if kin.fits_ages(person, other) { none } else { Misfit { person, kin, other } }
+  })
 }
 
 pub fn Misfit.question(self, draft: Draft) -> Text {

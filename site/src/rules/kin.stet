@@ -36,6 +36,13 @@ claim every kin: Kin { kin.reversed().reversed() == kin }
 // Whether the ages allow `person` to be `other`'s kin. This catches an answer that's given the
 // wrong way round, which would put people in the wrong household.
 pub fn Kin.fits_ages(self, person: Person, other: Person) -> Bool {
+  claim result == match self {
+    :partner => person.age >= 16 and other.age >= 16
+    :parent | :grandparent => person.age >= max(12, other.age + 1)
+    :child | :grandchild => other.age >= max(12, person.age + 1)
+    else => true
+  }
+
   match self {
     :partner => min(person.age, other.age) >= youngest_partner
     :parent | :grandparent => could_be_parent(person, other)
