@@ -2,7 +2,8 @@
 import ./pay { Income, Interval }
 import ./person { Id, Person, nights_in_fortnight }
 
-pub data Document { person_id: Id, title: Text, hint: Text }
+pub type Subject = identity | address | nights | school | income(Income)
+pub data Document { person_id: Id, subject: Subject, title: Text, hint: Text }
 
 pub fn to_bring(applicant: Person, household: [Person]) -> List<Document> {
   proved require household.has(applicant)
@@ -10,45 +11,83 @@ pub fn to_bring(applicant: Person, household: [Person]) -> List<Document> {
     any member in household { member.id == document.person_id }
   }
 
-  var documents: List<Document> = [
-    about(applicant, "Photo ID for {applicant.name}", "A driver’s license, ID card or passport."),
-    about(applicant, "Proof of your address", "A lease, a utility bill or an official letter."),
-  ]
+  claim are_the_proofs(result, applicant, household)
 
+  var documents: List<Document> = [about(applicant, :identity), about(applicant, :address)]
   for member in household { documents.append(for_member(member)) }
   documents
 }
 
+// The list has each proof that's needed, once, and no other.
+pub spec fn are_the_proofs(documents: [Document], applicant: Person, household: [Person]) -> Bool {
+  documents.map(document => (document.person_id, document.subject))
+    == [(applicant.id, Subject.identity), (applicant.id, Subject.address)]
+      + household.flat_map(needed_from)
+}
+
+spec fn needed_from(member: Person) -> [(Id, Subject)] {
+  has_another_home = member.age < 18 and member.nights_here() != 14
+  is_student = 16 <= member.age <= 17 and member.is_in_school == true
+  (if has_another_home { [(member.id, Subject.nights)] } else { [] })
+    + (if is_student { [(member.id, Subject.school)] } else { [] })
+    + (if member.is_earner() {
+      member.incomes.map(income => (member.id, Subject.income(income)))
+    } else {
+      []
+    })
+}
+
 fn for_member(member: Person) -> List<Document> {
   claim every document in result { document.person_id == member.id }
+  claim result.map(document => (document.person_id, document.subject)) == needed_from(member)
 
   var documents = List<Document>()
-  if for_nights(member) is some(document) { documents.push(document) }
+
+  // Only a child who has another home needs proof that this is the one that counts.
+  if not member.is_adult() and member.nights_here() != nights_in_fortnight {
+    documents.push(about(member, :nights))
+  }
+
   if member.is_asked_about_school() and member.is_in_school == true {
-    documents.push(
-      about(member, "Proof that {member.name} is in school", "A student card or a report card.")
-    )
+    documents.push(about(member, :school))
   }
 
   if member.is_earner() {
-    for income in member.incomes {
-      documents.push(about(member, "{income.title()} for {member.name}", income_hint(income)))
-    }
+    for income in member.incomes { documents.push(about(member, :income(income))) }
   }
 
   documents
 }
 
-// Only a child who has another home needs proof that this is the one that counts.
-fn for_nights(child: Person) -> Document? {
-  if child.is_adult() or child.nights_here() == nights_in_fortnight { return none }
-  hint = if child.splits_nights_evenly() {
-    "A letter from the school or doctor that shows this address."
-  } else {
-    "A custody order, a written agreement or a calendar of nights."
+fn about(person: Person, subject: Subject) -> Document {
+  Document {
+    person_id: person.id,
+    subject,
+    title: title_of(subject, person.name),
+    hint: hint_for(subject, person),
   }
+}
 
-  about(child, "Proof that {child.name} lives here", hint)
+fn title_of(subject: Subject, name: Str) -> Text {
+  match subject {
+    :identity => "Photo ID for {name}"
+    :address => "Proof of your address"
+    :nights => "Proof that {name} lives here"
+    :school => "Proof that {name} is in school"
+    :income(income) => "{income.title()} for {name}"
+  }
+}
+
+fn hint_for(subject: Subject, person: Person) -> Text {
+  match subject {
+    :identity => "A driver’s license, ID card or passport."
+    :address => "A lease, a utility bill or an official letter."
+    :nights if person.splits_nights_evenly() =>
+      "A letter from the school or doctor that shows this address."
+    :nights => "A custody order, a written agreement or a calendar of nights."
+    :school => "A student card or a report card."
+    :income(income) => income_hint(income)
+  }
 }
 
 fn income_hint(income: Income) -> Text {
@@ -67,8 +106,4 @@ table pay_stubs(interval: Interval) -> Str {
   :every_two_weeks                  => "The last 3 pay stubs."
   :twice_a_month                    => "The last 2 pay stubs."
   :monthly or :quarterly or :yearly => "The latest pay stub."
-}
-
-fn about(person: Person, title: Str, hint: Str) -> Document {
-  Document { person_id: person.id, title, hint }
 }
