@@ -10,12 +10,16 @@ pub spec fn keeps_together(labels: Labels, links: [Link]) -> Bool {
   every link in links { labels.get(link.a) == labels.get(link.b) }
 }
 
-// Each id is labeled with one that every way of keeping the links together has to put it with. So
+pub spec fn no_link_crosses(side: SpecSet<Id>, links: [Link]) -> Bool {
+  every link in links { side.has(link.a) == side.has(link.b) }
+}
+
+// However the ids are put on two sides with no link between them, each is on its label's side. So
 // nobody is in a group without a chain of links to the rest of it.
 pub spec fn joins_only_linked(labels: Labels, links: [Link]) -> Bool {
-  every other: Labels {
-    if keeps_together(other, links) {
-      every id, label in labels { other.get(id) == other.get(label) }
+  every side: SpecSet<Id> {
+    if no_link_crosses(side, links) {
+      every id, label in labels { side.has(id) == side.has(label) }
     }
   }
 }

@@ -29,6 +29,14 @@ spec fn obeys_ties(draft: Draft, labels: Labels) -> Bool {
   }
 }
 
+spec fn no_tie_crosses(side: SpecSet<Id>, draft: Draft) -> Bool {
+  every a in draft.people {
+    every b in draft.people {
+      if are_tied(draft, a, b) { side.has(a.id) == side.has(b.id) }
+    }
+  }
+}
+
 pub fn households(draft: Draft) -> List<Household> {
   // Each resident belongs to exactly one household.
   claim every person in draft.people {
@@ -122,10 +130,10 @@ fn labeled_like(person: Person, people: [Person], labels: Labels) -> Household {
 
 fn labels_of(draft: Draft) -> Labels {
   claim obeys_ties(draft, result)
-  claim every other: Labels {
-    if obeys_ties(draft, other) {
+  claim every side: SpecSet<Id> {
+    if no_tie_crosses(side, draft) {
       every person in draft.people {
-        result.get(person.id) is some(label) and other.get(person.id) == other.get(label)
+        result.get(person.id) is some(label) and side.has(person.id) == side.has(label)
       }
     }
   }
@@ -136,6 +144,10 @@ fn labels_of(draft: Draft) -> Labels {
 fn links(draft: Draft) -> List<Link> {
   claim every labels: Labels {
     grouping.keeps_together(labels, result) == obeys_ties(draft, labels)
+  }
+
+  claim every side: SpecSet<Id> {
+    if no_tie_crosses(side, draft) { grouping.no_link_crosses(side, result) }
   }
 
   draft.people.flat_map(a => draft.people
@@ -157,10 +169,43 @@ pub proof fn no_child_is_parted_from_a_parent(draft: Draft, child: Person, paren
   claim if households(draft) returns groups { are_together(groups, child, parent) }
 }
 
-// Nobody is put in a household needlessly: any grouping that obeys the rules has them together too.
-pub proof fn only_ties_join_people(draft: Draft, a: Person, b: Person, other: Labels) {
-  require are_together(households(draft), a, b) and obeys_ties(draft, other)
-  claim other.get(a.id) == other.get(b.id)
+// Nobody is put in a household needlessly: it never reaches past some people whom no tie leaves.
+pub proof fn only_ties_join_people(draft: Draft, part: [Person], a: Person, b: Person) {
+  require every person in part { draft.people.has(person) }
+  require no_tie_leaves(part, draft.people, draft)
+  require part.has(a) and are_together(households(draft), a, b)
+  claim part.has(b)
+
+  side = SpecSet.of(part.map(person => person.id))
+  prove every person in draft.people { side.has(person.id) == part.has(person) }
+  prove no_tie_crosses(side, draft)
+}
+
+pub proof fn no_tie_leaves_a_household(draft: Draft, household: Household) {
+  require households(draft).has(household)
+  claim no_tie_leaves(household, draft.people, draft)
+}
+
+// No tie leads from one of `part` to any other of `people`.
+pub spec fn no_tie_leaves(part: [Person], people: [Person], draft: Draft) -> Bool {
+  every inside in part {
+    every person in people {
+      if are_tied(draft, person, inside) { part.has(person) }
+    }
+  }
+}
+
+// Any part of a household that no tie leaves is the whole of it.
+pub proof fn cannot_be_split(draft: Draft, household: Household, part: [Person]) {
+  require households(draft).has(household)
+  require part.size > 0 and every person in part { household.has(person) }
+  require no_tie_leaves(part, household, draft)
+  claim every person in household { part.has(person) }
+
+  no_tie_leaves_a_household(draft, household)
+  prove every person in household { part.has(person) } by {
+    only_ties_join_people(draft, part, part[0], person)
+  }
 }
 
 // The same people are together, whatever order they were entered in.
@@ -170,20 +215,29 @@ pub proof fn order_does_not_matter(draft: Draft, shuffled: Draft, a: Person, b: 
   require households(draft) returns _ and households(shuffled) returns _
   claim are_together(households(draft), a, b) == are_together(households(shuffled), a, b)
 
-  same_answers_give_same_ties(draft, shuffled)
-  if are_together(households(draft), a, b) {
-    only_ties_join_people(draft, a, b, labels_of(shuffled))
-  }
+  if are_together(households(draft), a, b) { stay_together(draft, shuffled, a, b) }
+  if are_together(households(shuffled), a, b) { stay_together(shuffled, draft, a, b) }
+}
 
-  if are_together(households(shuffled), a, b) {
-    only_ties_join_people(shuffled, a, b, labels_of(draft))
+proof fn stay_together(draft: Draft, shuffled: Draft, a: Person, b: Person) {
+  require is_permutation(shuffled.people, draft.people)
+  require shuffled.relationships == draft.relationships
+  require are_together(households(draft), a, b) and households(shuffled) returns _
+  claim are_together(households(shuffled), a, b)
+
+  same_answers_give_same_ties(draft, shuffled)
+  if households(shuffled).first_where(it => it.has(a)) is some(household) {
+    no_tie_leaves_a_household(shuffled, household)
+    only_ties_join_people(draft, household, a, b)
   }
 }
 
 proof fn same_answers_give_same_ties(draft: Draft, shuffled: Draft) {
   require is_permutation(shuffled.people, draft.people)
   require shuffled.relationships == draft.relationships
-  claim every labels: Labels { obeys_ties(draft, labels) == obeys_ties(shuffled, labels) }
+  claim every a: Person {
+    every b: Person { are_tied(draft, a, b) == are_tied(shuffled, a, b) }
+  }
 
   prove every a: Int {
     every b: Int { draft.kin(a, b) == shuffled.kin(a, b) }
@@ -191,9 +245,5 @@ proof fn same_answers_give_same_ties(draft: Draft, shuffled: Draft) {
 
   prove every child: Person {
     ties.has_parent_here(draft, child) == ties.has_parent_here(shuffled, child)
-  }
-
-  prove every a: Person {
-    every b: Person { are_tied(draft, a, b) == are_tied(shuffled, a, b) }
   }
 }

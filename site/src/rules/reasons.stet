@@ -1,6 +1,7 @@
 // Explains each grouping: why people are together, and why others are apart.
 import ./draft { Draft }
-import ./person { Person, independent_age, nights_in_fortnight }
+import ./households { Household, households }
+import ./person { Id, Person, independent_age, nights_in_fortnight }
 import ./ties { Tie }
 
 // `person` is in the household because of their tie to `other`.
@@ -10,11 +11,65 @@ pub data Reason { person: Person, tie: Tie, other: Person }
 // so that together they read as a chain from the first member. Family ties come before food.
 pub fn why_together(draft: Draft, household: [Person]) -> List<Reason> {
   claim every reason in result { is_true(reason, draft, household) }
+  claim if household.first() is some(first) {
+    is_chain(first.id, result) and follows_every_tie(first.id, result, draft, household)
+  }
 
   first = household.first() else return []
-  var reasons = List<Reason>(), explained = Set.of([first.id])
-  candidates = all_reasons(draft, household)
+  chain_from(first.id, all_reasons(draft, household))
+}
+
+pub spec fn is_explained(id: Id, first: Id, reasons: [Reason]) -> Bool {
+  id == first or any reason in reasons { reason.person.id == id }
+}
+
+// Nobody is explained twice, and no two people are explained by each other.
+pub spec fn is_chain(first: Id, reasons: [Reason]) -> Bool {
+  every at, reason in reasons {
+    is_explained(reason.other.id, first, reasons[..at])
+      and not is_explained(reason.person.id, first, reasons[..at])
+  }
+}
+
+spec fn follows_every_tie(first: Id, reasons: [Reason], draft: Draft, household: [Person]) -> Bool {
+  every person in household {
+    every other in household {
+      if ties.are_tied(draft, person, other) and is_explained(other.id, first, reasons) {
+        is_explained(person.id, first, reasons)
+      }
+    }
+  }
+}
+
+pub proof fn every_member_is_explained(draft: Draft, household: Household) {
+  require households(draft).has(household)
+  claim if why_together(draft, household) returns reasons {
+    every member in household { is_explained(member.id, household[0].id, reasons) }
+  }
+
+  if why_together(draft, household) returns reasons {
+    households.cannot_be_split(
+      draft,
+      household,
+      household.filter(member => is_explained(member.id, household[0].id, reasons)),
+    )
+  }
+}
+
+fn chain_from(first: Id, candidates: [Reason]) -> List<Reason> {
+  claim every reason in result { candidates.has(reason) }
+  claim is_chain(first, result)
+  claim every reason in candidates {
+    if is_explained(reason.other.id, first, result) {
+      is_explained(reason.person.id, first, result)
+    }
+  }
+
+  var reasons = List<Reason>(), explained = Set.of([first])
   loop {
+    invariant every id: Id { explained.has(id) == is_explained(id, first, reasons) }
+    invariant is_chain(first, reasons)
+
     next = candidates
         .filter(reason => explained.has(reason.other.id) and not explained.has(reason.person.id))
         .min_by(reason => Int(reason.tie))
@@ -32,15 +87,17 @@ pub spec fn is_true(reason: Reason, draft: Draft, household: [Person]) -> Bool {
 
 fn all_reasons(draft: Draft, household: [Person]) -> List<Reason> {
   claim every reason in result { is_true(reason, draft, household) }
-
-  var reasons = List<Reason>()
-  for person in household {
-    for other in household {
-      if ties.tie(draft, person, other) is some(tie) { reasons.push(Reason { person, tie, other }) }
+  claim every person in household {
+    every other in household {
+      if ties.tie(draft, person, other) is some(tie) { result.has(Reason { person, tie, other }) }
     }
   }
 
-  reasons
+  household.flat_map(person => household.filter_map(other => reason_for(draft, person, other)))
+}
+
+fn reason_for(draft: Draft, person: Person, other: Person) -> Reason? {
+  Reason { person, tie: try ties.tie(draft, person, other), other }
 }
 
 // A person's first name, or their whole name if someone else among `people` shares it.
