@@ -2,7 +2,7 @@
 import ./documents { Document }
 import ./draft { Draft }
 import ./gaps { gaps, is_finished }
-import ./households { own_household }
+import ./households { Household, households, own_household }
 import ./pay { Income, Usd }
 import ./person { Age, Id, Person }
 import ./reasons
@@ -33,10 +33,15 @@ pub fn prepare(draft: Draft) -> Application? {
   claim (result is none) == gaps(draft).any(gap => gap.step != :application)
   claim if result is some(application) { is_only_about(application, own_household(draft)) }
   claim if result is some(application) { leaves_out_nothing(application, own_household(draft)) }
+  claim if result is some(application) {
+    draft.applicant() is some(applicant)
+      and is_true_of(application, draft, applicant, own_household(draft))
+  }
 
   if gaps(draft).any(gap => gap.step != :application) { return none }
   household = own_household(draft)
   applicant = try household.first_where(member => draft.is_applicant(member))
+  prove household[0] == applicant
   fill_in(draft, applicant, household)
 }
 
@@ -70,11 +75,57 @@ spec fn counted_incomes(household: [Person]) -> [Income] {
   household.filter(person => person.is_earner()).flat_map(person => person.incomes)
 }
 
-fn fill_in(draft: Draft, applicant: Person, household: [Person]) -> Application {
-  proved require household.has(applicant)
+spec fn is_true_of(
+  application: Application,
+  draft: Draft,
+  applicant: Person,
+  household: [Person],
+) -> Bool {
+  application.applicant == applicant.name
+    and application.address == draft.address.trim()
+    and application.phone == draft.phone.trim()
+    and documents.are_the_proofs(application.documents, applicant, household)
+    and application.members.size == household.size
+    and every at, member in application.members {
+      describes(member, household[at], applicant, draft, household)
+    }
+}
+
+// Only the applicant is called that. Anyone else has their relationship to the applicant, the right
+// way round, and a reason that starts with a tie of theirs that does hold.
+spec fn describes(
+  member: Member,
+  person: Person,
+  applicant: Person,
+  draft: Draft,
+  household: [Person],
+) -> Bool {
+  if (member.id, member.name, member.age) != (person.id, person.name, person.age) { return false }
+  if person == applicant {
+    return member.relationship == "Applicant" and member.reason == "Is applying."
+  }
+
+  draft.kin(person.id, applicant.id) is some(kin)
+    and member.relationship == kin.label
+    and any link: reasons.Reason {
+      link.person == person
+        and reasons.is_true(link, draft, household)
+        and member.reason.starts_with(link.sentence(household))
+    }
+}
+
+fn fill_in(draft: Draft, applicant: Person, household: Household) -> Application {
+  proved require household.first() == applicant
+  proved require every person in household {
+    person == applicant or draft.kin(person.id, applicant.id) is not none
+  }
+
+  proved require households(draft).has(household)
+  claim is_true_of(result, draft, applicant, household)
   claim is_only_about(result, household) and leaves_out_nothing(result, household)
 
   links = reasons.why_together(draft, household)
+  proof reasons.every_member_is_explained(draft, household)
   Application {
     applicant: applicant.name,
     address: draft.address.trim(),
