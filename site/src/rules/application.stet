@@ -1,11 +1,14 @@
 // The application is the part of the draft that's handed in.
 import ./documents { Document }
-import ./draft { Draft }
+import ./draft { Draft, has_one_order }
 import ./gaps { gaps, is_finished }
 import ./households { Household, households, own_household }
 import ./pay { Income, Usd }
 import ./person { Age, Id, Person }
 import ./reasons
+import ./ties
+
+part independence
 
 pub data Member { key id: Id, name: Text, age: Age, relationship: Text, reason: Text }
 pub data IncomeLine { person_id: Id, name: Text, income: Income }

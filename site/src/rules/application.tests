@@ -86,3 +86,49 @@ test "the application reads the same as if nobody else had been entered" (
 
   expect prepared(shuffled(without_others, seed)) == prepared(draft)
 }
+
+// The page gives random ids, so a home that's entered again has other ids and basket numbers.
+fn entered_again(draft: Draft, seed: u32) -> Draft {
+  var again = Draft()
+  people = shuffled(draft, seed).people.sorted_by(person => not draft.is_applicant(person))
+  for at, person in people {
+    again.add(Person {
+      ..person,
+      id: 9 - person.id,
+      caregiver: person.caregiver.map(id => 9 - id),
+      basket: person.basket.map(basket => 20 - basket),
+    })
+
+    for other in people[..at] {
+      if draft.kin(person.id, other.id) is some(kin) {
+        again.relate(9 - person.id, kin, 9 - other.id)
+      }
+    }
+  }
+
+  again
+}
+
+fn words(application: Application) -> List<Text> {
+  application.members.map(it => "{it.name} {it.age} {it.relationship} {it.reason}")
+    + application.incomes.map(it => "{it.name} {it.income.title()} {it.income.monthly()}")
+    + application.documents.map(it => "{it.title} {it.hint}")
+}
+
+test "a home that's entered again, in another order and with other ids, reads the same" (
+  stages: [Stage; 6],
+  answers: List<Answer>,
+  seed: u32,
+) {
+  draft = completed(generated(stages, answers))
+  expect words(prepared(entered_again(draft, seed))) == words(prepared(draft))
+}
+
+test "once every question is answered, no child is in a household without an adult" (
+  stages: [Stage; 6],
+  answers: List<Answer>,
+) {
+  draft = completed(generated(stages, answers))
+  expect prepare(draft) is not none
+  for household in households(draft) { expect household.any(person => person.age >= 18) }
+}

@@ -68,11 +68,19 @@ pub spec fn is_in_order(people: [Person], applicant: Id?) -> Bool {
   }
 }
 
-pub spec fn comes_before(a: Person, b: Person, applicant: Id?) -> Bool {
+spec fn comes_before(a: Person, b: Person, applicant: Id?) -> Bool {
   if a.id == b.id { return false }
   if a.id == applicant or b.id == applicant { return b.id != applicant }
   if a.age != b.age { return a.age > b.age }
   if a.name != b.name { a.name < b.name } else { a.id < b.id }
+}
+
+pub proof fn has_one_order(people: [Person], same_people: [Person], applicant: Id?) {
+  require is_in_order(people, applicant) and is_in_order(same_people, applicant)
+  require every person: Person { people.has(person) == same_people.has(person) }
+  claim people == same_people
+
+  same_members_sorted(people, same_people, (a, b) => comes_before(a, b, applicant))
 }
 
 // The first person to be added is the applicant. Adding someone twice does nothing.

@@ -232,7 +232,7 @@ proof fn stay_together(draft: Draft, shuffled: Draft, a: Person, b: Person) {
   }
 }
 
-proof fn same_answers_give_same_ties(draft: Draft, shuffled: Draft) {
+pub proof fn same_answers_give_same_ties(draft: Draft, shuffled: Draft) {
   require is_permutation(shuffled.people, draft.people)
   require shuffled.relationships == draft.relationships
   claim every a: Person {

@@ -56,6 +56,19 @@ pub proof fn every_member_is_explained(draft: Draft, household: Household) {
   }
 }
 
+pub proof fn same_ties_give_same_reasons(draft: Draft, other: Draft, household: Household) {
+  require ties.have_same_ties(household, draft, other)
+  require why_together(draft, household) returns _ and why_together(other, household) returns _
+  claim why_together(draft, household) == why_together(other, household)
+
+  prove every a in household {
+    household.filter_map(b => reason_for(draft, a, b))
+      == household.filter_map(b => reason_for(other, a, b))
+  }
+
+  prove reasons_between(draft, household, household) == reasons_between(other, household, household)
+}
+
 fn chain_from(first: Id, candidates: [Reason]) -> List<Reason> {
   claim every reason in result { candidates.has(reason) }
   claim is_chain(first, result)
@@ -93,7 +106,13 @@ fn all_reasons(draft: Draft, household: [Person]) -> List<Reason> {
     }
   }
 
+  claim result == reasons_between(draft, household, household)
+
   household.flat_map(person => household.filter_map(other => reason_for(draft, person, other)))
+}
+
+spec fn reasons_between(draft: Draft, people: [Person], others: [Person]) -> [Reason] {
+  people.flat_map(person => others.filter_map(other => reason_for(draft, person, other)))
 }
 
 fn reason_for(draft: Draft, person: Person, other: Person) -> Reason? {

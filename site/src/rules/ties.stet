@@ -76,3 +76,9 @@ pub fn are_tied(draft: Draft, a: Person, b: Person) -> Bool { tie(draft, a, b) i
 pub proof fn ties_hold_both_ways(draft: Draft, a: Person, b: Person) {
   claim are_tied(draft, a, b) == are_tied(draft, b, a)
 }
+
+pub spec fn have_same_ties(people: [Person], draft: Draft, other: Draft) -> Bool {
+  every a in people {
+    every b in people { tie(draft, a, b) == tie(other, a, b) }
+  }
+}
