@@ -22,7 +22,11 @@ pub data Application {
   documents: List<Document>,
 }
 
-pub fn Application.monthly_income(self) -> Usd { monthly_total(@incomes) }
+pub fn Application.monthly_income(self) -> Usd {
+  claim result == @incomes.sum(line => pay.per_month(line.income.amount, line.income.interval))
+
+  monthly_total(@incomes)
+}
 
 pub fn monthly_total(lines: [IncomeLine]) -> Usd {
   claim result == lines.sum(line => pay.per_month(line.income.amount, line.income.interval))

@@ -1,6 +1,6 @@
 // Every change that the page can make to a draft, short of starting over. They're values, so that
 // claims and generated tests cover just what the screens can do.
-import ./draft { Draft }
+import ./draft { Draft, is_left_behind }
 import ./example
 import ./kin { Kin }
 import ./person { Answer, Id, Person, differs_only_by }
@@ -66,7 +66,7 @@ pub fn apply(edit draft: Draft, change: Change) {
 spec fn keeps_answers(was: Person, now: Person, change: Change) -> Bool {
   match change {
     :answer(id, answer) if id == was.id => differs_only_by(answer, was, now)
-    :remove(id) if was.caregiver == id => now == Person { ..was, caregiver: now.caregiver }
+    :remove(id) if was.caregiver == id => now == was or now == Person { ..was, caregiver: none }
     else => now == Person { ..was, basket: now.basket }
   }
 }
@@ -77,7 +77,7 @@ spec fn may_change_basket(change: Change, was: Person, now: Person, before: Draf
   match change {
     :shop_with(_, other) if other == was.id and was.basket is none => true
     :shop_alone(id) | :shop_with(id, _) =>
-      id == was.id or (now.basket is none and before.find(id)?.basket == was.basket)
+      id == was.id or (now.basket is none and is_left_behind(was, id, before))
     else => false
   }
 }

@@ -85,6 +85,9 @@ pub proof fn has_one_order(people: [Person], same_people: [Person], applicant: I
 
 // The first person to be added is the applicant. Adding someone twice does nothing.
 pub fn Draft.add(edit self, person: Person) {
+  claim @people == if (old self).has(person.id) { old @people } else { old @people + [person] }
+  claim if (old @people).is_empty() { @applicant_id == person.id }
+
   if @has(person.id) { return }
   if @applicant() is none { @applicant_id = person.id }
   @people.push(person)
@@ -141,6 +144,8 @@ pub fn Draft.unrelate(edit self, person: Id, other: Id) {
 }
 
 pub fn Draft.make_single(edit self, id: Id) {
+  claim every other: Id { @kin(id, other) != :partner }
+
   @relationships.retain((pair, kin) => kin != :partner or (pair.0 != id and pair.1 != id))
 }
 
@@ -198,6 +203,17 @@ pub spec fn moves_only(mover: Id, before: Draft, after: Draft) -> Bool {
       now == Person { ..was, basket: now.basket }
         and (now.basket == was.basket
           or was.id == mover
-          or (now.basket is none and before.find(mover)?.basket == was.basket))
+          or (now.basket is none and is_left_behind(was, mover, before)))
     }
+}
+
+// This person is in the mover's basket, which has at most one adult once the mover has gone.
+pub spec fn is_left_behind(person: Person, mover: Id, before: Draft) -> Bool {
+  before.find(mover)?.basket == person.basket and every a in before.people {
+    every b in before.people {
+      if a.basket == person.basket and b.basket == person.basket and a.age >= 18 and b.age >= 18 {
+        a.id == b.id or a.id == mover or b.id == mover
+      }
+    }
+  }
 }

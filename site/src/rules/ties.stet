@@ -5,7 +5,8 @@ import ./person { Person, independent_age }
 // What one person is to another. Where several ties hold, the first of these is the one given.
 pub type Tie = partner | child | parent | in_their_care | caregiver | shares_food
 
-// Rules 2 to 5 as README.md words them. This shares no helper or age limit with the code below.
+// Rules 2 to 5 as README.md words them. All that this shares with the code below is `lives_here`,
+// whose own claims state rule 1.
 pub spec fn rule_holds(kind: Tie, draft: Draft, person: Person, other: Person) -> Bool {
   kin = draft.relationships.get((person.id, other.id))
   person.lives_here() and other.lives_here() and match kind {
