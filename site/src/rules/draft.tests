@@ -77,6 +77,16 @@ test "adding someone twice, or changing an id, lists nobody twice" {
   expect draft == home([("Ann", 30), ("Bo", 30)])
 }
 
+test "a draft in the first saved layout is still read" {
+  saved = """
+    \{"people":[\{"id":0,"name":"Ann","age":50},\{"id":1,"name":"Bo","age":5}],
+    "applicant_id":0,"relationships":[[[1,0],"child"],[[0,1],"parent"]]}
+    """
+  var draft = home([("Ann", 50), ("Bo", 5)])
+  draft.relate(1, :child, 0)
+  expect json.try_decode<Draft>(saved) == draft
+}
+
 test "a saved draft that contradicts itself isn't read" {
   var draft = home([("Ann", 50), ("Bo", 50), ("Cy", 20), ("Dot", 50)])
   draft.relate(1, :partner, 0)

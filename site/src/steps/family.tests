@@ -41,6 +41,15 @@ test "a couple shows on both cards, and ends when one of them has a new partner"
   expect pictured(tab) == "Your household: Ann, Bo. Separate household: Cy."
 }
 
+test "a couple can be taken back from either card" {
+  var draft = apart([("Ann", 30), ("Bo", 31), ("Cy", 29)])
+  for id in 1..=2 { draft.relate(id, :housemate, 0) }
+  draft.relate(1, :partner, 2)
+  tab = open_with(draft, :family)
+  tab.type(each("Bo’s spouse or partner", "Cy’s spouse or partner"), "Nobody here")
+  expect pictured(tab) == "Your household: Ann. Separate household: Bo. Separate household: Cy."
+}
+
 test "an answer that the ages rule out can be cleared, even if its question is no longer asked" {
   var draft = apart([("Ann", 40), ("Bo", 50), ("Cy", 30)])
   draft.relate(2, :parent, 1)

@@ -1,7 +1,7 @@
 import test_tabs { css }
 import ../helpers { in_card, open_with }
 import ../rules/example
-import ../rules/samples { home }
+import ../rules/samples { home, nights }
 
 with test_tabs
 
@@ -28,6 +28,21 @@ test "each grouping is explained, with the rule behind it" {
     "Marcus is Dana’s brother or sister, which isn’t enough by itself.",
     "Priya is Dana’s friend or housemate, which isn’t enough by itself.",
   ]
+}
+
+test "the adult who looks after a member is explained by the care rule" {
+  var draft = home([("Ann", 18), ("Bo", 17), ("Cy", 60)])
+  draft.relate(1, :partner, 0)
+  draft.relate(2, :housemate, 0)
+  draft.shop_alone(2)
+  draft.update(1, bo => (bo.nights, bo.caregiver) = (nights(14), 2))
+  tab = open_with(draft, :households)
+  expect tab.texts(css("section li p")) == [
+    "Ann is applying.",
+    "Bo and Ann are a couple.",
+    "Cy looks after Bo, who has no parent here.",
+  ]
+  expect tab.texts(css(".badge")) == ["Rule 2: Couples", "Rule 4: Care"]
 }
 
 test "nothing is decided while questions are open, and each links to its step" {

@@ -1,4 +1,4 @@
-import test_tabs { BrowserTab, css }
+import test_tabs { BrowserTab, css, open_tab }
 import ../helpers { choose, in_card, open_with }
 import ../rules/example
 
@@ -100,4 +100,19 @@ test "a teenager's wages count only while they're out of school" {
   expect total(tab) == "$4,390.00"
   choose(tab, "Leo Okafor", "No")
   expect total(tab) == "$4,520.00"
+}
+
+test "two tabs that each have an income half entered lose neither" {
+  first = open_with(example.draft(), :income)
+  second = open_tab("/?step=income")
+  for (tab, interval) in [(first, "Every two weeks"), (second, "Twice a month")] {
+    tab.click("Add income for Nia")
+    tab.type(amount_field, "600")
+    tab.click(interval)
+  }
+
+  for tab in [first, second] { tab.click("Save income") }
+  for tab in [first, second] {
+    expect tab.texts(in_card("Nia Okafor", ".monthly strong")) == ["$1,300.00", "$1,200.00"]
+  }
 }

@@ -34,6 +34,12 @@ test "an even split waits for the address, and one more night overrules it" {
   expect tab.is_checked("No")
 }
 
+test "the first night that's marked is the only one" {
+  tab = open_with(home([("Ann", 30), ("Cy", 5)]), :nights)
+  tab.click("Wednesday, week 2")
+  expect tab.texts(css(".calendar [aria-pressed=true]")) == ["Wed"]
+}
+
 test "an 18-year-old isn't asked about nights" {
   tab = open_with(home([("Ann", 40), ("Bo", 18)]), :nights)
   expect tab.is_visible("Nobody you’ve listed is under 18, so there’s nothing to ask here.")

@@ -44,6 +44,20 @@ test "an edit can be saved or canceled" {
   expect tab.texts(css(".roster small")) == ["You, age 30", "Age 6"]
 }
 
+test "an edit can't take someone else's name, or make the applicant a child" {
+  tab = open_with(home([("Ann", 30), ("Bo", 5)]), :people)
+  before = tab.stored(:local, "draft")
+  tab.click("Edit Ann")
+  tab.type("Your full name", "BO")
+  tab.click("Save")
+  expect tab.is_visible("Bo is already listed. For someone else, add a middle name or “Jr.”")
+  tab.type("Your full name", "Ann")
+  tab.type("Your age", "17")
+  tab.click("Save")
+  expect tab.is_visible("The person who applies has to be 18 or older.")
+  expect tab.stored(:local, "draft") == before
+}
+
 test "removing the only child asks first, and then Next skips the nights" {
   tab = open_with(home([("Ann", 30), ("Bo", 5)]), :people)
   tab.click("Remove Bo")
