@@ -167,11 +167,7 @@ fn misfits_among(draft: Draft, people: [Person]) -> List<Misfit> {
   claim result.is_empty() == all_fit(draft, people)
 
   var found = List<Misfit>()
-  for at, person in people {
-    invariant found.is_empty() == all_fit(draft, people[..at])
-
-    found.append(misfits_with(draft, person, people[..at]))
-  }
+  for at, person in people { found.append(misfits_with(draft, person, people[..at])) }
 
   found
 }

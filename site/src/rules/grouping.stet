@@ -33,7 +33,11 @@ pub fn label_groups(ids: [Id], links: [Link]) -> Labels {
   var labels = Map.of(ids, id => (id, id))
   for at, link in links {
     invariant every id in ids { labels.has(id) }
+
+    // Merging two groups never undoes an earlier link.
     invariant keeps_together(labels, links[..at])
+
+    // Groups are only merged across a link.
     invariant joins_only_linked(labels, links)
 
     kept = labels.get(link.a) else panic("every id has a label")

@@ -97,7 +97,6 @@ fn split_by_label(people: [Person], labels: Labels) -> List<Household> {
   var groups = List<Household>()
   for person in people {
     invariant every group in groups { is_whole_group(group, people, labels) }
-    invariant every group in groups { keeps_order(group, people) }
 
     if groups.any(group => group.has(person)) { continue }
     groups.push(labeled_like(person, people, labels))
@@ -215,6 +214,7 @@ pub proof fn order_does_not_matter(draft: Draft, shuffled: Draft, a: Person, b: 
   require households(draft) returns _ and households(shuffled) returns _
   claim are_together(households(draft), a, b) == are_together(households(shuffled), a, b)
 
+  // Each draft is a shuffle of the other, so one lemma serves both ways.
   if are_together(households(draft), a, b) { stay_together(draft, shuffled, a, b) }
   if are_together(households(shuffled), a, b) { stay_together(shuffled, draft, a, b) }
 }

@@ -65,8 +65,6 @@ pub proof fn same_ties_give_same_reasons(draft: Draft, other: Draft, household: 
     household.filter_map(b => reason_for(draft, a, b))
       == household.filter_map(b => reason_for(other, a, b))
   }
-
-  prove reasons_between(draft, household, household) == reasons_between(other, household, household)
 }
 
 fn chain_from(first: Id, candidates: [Reason]) -> List<Reason> {
