@@ -144,7 +144,12 @@ pub fn Draft.unrelate(edit self, person: Id, other: Id) {
 }
 
 pub fn Draft.make_single(edit self, id: Id) {
-  claim every other: Id { @kin(id, other) != :partner }
+  claim every a: Id {
+    every b: Id {
+      was = (old self).kin(a, b)
+      @kin(a, b) == if was == :partner and (a == id or b == id) { none } else { was }
+    }
+  }
 
   @relationships.retain((pair, kin) => kin != :partner or (pair.0 != id and pair.1 != id))
 }

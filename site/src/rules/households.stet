@@ -141,8 +141,10 @@ fn labels_of(draft: Draft) -> Labels {
 }
 
 fn links(draft: Draft) -> List<Link> {
-  claim every labels: Labels {
-    grouping.keeps_together(labels, result) == obeys_ties(draft, labels)
+  claim every a in draft.people {
+    every b in draft.people {
+      if are_tied(draft, a, b) { result.has(Link { a: a.id, b: b.id }) }
+    }
   }
 
   claim every side: SpecSet<Id> {
