@@ -1,4 +1,4 @@
-import test_tabs
+import test_tabs { css }
 import ../helpers { choose, in_card, open_with, pictured }
 import ../rules/example
 import ../rules/samples { home }
@@ -27,4 +27,22 @@ test "one answer covers both people, and taking it back asks the other again" {
 test "children aren't asked who they buy food with" {
   tab = open_with(home([("Ann", 40), ("Cy", 17)]), :meals)
   expect tab.is_visible("No other adults live here, so there’s nothing to ask.")
+}
+
+test "someone who bought food only with a person who's then removed is asked again" {
+  tab = open_with(home([("Ann", 40), ("Bo", 30), ("Cy", 20)]), :meals)
+  choose(tab, "Bo", "With Cy")
+  tab.click("People")
+  tab.click("Remove Cy")
+  tab.click("Remove")
+  tab.click("Meals")
+  expect not tab.is_checked("On their own") and tab.is_visible("1 question left")
+}
+
+test "arrowing past those who shop on their own leaves their answers" {
+  tab = open_with(home([("Ann", 40), ("Bo", 30), ("Cy", 25), ("Dot", 20)]), :meals)
+  for name in ["Bo", "Cy"] { choose(tab, name, "On their own") }
+  choose(tab, "Dot", "With you")
+  for _ in 0..3 { tab.press("down") }
+  expect tab.texts(css("label:has(:checked)")) == ["On their own", "On their own", "On their own"]
 }
