@@ -1,5 +1,5 @@
 import ./example
-import ./samples { home, nights }
+import ./samples { Answer, Stage, generated, home, nights }
 
 fn asked(take draft: Draft) -> List<Text> {
   draft.address = "1 Elm Road"
@@ -59,4 +59,28 @@ test "a relationship given the wrong way round is asked about once" {
   draft.shop_alone(1)
   draft.relate(1, :child, 0)
   expect asked(draft) == ["Is Bo, 50, really the child or stepchild of Ann, 20?"]
+}
+
+test "an adult with nobody to buy food with is asked, unless they last said that they shop alone" (
+  stages: [Stage; 6],
+  answers: List<Answer>,
+) {
+  var said_alone = [false; 6]
+  for at, answer in answers {
+    draft = generated(stages, answers[..at + 1])
+    match answer {
+      :shops_alone(who) => said_alone[who] = draft.has(who)
+      :shops_with(who, other) if who != other and draft.has(other) => said_alone[who] = false
+      :leaves(who) => said_alone[who] = false
+      else => {}
+    }
+
+    applicant = draft.people[0]
+    adults = draft.people.filter(person => person.age >= 18)
+    for adult in adults.filter(it => it != applicant) {
+      has_company = adult.basket is not none and adults.count(it => it.basket == adult.basket) > 1
+      is_asked = gaps_about(draft, adult, applicant).any(gap => gap.step == :meals)
+      expect (adult.id, is_asked) == (adult.id, not has_company and not said_alone[adult.id])
+    }
+  }
 }
