@@ -60,7 +60,10 @@ fn completed(take draft: Draft) -> Draft {
   for misfit in misfits(draft) { draft.unrelate(misfit.person.id, misfit.other.id) }
   for id in draft.people.map(person => person.id) {
     if draft.kin(id, 0) is none { draft.relate(id, :housemate, 0) }
-    if draft.find(id)?.basket is none { draft.shop_alone(id) }
+    if draft.people.any(it => it.id == id and not ties.shops_with_anyone(draft, it)) {
+      draft.update(id, person => person.shops_alone = true)
+    }
+
     has_adult = draft.people.any(it => it.is_adult() and draft.find(id)?.caregiver == it.id)
     draft.update(id, person => {
       if not has_adult { person.caregiver = 0 }

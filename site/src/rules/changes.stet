@@ -1,6 +1,6 @@
 // Every change that the page can make to a draft, short of starting over. They're values, so that
 // claims and generated tests cover just what the screens can do.
-import ./draft { Draft, is_left_behind }
+import ./draft { Draft }
 import ./example
 import ./kin { Kin }
 import ./person { Answer, Id, Person, differs_only_by }
@@ -28,7 +28,8 @@ pub fn apply(edit draft: Draft, change: Change) {
   claim every was in (old draft).people {
     every now in draft.people {
       if now.id == was.id {
-        now.basket == was.basket or may_change_basket(change, was, now, old draft)
+        (now.basket, now.shops_alone) == (was.basket, was.shops_alone)
+          or may_change_meals(change, was, now, old draft)
       }
     }
   }
@@ -67,17 +68,17 @@ spec fn keeps_answers(was: Person, now: Person, change: Change) -> Bool {
   match change {
     :answer(id, answer) if id == was.id => differs_only_by(answer, was, now)
     :remove(id) if was.caregiver == id => now == was or now == Person { ..was, caregiver: none }
-    else => now == Person { ..was, basket: now.basket }
+    else => now == Person { ..was, basket: now.basket, shops_alone: now.shops_alone }
   }
 }
 
-// A move answers for the person who is joined, if they hadn't answered. It may also leave someone
-// behind, who is then asked again.
-spec fn may_change_basket(change: Change, was: Person, now: Person, before: Draft) -> Bool {
+// Only the mover's answer changes. Someone who is joined and has no basket is given an unused one.
+spec fn may_change_meals(change: Change, was: Person, now: Person, before: Draft) -> Bool {
   match change {
-    :shop_with(_, other) if other == was.id and was.basket is none => true
-    :shop_alone(id) | :shop_with(id, _) =>
-      id == was.id or (now.basket is none and is_left_behind(was, id, before))
+    :shop_alone(id) | :shop_with(id, _) if id == was.id => true
+    :shop_with(_, other) if other == was.id => was.basket is none
+      and now.shops_alone == was.shops_alone
+      and every person in before.people { person.basket != now.basket }
     else => false
   }
 }

@@ -155,70 +155,27 @@ pub fn Draft.make_single(edit self, id: Id) {
 }
 
 pub fn Draft.shop_alone(edit self, id: Id) {
-  claim moves_only(id, old self, self)
-  claim every mover in @people {
-    if mover.id == id {
-      mover.basket is not none
-        and every other in @people { other.id == id or other.basket != mover.basket }
-    }
+  claim every person in @people {
+    if person.id == id { person.shops_alone and person.basket is none }
   }
 
+  @update(id, person => (person.basket, person.shops_alone) = (none, true))
+}
+
+// Moves a person to `other`'s basket, which answers the question for `other` too while they stay.
+pub fn Draft.shop_with(edit self, id: Id, other: Id) {
+  claim if id != other and @find(id) is some(mover) and @find(other) is some(joined) {
+    mover.basket is not none and mover.basket == joined.basket and not mover.shops_alone
+  }
+
+  if id == other or not @has(id) or not @has(other) { return }
+  basket = @find(other)?.basket else @unused_basket()
+  @update(other, person => person.basket = basket)
+  @update(id, person => (person.basket, person.shops_alone) = (basket, false))
+}
+
+fn Draft.unused_basket(self) -> Int {
   var unused = 0
   while @people.any(person => person.basket == unused) { unused += 1 }
-  @move_to_basket(id, unused)
-}
-
-// Moves a person to `other`'s basket, which answers the question for `other` too.
-pub fn Draft.shop_with(edit self, id: Id, other: Id) {
-  claim if @find(id) is some(mover) and @find(other) is some(joined) {
-    mover.basket is not none and mover.basket == joined.basket
-  }
-
-  if not @has(id) { return }
-  if @find(other)?.basket is none { @shop_alone(other) }
-  basket = @find(other)?.basket else return
-  @move_to_basket(id, basket)
-}
-
-// Someone who's left alone by the move is asked again, since they never said that they shop alone.
-// A child is no company: they only have a basket from before their age was corrected.
-fn Draft.move_to_basket(edit self, id: Id, basket: Int) {
-  claim moves_only(id, old self, self)
-  claim every at, was in old @people {
-    if was.id == id or was.basket == basket { @people[at].basket == basket }
-  }
-
-  left = @find(id)?.basket
-  @update(id, person => person.basket = basket)
-  if left != basket and @people.count(person => person.basket == left and person.is_adult()) < 2 {
-    for edit person in @people {
-      if person.basket == left { person.basket = none }
-    }
-  }
-}
-
-// Only baskets differ: the mover's, and those of any who were left behind and are asked again.
-pub spec fn moves_only(mover: Id, before: Draft, after: Draft) -> Bool {
-  (after.applicant_id, after.address, after.phone)
-      == (before.applicant_id, before.address, before.phone)
-    and identical(after.relationships, before.relationships)
-    and after.people.size == before.people.size
-    and every at, was in before.people {
-      now = after.people[at]
-      now == Person { ..was, basket: now.basket }
-        and (now.basket == was.basket
-          or was.id == mover
-          or (now.basket is none and is_left_behind(was, mover, before)))
-    }
-}
-
-// This person is in the mover's basket, which has at most one adult once the mover has gone.
-pub spec fn is_left_behind(person: Person, mover: Id, before: Draft) -> Bool {
-  before.find(mover)?.basket == person.basket and every a in before.people {
-    every b in before.people {
-      if a.basket == person.basket and b.basket == person.basket and a.age >= 18 and b.age >= 18 {
-        a.id == b.id or a.id == mover or b.id == mover
-      }
-    }
-  }
+  unused
 }

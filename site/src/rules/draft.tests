@@ -1,4 +1,5 @@
 import random
+import ./gaps { gaps }
 import ./samples { Answer, Stage, generated, home }
 
 // The same answers, with the people in another order.
@@ -46,7 +47,7 @@ test "leaving a basket leaves the others in it" {
   draft.shop_with(1, 0)
   draft.shop_with(2, 1)
   draft.shop_alone(0)
-  expect draft.people.filter_map(person => person.basket) == [1, 0, 0]
+  expect draft.people.map(person => person.basket) == [none, 0, 0]
 }
 
 test "an adult who's left in a basket with only a child is asked again" {
@@ -55,7 +56,8 @@ test "an adult who's left in a basket with only a child is asked again" {
   draft.shop_with(3, 1)
   draft.update(3, dot => dot.age = 17)
   draft.shop_with(2, 0)
-  expect draft.people.filter(it => it.basket is none).map(it => it.name) == ["Bo", "Dot"]
+  expect gaps(draft).filter(it => it.step == :meals).map(it => it.question)
+    == ["Who does Bo buy food with?"]
 }
 
 test "an answer about someone whom another tab has removed changes nothing" {
@@ -85,6 +87,15 @@ test "a draft in the first saved layout is still read" {
   var draft = home([("Ann", 50), ("Bo", 5)])
   draft.relate(1, :child, 0)
   expect json.try_decode<Draft>(saved) == draft
+}
+
+test "a draft that didn't record who shops alone keeps its baskets, and asks whoever is alone" {
+  draft = json.decode<Draft>("""
+    \{"applicant_id":0,"people":[\{"id":0,"name":"Ann","age":50,"basket":0},
+    \{"id":1,"name":"Bo","age":50,"basket":0},\{"id":2,"name":"Cy","age":50,"basket":1}]}
+    """)
+  expect gaps(draft).filter(it => it.step == :meals).map(it => it.question)
+    == ["Who does Cy buy food with?"]
 }
 
 test "a saved draft that contradicts itself isn't read" {

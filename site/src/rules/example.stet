@@ -20,7 +20,7 @@ pub fn draft() -> Draft {
   home.add(Person { id: dana, name: "Dana Okafor", age: 41, basket: 0 })
   home.add(Person { id: luis, name: "Luis Ortega", age: 43, basket: 0 })
   home.add(Person { id: ruth, name: "Ruth Okafor", age: 68, basket: 0 })
-  home.add(Person { id: nia, name: "Nia Okafor", age: 19, basket: 1, has_no_income: true })
+  home.add(Person { id: nia, name: "Nia Okafor", age: 19, shops_alone: true, has_no_income: true })
   home.add(Person { id: leo, name: "Leo Okafor", age: 9, nights: school_nights })
 
   home.add(Person { id: sofia, name: "Sofia Ortega", age: 7, nights: fortnight_of([4, 5, 11, 12]) })

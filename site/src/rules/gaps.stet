@@ -40,7 +40,12 @@ pub spec fn is_placed(draft: Draft, person: Person, applicant: Person) -> Bool {
 
   if not person.lives_here() or person.id == applicant.id { return true }
   if draft.kin(person.id, applicant.id) is none { return false }
-  if person.age >= 18 { return person.basket is not none }
+  if person.age >= 18 {
+    return person.shops_alone or any other in draft.people {
+      other.id != person.id and ties.rule_holds(:shares_food, draft, person, other)
+    }
+  }
+
   any other in draft.people {
     (other.lives_here() and draft.kin(other.id, person.id) == :parent)
       or (other.age >= 18 and person.caregiver == other.id)
@@ -121,7 +126,7 @@ pub fn gaps_about(draft: Draft, person: Person, applicant: Person) -> List<Gap> 
     found.push(Gap { step: :family, question: "Who looks after {name}?" })
   }
 
-  if person.is_adult() and person.basket is none {
+  if person.is_adult() and not person.shops_alone and not ties.shops_with_anyone(draft, person) {
     found.push(Gap { step: :meals, question: "Who does {name} buy food with?" })
   }
 

@@ -28,7 +28,8 @@ pub data Person {
   nights: Fortnight? = none,
   is_registered_here: Bool? = none,  // Whether a child's school or doctor has this address.
   caregiver: Id? = none,
-  basket: Int? = none,  // Adults who have the same basket buy food together.
+  basket: Int? = none,        // Adults who have the same basket buy food together.
+  shops_alone: Bool = false,  // Their own answer, which stands unless an adult has joined them.
   is_in_school: Bool? = none,
   incomes: List<Income> = [],
   has_no_income: Bool = false,

@@ -55,6 +55,10 @@ pub fn share_food(a: Person, b: Person) -> Bool {
   a.is_adult() and b.is_adult() and a.basket is not none and a.basket == b.basket
 }
 
+pub fn shops_with_anyone(draft: Draft, person: Person) -> Bool {
+  draft.people.any(other => other.id != person.id and share_food(person, other))
+}
+
 // What ties `person` directly to `other`, if anything does.
 pub fn tie(draft: Draft, person: Person, other: Person) -> Tie? {
   claim if result is some(found) { rule_holds(found, draft, person, other) }

@@ -1,6 +1,6 @@
 import ../parts { Choice, Heading, Note, PersonCard, Question }
 import ../rules/person { Person }
-import ../rules/ties { share_food }
+import ../rules/ties { share_food, shops_with_anyone }
 import ../state
 import ../words { and_list }
 
@@ -37,7 +37,7 @@ view Baskets(adult: Person) {
     <Choice
       type="radio"
       name="basket-{adult.id}"
-      checked={adult.basket is not none and not rest.any(other => share_food(adult, other))}
+      checked={adult.shops_alone and not shops_with_anyone(state.answers, adult)}
       on.change={state.change(:shop_alone(adult.id))}
     >
       "On their own"
