@@ -74,3 +74,14 @@ test "nothing is asked about a child who counts at another home" {
   draft.update(1, child => child.nights = nights(2))
   expect open_with(draft, :family).is_visible("Nobody else lives here, so there’s nothing to ask.")
 }
+
+test "arrowing down to a housemate, past Spouse or partner, ends no couple" {
+  var draft = apart([("Ann", 40), ("Bo", 39), ("Cy", 30), ("Dot", 29)])
+  draft.relate(1, :partner, 0)
+  draft.relate(2, :sibling, 0)
+  draft.relate(3, :partner, 2)
+  tab = open_with(draft, :family)
+  for _ in 0..8 { tab.press_in("Dot is your…", "down") }
+  expect tab.value("Dot is your…") == "housemate"
+  expect pictured(tab) == "Your household: Ann, Bo. Separate household: Cy, Dot."
+}
