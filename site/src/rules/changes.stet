@@ -84,13 +84,9 @@ spec fn may_change_meals(change: Change, was: Person, now: Person, before: Draft
 }
 
 spec fn may_change_kin(change: Change, a: Id, b: Id, before: Draft) -> Bool {
-  were_partners = before.kin(a, b) == :partner
   match change {
-    :relate(id, _, other) | :unrelate(id, other)
-      if (id, other) == (a, b) or (id, other) == (b, a) => true
-    :relate(id, :partner, other) =>
-      were_partners and (id == a or id == b or other == a or other == b)
-    :make_single(id) => were_partners and (id == a or id == b)
+    :relate(id, _, other) | :unrelate(id, other) => (id, other) == (a, b) or (id, other) == (b, a)
+    :make_single(id) => before.kin(a, b) == :partner and (id == a or id == b)
     :remove(id) => id == a or id == b
     :open_example => before.people.is_empty()
     else => false

@@ -1,6 +1,8 @@
+import json
 import test_tabs
 import ../helpers { choose, in_card, open_with, pictured }
 import ../rules/draft { Draft }
+import ../rules/example
 import ../rules/person { Age }
 import ../rules/samples { home, nights }
 
@@ -84,4 +86,25 @@ test "arrowing down to a housemate, past Spouse or partner, ends no couple" {
   for _ in 0..8 { tab.press_in("Dot is your…", "down") }
   expect tab.value("Dot is your…") == "housemate"
   expect pictured(tab) == "Your household: Ann, Bo. Separate household: Cy, Dot."
+}
+
+test "going through every choice of any select, and back to its answer, changes nothing" {
+  set_time_limit(120s)
+  draft = example.draft()
+  tab = open_with(draft, :family)
+  var tried = 0
+  for person in draft.people {
+    for place in 1..=2 {
+      select = in_card(person.name, "label:nth-of-type({place}) select")
+      if tab.count(select) == 0 { continue }
+      answer = tab.value(select)
+      tab.type(select, "")
+      for _ in 0..8 { tab.press_in(select, "down") }
+      tab.type(select, answer)
+      expect json.decode<Draft>(tab.stored(:local, "draft") else "") == draft
+      tried += 1
+    }
+  }
+
+  expect tried == 10
 }
