@@ -119,19 +119,31 @@ pub fn Draft.remove(edit self, id: Id) {
   }
 }
 
-// Records that `person` is `other`'s kin. A new partner takes the place of an earlier one.
+// Whether neither of two people has anyone else for a partner.
+pub fn Draft.are_free_to_pair(self, person: Id, other: Id) -> Bool {
+  claim result == every id: Id {
+    id == person or id == other or (@kin(person, id) != :partner and @kin(other, id) != :partner)
+  }
+
+  not @has_partner_besides(person, other) and not @has_partner_besides(other, person)
+}
+
+pub fn Draft.has_partner_besides(self, person: Id, other: Id) -> Bool {
+  @relationships.any((pair, kin) => kin == :partner and pair.0 == person and pair.1 != other)
+}
+
+// Records that `person` is `other`'s kin. It does nothing if that would give either a second
+// partner.
 pub fn Draft.relate(edit self, person: Id, kin: Kin, other: Id) {
-  claim if person != other and @has(person) and @has(other) {
+  spec is_allowed = kin != :partner or (old self).are_free_to_pair(person, other)
+  claim if person != other and @has(person) and @has(other) and is_allowed {
     @kin(person, other) == kin
   } else {
     identical(self, old self)
   }
 
   if person == other or not @has(person) or not @has(other) { return }
-  if kin == :partner {
-    @make_single(person)
-    @make_single(other)
-  }
+  if kin == :partner and not @are_free_to_pair(person, other) { return }
 
   @relationships[(person, other)] = kin
   @relationships[(other, person)] = kin.reversed()

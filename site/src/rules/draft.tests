@@ -28,6 +28,9 @@ test "nobody has two partners" {
   var draft = home([("Ann", 30), ("Bo", 30), ("Cy", 30)])
   draft.relate(0, :partner, 1)
   draft.relate(2, :partner, 1)
+  expect draft.kin(0, 1) == :partner and draft.kin(1, 2) is none
+  draft.make_single(1)
+  draft.relate(2, :partner, 1)
   expect draft.kin(0, 1) is none and draft.kin(1, 0) is none
   expect draft.kin(1, 2) == :partner
 }

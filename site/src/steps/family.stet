@@ -6,7 +6,14 @@ import ../rules/ties
 import ../state
 
 live residents = state.people.filter(person => person.lives_here())
-live others = @residents.filter(person => not state.answers.is_applicant(person))
+
+// A partner who turns out to count at another home stays in view, so that the couple can be undone.
+live others = state.people
+  .filter(person => not state.answers.is_applicant(person))
+  .filter(
+    person => person.lives_here()
+      or state.people.any(other => ties.are_partners(state.answers, person, other))
+  )
 
 pub view FamilyStep() {
   <Heading title="How is everyone related?">
@@ -25,8 +32,10 @@ pub view FamilyStep() {
         <KinToApplicant person={person} applicant={applicant}/>
         <Partner person={person} applicant={applicant}/>
       </div>
-      <Parents child={person}/>
-      if ties.needs_caregiver(state.answers, person) { <Caregiver child={person}/> }
+      if person.lives_here() {
+        <Parents child={person}/>
+        if ties.needs_caregiver(state.answers, person) { <Caregiver child={person}/> }
+      }
       for misfit in doubts if misfit.person.id == person.id key misfit.other.id {
         <Doubt misfit={misfit}/>
       }
@@ -42,7 +51,12 @@ view KinToApplicant(person: Person, applicant: Person) {
       on.change={set_kin(person.id, value, applicant.id)}
     >
       <option value="">"Choose one"</option>
-      for kin in Kin.all { <option value={kin.name}>{kin.label}</option> }
+      for kin in Kin.all {
+        is_taken = kin == :partner and not state.answers.are_free_to_pair(person.id, applicant.id)
+        <option value={kin.name} disabled={is_taken}>
+          if is_taken { "{kin.label} (one of you already has one)" } else { {kin.label} }
+        </option>
+      }
     </select>
   </label>
 }
@@ -58,13 +72,16 @@ fn set_kin(person: Id, answer: Kin?, other: Id) {
 fn candidates(kin: Kin, person: Person) -> List<Person> {
   @others.filter(other => match state.answers.kin(other.id, person.id) {
     some(given) => given == kin
-    none => other.id != person.id and kin.fits_ages(other, person)
+    none => other.id != person.id
+      and person.lives_here()
+      and other.lives_here()
+      and kin.fits_ages(other, person)
   })
 }
 
 view Partner(person: Person, applicant: Person) {
   offered = candidates(:partner, person)
-    .filter(other => not ties.are_partners(state.answers, other, applicant))
+    .filter(other => not state.answers.has_partner_besides(other.id, person.id))
 
   if offered.is_empty() or ties.are_partners(state.answers, person, applicant) { return }
 
@@ -80,10 +97,8 @@ view Partner(person: Person, applicant: Person) {
 }
 
 fn set_partner(person: Id, answer: Id?) {
-  state.change(match answer {
-    some(partner) => :relate(person, :partner, partner)
-    none => :make_single(person)
-  })
+  state.change(:make_single(person))
+  if answer is some(partner) { state.change(:relate(person, :partner, partner)) }
 }
 
 // A parent who has been named stays in view after an age is corrected, so that it can be undone.

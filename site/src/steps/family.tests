@@ -32,15 +32,40 @@ test "a grandchild moves to their parent's table once the parent is named" {
   expect tab.is_checked("I do")
 }
 
-test "a couple shows on both cards, and ends when one of them has a new partner" {
+test "a couple shows on both cards, and has to be taken back before either has a new partner" {
   tab = open_with(apart([("Ann", 30), ("Bo", 31), ("Cy", 29)]), :family)
   tab.type("Bo is your…", "Friend or housemate")
   tab.type("Cy is your…", "Brother or sister")
   tab.type("Bo’s spouse or partner", "Cy")
   expect tab.value("Cy’s spouse or partner") == "1"
   expect pictured(tab) == "Your household: Ann. Separate household: Bo, Cy."
+  expect tab.attribute(in_card("Bo", "option[value=partner]"), "disabled") is not none
+  tab.type("Bo’s spouse or partner", "Nobody here")
   tab.type("Bo is your…", "Spouse or partner")
   expect pictured(tab) == "Your household: Ann, Bo. Separate household: Cy."
+}
+
+test "a partner can be changed, to someone who has none" {
+  var draft = apart([("Ann", 40), ("Bo", 39), ("Cy", 38), ("Dot", 37)])
+  for id in 1..=3 { draft.relate(id, :housemate, 0) }
+  draft.relate(1, :partner, 2)
+  tab = open_with(draft, :family)
+  expect not tab.is_visible("Dot’s spouse or partner")
+  tab.type("Bo’s spouse or partner", "Dot")
+  expect tab.value("Dot’s spouse or partner") == "1"
+  expect pictured(tab)
+    == "Your household: Ann. Separate household: Bo, Dot. Separate household: Cy."
+}
+
+test "a partner who turns out to count at another home can be taken back" {
+  var draft = apart([("Ann", 18), ("Bo", 19), ("Cy", 17)])
+  (partner, select) = each((0, "Cy is your…"), (1, "Bo’s spouse or partner"))
+  draft.relate(2, :partner, partner)
+  draft.update(2, cy => cy.nights = nights(2))
+  tab = open_with(draft, :family)
+  tab.type(select, "")
+  tab.type("Bo is your…", "Spouse or partner")
+  expect pictured(tab) == "Your household: Ann, Bo. Counted at another home: Cy."
 }
 
 test "a couple can be taken back from either card" {
