@@ -1,5 +1,5 @@
 import test_tabs { BrowserTab, css, open_tab }
-import ../helpers { choose, in_card, open_with }
+import ../helpers { add_person, choose, in_card, open_with }
 import ../rules/example
 
 with test_tabs
@@ -115,4 +115,29 @@ test "two tabs that each have an income half entered lose neither" {
   for tab in [first, second] {
     expect tab.texts(in_card("Nia Okafor", ".monthly strong")) == ["$1,300.00", "$1,200.00"]
   }
+}
+
+test "the browser's Back asks before it drops a half-entered income" {
+  tab = open_with(example.draft(), :households)
+  tab.click("Next: Income")
+  tab.click("Add income for Dana")
+  tab.type(amount_field, "600")
+  tab.back()
+  tab.click("Stay and finish")
+  tab.click("Once a month")
+  tab.click("Save income")
+  expect total(tab) == "$4,990.00"
+}
+
+test "a half-entered income outlasts someone's being added in another tab" {
+  tab = open_with(example.draft(), :income)
+  tab.click("Add income for Dana")
+  tab.type(amount_field, "600")
+  other = open_tab("/?step=people")
+  add_person(other, "Zed", "4")
+  tab.click("Once a month")
+  tab.click("Save income")
+  other.click("Nights")
+  choose(other, "Zed", "Weekends")
+  expect total(tab) == "$4,990.00"
 }
