@@ -101,3 +101,31 @@ test "random clicking and typing never breaks the page" {
   set_time_limit(240s)
   open_with(example.draft(), each(Step.family, Step.income)).run_random_steps(60)
 }
+
+// Each field that has to be saved: its step, what opens its form, and something to enter in it.
+const unsaved_fields: List<(Step, Text, Text, Text)> = [
+  (:people, "Full name", "Full name", "Zoe"),
+  (:people, "Full name", "Age", "7"),
+  (:people, "Edit Dana Okafor", "Your full name", "Dana Lee"),
+  (:people, "Edit Dana Okafor", "Your age", "42"),
+  (:income, "Add income for Nia", "Dollars in one payment, before taxes", "600"),
+  (:income, "Edit Pension", "Dollars in one payment, before taxes", "600"),
+  (:income, "Edit Pension", "Who pays it (optional)", "Railway"),
+  (:income, "Edit Pension", "Kind of income", "disability"),
+]
+
+test "no unsaved field is lost to another tab, or to Back or a reload without a question" {
+  set_time_limit(120s)
+  (step, opener, field, entry) = unsaved_fields[each(0..unsaved_fields.size)]
+  tab = open_with(example.draft(), :households)
+  tab.click(step.label)
+  tab.click(opener)
+  tab.type(field, entry)
+  add_person(open_tab("/?step=people"), "Zed", "4")
+  expect tab.value(field) == entry
+  tab.back()
+  tab.click("Stay and finish")
+  expect tab.value(field) == entry
+  tab.reload()
+  expect tab.browser_messages() == ["Leave site?"]
+}
