@@ -1,4 +1,6 @@
 // Small views that several steps share.
+import router
+import widgets/dialog
 import ./house/figure { Portrait }
 import ./rules/gaps { Step }
 import ./rules/person { Person }
@@ -93,5 +95,21 @@ pub view OnceAnswered(before: Step, children: view()) {
         }
       </ul>
     </section>
+  }
+}
+
+// Leaving a form without saving it would otherwise keep something off the application unnoticed.
+pub view HoldOn(what: Str, is_unsaved: Bool) {
+  live leaving = router.hold_before_leaving(is_unsaved, "Leave without saving this {what}?")
+
+  if @leaving.is_held {
+    <dialog.AlertDialog class="confirm" aria-label="Not saved yet" on.close={@leaving.cancel()}>
+      <h2>"This {what} isn’t saved yet"</h2>
+      <p>"If you go on now, what you’ve typed will be lost."</p>
+      <div class="confirm-buttons">
+        <button on.click={@leaving.go_on()}>"Go on anyway"</button>
+        <button class="primary" autofocus on.click={@leaving.cancel()}>"Stay and finish"</button>
+      </div>
+    </dialog.AlertDialog>
   }
 }

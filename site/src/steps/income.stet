@@ -7,7 +7,12 @@ import ../rules/person { Id, Person, working_age }
 import ../state
 import ./income_form { IncomeForm, working }
 
+// Whose income the form is for, and which one if it isn't new.
+data Entry { earner: Id, edited: Income? }
+
 pub view IncomeStep() {
+  var entry: Entry? = none
+
   <Heading title="What money comes in?">
     "Enter each payment the way it arrives, and we’ll do the math. Put support or benefits for a child under the adult who receives them."
   </Heading>
@@ -15,7 +20,9 @@ pub view IncomeStep() {
     for member in state.household if member.age >= working_age {
       <PersonCard person={member}>
         if member.is_asked_about_school() { <School teen={member}/> }
-        if member.is_earner() { <Incomes earner={member}/> }
+        if member.is_earner() {
+          <Incomes earner={member} on.open={@entry = Entry { earner: member.id, edited: value }}/>
+        }
       </PersonCard>
     }
     <p class="total">
@@ -24,6 +31,20 @@ pub view IncomeStep() {
     </p>
     <NotAsked/>
   </OnceAnswered>
+
+  // The form is outside the cards, since an answer in another tab can take those away.
+  if @entry is some(entry) and state.answers.find(entry.earner) is some(earner) {
+    <IncomeForm
+      key={(earner.id, entry.edited?.id)}
+      name={state.name_of(earner)}
+      edited={entry.edited}
+      on.save={
+        save(earner.id, value)
+        @entry = none
+      }
+      on.close={@entry = none}
+    />
+  }
 }
 
 view School(teen: Person) {
@@ -37,18 +58,14 @@ view School(teen: Person) {
   }
 }
 
-view Incomes(earner: Person) {
-  var is_open = false
-  var edited: Income? = none
+view Incomes(earner: Person, on.open: Income?) {
   live name = state.name_of(earner)
 
-  fn open(take income: Income?) { (@is_open, @edited) = (true, income) }
-
   for income in earner.incomes {
-    <IncomeRow income={income} on.correct={open(income)} on.remove={remove(earner.id, income)}/>
+    <IncomeRow income={income} on.correct={on.open(income)} on.remove={remove(earner.id, income)}/>
   }
   <div class="row">
-    <button class="add" aria-label="Add income for {@name}" on.click={open(none)}>
+    <button class="add" aria-label="Add income for {@name}" on.click={on.open(none)}>
       <Icon name={icons.plus}/>"Add income"
     </button>
     if earner.incomes.is_empty() {
@@ -61,18 +78,6 @@ view Incomes(earner: Person) {
       </Choice>
     }
   </div>
-  if @is_open {
-    <IncomeForm
-      key={@edited?.id}
-      name={@name}
-      edited={@edited}
-      on.save={
-        save(earner.id, value)
-        @is_open = false
-      }
-      on.close={@is_open = false}
-    />
-  }
 }
 
 fn save(earner: Id, income: Income) { state.answer(earner, :income(income)) }

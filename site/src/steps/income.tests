@@ -141,3 +141,17 @@ test "a half-entered income outlasts someone's being added in another tab" {
   choose(other, "Zed", "Weekends")
   expect total(tab) == "$4,990.00"
 }
+
+test "Back doesn't ask about an income form that's untouched or canceled, and can be insisted on" {
+  tab = open_with(example.draft(), :households)
+  tab.click("Next: Income")
+  tab.click(each("Add income for Dana", "Edit Pension"))
+  (is_typed, is_canceled) = each((false, false), (true, true), (true, false))
+  if is_typed { tab.type(amount_field, "600") }
+  if is_canceled { tab.click("Cancel") }
+  tab.back()
+  if is_typed and not is_canceled { tab.click("Go on anyway") }
+  expect tab.address() == "/?step=households"
+  tab.click("Next: Income")
+  expect total(tab) == "$4,390.00"
+}

@@ -1,7 +1,7 @@
 // The dialog in which one income is entered or corrected.
 import unicode
 import widgets/dialog
-import ../parts { Choice, Question }
+import ../parts { Choice, HoldOn, Question }
 import ../rules/pay { Amount, Income, Interval, Source, dollars, read_amount }
 import ../state
 
@@ -22,6 +22,7 @@ pub view IncomeForm(name: Str, edited: read Income?, on.save: Income, on.close) 
   var payer = edited?.payer else ""
   var typed = edited.map(it => "{it.amount}") else ""
   var interval = edited?.interval
+  var as_opened = (@source, @payer, @typed, @interval)
   var has_tried = false
   live amount = read_amount(@typed)
 
@@ -83,6 +84,7 @@ pub view IncomeForm(name: Str, edited: read Income?, on.save: Income, on.close) 
       </footer>
     </form>
   </dialog.AlertDialog>
+  <HoldOn what="income" is_unsaved={(@source, @payer, @typed, @interval) != @as_opened}/>
 }
 
 // A year of paydays as stacks of coins, which shows how the intervals differ.

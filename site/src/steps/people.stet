@@ -1,8 +1,7 @@
 import icons { Icon }
-import router
 import unicode
 import widgets/dialog
-import ../parts { Heading, NameTag }
+import ../parts { Heading, HoldOn, NameTag }
 import ../rules/person { Age, Person, adult_age }
 import ../state
 
@@ -113,23 +112,7 @@ view PersonForm(person: read Person? = none, is_you: Bool, on.save: (Text, Age),
     <div class="row">children()</div>
     if @problem is some(problem) { <p class="danger" role="alert">{problem}</p> }
   </form>
-  <HoldOn is_unsaved={@is_unsaved}/>
-}
-
-// Pressing Next in place of Add would otherwise leave someone off the application unnoticed.
-view HoldOn(is_unsaved: Bool) {
-  live leaving = router.hold_before_leaving(is_unsaved, "Leave without saving this person?")
-
-  if @leaving.is_held {
-    <dialog.AlertDialog class="confirm" aria-label="Not saved yet" on.close={@leaving.cancel()}>
-      <h2>"This person isn’t saved yet"</h2>
-      <p>"If you go on now, what you’ve typed about them will be lost."</p>
-      <div class="confirm-buttons">
-        <button on.click={@leaving.go_on()}>"Go on anyway"</button>
-        <button class="primary" autofocus on.click={@leaving.cancel()}>"Stay and finish"</button>
-      </div>
-    </dialog.AlertDialog>
-  }
+  <HoldOn what="person" is_unsaved={@is_unsaved}/>
 }
 
 fn name_problem(name: Str, edited: read Person?) -> Text? {
