@@ -76,6 +76,25 @@ test "a damaged draft is reported, and starting over erases its copy too" {
   expect tab.stored(:local, "draft.unread") is none
 }
 
+test "a damaged draft can be erased without starting a new one" {
+  tab = open_blank_tab()
+  tab.store(:local, "draft", "Dana's damaged draft")
+  tab.visit("/")
+  tab.click("Start over")
+  tab.click("Erase my answers")
+  expect tab.stored(:local, "draft")?.contains("Dana") == false
+  expect not tab.is_visible("Your saved draft couldn’t be read, so this is a new one.")
+}
+
+test "starting over takes away the offer to undo a removed income" {
+  tab = open_with(example.draft(), :income)
+  tab.click("Remove Job (Millbrook Clinic)")
+  expect tab.is_visible("Undo")
+  tab.click("Start over")
+  tab.click("Erase my answers")
+  expect not tab.is_visible("Undo")
+}
+
 test "every step opens with nobody listed" {
   set_time_limit(120s)
   tab = open_tab("/?step=people")
