@@ -1,3 +1,4 @@
+import json
 import test_tabs { css, open_blank_tab, open_tab }
 import ./helpers { add_person, add_yourself, choose, open_with, pictured }
 import ./rules/example
@@ -93,6 +94,27 @@ test "starting over takes away the offer to undo a removed income" {
   tab.click("Start over")
   tab.click("Erase my answers")
   expect not tab.is_visible("Undo")
+}
+
+test "whatever state a draft is in, starting over leaves nothing of it in storage or in any tab" {
+  set_time_limit(120s)
+  whole = json.encode(example.draft())
+  damaged = "{whole}!"
+  from_a_later_version = whole.replace(`"phone"`, `"mobile"`)
+  first = open_blank_tab()
+  first.store(:local, "draft", each(whole, damaged, from_a_later_version))
+  first.visit("/?step=income")
+  if first.count(css(".income")) > 0 {
+    first.click(each("Remove Job (Millbrook Clinic)", "Edit Job (Millbrook Clinic)", "Application"))
+  }
+
+  second = open_tab("/")
+  second.click("Start over")
+  second.click("Erase my answers")
+  stored = second.stored_keys(:local).filter_map(key => second.stored(:local, key))
+  for text in stored + [first.screen(), second.screen()] {
+    for word in ["Okafor", "Millbrook", "555-0142"] { expect not text.contains(word) }
+  }
 }
 
 test "every step opens with nobody listed" {
