@@ -37,7 +37,7 @@ view Questions(step: Step) {
     :family => <FamilyStep/>
     :meals => <MealsStep/>
     :households => <HouseholdsStep/>
-    :income => <IncomeStep/>
+    :income => <IncomeStep key={state.answers.applicant_id}/>
     :application => <ApplicationStep/>
   }
 }
@@ -45,7 +45,7 @@ view Questions(step: Step) {
 view Masthead() {
   <header class="masthead">
     <a class="wordmark" href="/"><Icon name={icons.soup}/>"Common Table"</a>
-    if not state.people.is_empty() {
+    if not state.people.is_empty() or state.is_unreadable {
       <button class="ghost" on.click={start_over()}>"Start over"</button>
     }
     if state.is_unreadable {

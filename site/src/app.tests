@@ -62,7 +62,7 @@ test "starting over asks first, and then erases the draft" {
   tab.click("Start over")
   tab.click("Erase my answers")
   expect tab.is_visible("Start an application")
-  expect tab.stored(:local, "draft")?.contains("Dana") == false
+  expect tab.stored(:local, "draft") is none
 }
 
 test "a damaged draft is reported, and starting over erases its copy too" {
@@ -83,8 +83,18 @@ test "a damaged draft can be erased without starting a new one" {
   tab.visit("/")
   tab.click("Start over")
   tab.click("Erase my answers")
-  expect tab.stored(:local, "draft")?.contains("Dana") == false
+  expect tab.stored(:local, "draft") is none
   expect not tab.is_visible("Your saved draft couldn’t be read, so this is a new one.")
+}
+
+test "a full browser says that answers aren't saved, and starting over still erases them" {
+  tab = open_with(example.draft(), :people)
+  tab.set_storage_full(true)
+  add_person(tab, "Zed", "4")
+  expect tab.screen().contains("Your changes couldn't be saved on this device.")
+  tab.click("Start over")
+  tab.click("Erase my answers")
+  expect tab.is_visible("Start an application") and tab.stored(:local, "draft") is none
 }
 
 test "starting over takes away the offer to undo a removed income" {
@@ -115,6 +125,9 @@ test "whatever state a draft is in, starting over leaves nothing of it in storag
   for text in stored + [first.screen(), second.screen()] {
     for word in ["Okafor", "Millbrook", "555-0142"] { expect not text.contains(word) }
   }
+
+  second.click("Try it with this family")
+  expect not first.is_visible("Save income")
 }
 
 test "every step opens with nobody listed" {

@@ -21,11 +21,11 @@ pub fn change(made: Change) { @saved.change(it => changes.apply(edit it, made)) 
 
 pub fn answer(id: Id, given: Answer) { change(:answer(id, given)) }
 
-// The slot keeps copies of a draft that it couldn't read in full. They're as private as the draft.
+// Emptying the slot isn't enough. It leaves a draft that it couldn't read, and keeps copies of one
+// that it couldn't read in full.
 pub fn erase() {
   @saved.set(Draft())
-  _ = Storage.set(:local, "draft.unread", none)
-  _ = Storage.set(:local, "draft.replaced", none)
+  for name in ["draft", "draft.unread", "draft.replaced"] { _ = Storage.set(:local, name, none) }
 }
 
 // Ids are random, so that they say nothing about the order of entry and two tabs don't share one.

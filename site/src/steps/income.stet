@@ -89,6 +89,13 @@ action remove(earner: Id, income: Income) {
   if await toasts.show_with_button("Removed: {income.title()}", "Undo") { save(earner, income) }
 }
 
+// An Undo that outlasted Start over would bring back an erased answer.
+task withdraw_undo {
+  run while state.people.is_empty()
+
+  remove.stop()
+}
+
 view IncomeRow(income: Income, on.correct, on.remove) {
   <div class="income">
     <div class="what">
