@@ -34,6 +34,13 @@ pub fn apply(edit draft: Draft, change: Change) {
     }
   }
 
+  // Nobody appears who wasn't added, and the example never joins a draft that has been started.
+  claim every now in draft.people {
+    (old draft).has(now.id)
+      or change == :add(now)
+      or (change == :open_example and (old draft).people.is_empty())
+  }
+
   claim every a: Id {
     every b: Id {
       draft.kin(a, b) == (old draft).kin(a, b) or may_change_kin(change, a, b, old draft)
