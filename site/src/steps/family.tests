@@ -1,5 +1,5 @@
 import json
-import test_tabs
+import test_tabs { BrowserTab, css }
 import ../helpers { choose, in_card, open_with, pictured }
 import ../rules/draft { Draft }
 import ../rules/example
@@ -132,4 +132,31 @@ test "going through every choice of any select, and back to its answer, changes 
   }
 
   expect tried == 10
+}
+
+// The questions that the Households step is waiting for. It leaves the tab at the Family step.
+fn left_to_answer(tab: BrowserTab) -> List<Text> {
+  tab.click("Households")
+  questions = tab.texts(css(".missing a"))
+  tab.click("Family")
+  questions
+}
+
+fn parents_of(name: Str) -> Text { "Is anyone else here {name}’s parent or stepparent?" }
+
+// Only Ben's parents are still to be told.
+fn mother_and_brother() -> Draft {
+  var draft = apart([("Ann", 25), ("May", 50), ("Ben", 19)])
+  draft.relate(1, :parent, 0)
+  draft.relate(2, :sibling, 0)
+  draft.shop_with(1, 0)
+  for id in 0..3 { draft.update(id, person => person.has_no_income = true) }
+  draft
+}
+
+test "there's no application while the question about a brother's parents is skipped" {
+  tab = open_with(mother_and_brother(), :application)
+  expect tab.texts(css(".sheet h3")) == []
+  expect left_to_answer(tab) == [parents_of("Ben")] and tab.is_visible("1 question left")
+  expect pictured(tab) == "Your household: Ann, May. Not placed yet: Ben."
 }
