@@ -52,6 +52,30 @@ pub fn prepare(draft: Draft) -> Application? {
   fill_in(draft, applicant, household)
 }
 
+// Nobody under 22 is left off because nothing was said. If a member is old enough to be their
+// parent, the draft says how the two are related, or rules that member out, or names another
+// parent.
+pub proof fn nobody_is_left_off_unasked(draft: Draft, young: Person, member: Person) {
+  require prepare(draft) is not none
+  require draft.people.has(young) and young.lives_here() and young.age < 22
+  require own_household(draft).has(member) and member.age >= max(12, young.age + 1)
+  claim own_household(draft).has(young)
+    or (draft.kin(member.id, young.id) is some(kin) and kin != :parent)
+    or young.not_parents.has(member.id)
+    or any other in draft.people {
+      draft.kin(other.id, young.id) == :parent and not own_household(draft).has(other)
+    }
+
+  prove draft.applicant() is some(applicant)
+    and own_household(draft).has(applicant)
+    and gaps.is_placed(draft, young, applicant)
+
+  households.no_tie_leaves_a_household(draft, own_household(draft))
+  prove every parent in own_household(draft) {
+    if draft.kin(parent.id, young.id) == :parent { own_household(draft).has(young) }
+  }
+}
+
 // No member, income or proof belongs to anyone else, and no income to a child who isn't counted.
 spec fn is_only_about(application: Application, household: [Person]) -> Bool {
   (every member in application.members {

@@ -27,6 +27,7 @@ pub data Person {
   age: Age,
   nights: Fortnight? = none,
   is_registered_here: Bool? = none,  // Whether a child's school or doctor has this address.
+  not_parents: List<Id> = [],        // Who was offered as a parent when "Nobody else" was chosen.
   caregiver: Id? = none,
   basket: Int? = none,        // Adults who have the same basket buy food together.
   shops_alone: Bool = false,  // Their own answer, which stands unless an adult has joined them.
