@@ -18,6 +18,7 @@ test "a family applies from start to finish, in either order of entry" {
   tab.click("Next: Family")
   tab.type("Cy is your…", "Child or stepchild")
   tab.type("Bo is your…", "Friend or housemate")
+  choose(tab, "Cy Lee", "Nobody else")
   tab.click("Next: Meals")
   choose(tab, "Bo Ray", "On their own")
   tab.click("Next: Households")

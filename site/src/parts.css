@@ -13,6 +13,7 @@
 .choice input { flex: none; margin: 0 }
 .choice:hover { border-color: var(--primary) }
 .choice:has(:checked) { border-color: var(--primary); background: var(--tint) }
+.choice:has(:disabled) { border-color: var(--border); color: var(--muted-foreground); cursor: not-allowed }
 
 .note { margin: 0; padding: .7rem 1rem; border-radius: var(--radius); background: var(--tint) }
 .missing { display: grid; gap: .5rem; margin: 0 }

@@ -64,6 +64,7 @@ fn completed(take draft: Draft) -> Draft {
       draft.update(id, person => person.shops_alone = true)
     }
 
+    draft.rule_out_parents(id, draft.people.map(person => person.id))
     has_adult = draft.people.any(it => it.is_adult() and draft.find(id)?.caregiver == it.id)
     draft.update(id, person => {
       if not has_adult { person.caregiver = 0 }
@@ -98,6 +99,7 @@ fn entered_again(draft: Draft, seed: u32) -> Draft {
     again.add(Person {
       ..person,
       id: 9 - person.id,
+      not_parents: person.not_parents.map(id => 9 - id),
       caregiver: person.caregiver.map(id => 9 - id),
       basket: person.basket.map(basket => 20 - basket),
     })

@@ -11,6 +11,8 @@ pub type Change =
   | answer(Id, Answer)
   | relate(Id, Kin, Id)
   | unrelate(Id, Id)
+  // This names those who were on the screen, since another tab may have added someone meanwhile.
+  | rule_out_parents(Id, List<Id>)
   | make_single(Id)
   | shop_alone(Id)
   | shop_with(Id, Id)
@@ -30,6 +32,14 @@ pub fn apply(edit draft: Draft, change: Change) {
       if now.id == was.id {
         (now.basket, now.shops_alone) == (was.basket, was.shops_alone)
           or may_change_meals(change, was, now, old draft)
+      }
+    }
+  }
+
+  claim every was in (old draft).people {
+    every now in draft.people {
+      if now.id == was.id {
+        now.not_parents == ruled_out_after(change, was, old draft, draft)
       }
     }
   }
@@ -62,6 +72,7 @@ pub fn apply(edit draft: Draft, change: Change) {
     :answer(id, answer) => draft.update(id, person => person.record(answer))
     :relate(id, kin, other) => draft.relate(id, kin, other)
     :unrelate(id, other) => draft.unrelate(id, other)
+    :rule_out_parents(child, offered) => draft.rule_out_parents(child, offered)
     :make_single(id) => draft.make_single(id)
     :shop_alone(id) => draft.shop_alone(id)
     :shop_with(id, other) => draft.shop_with(id, other)
@@ -74,8 +85,27 @@ pub fn apply(edit draft: Draft, change: Change) {
 spec fn keeps_answers(was: Person, now: Person, change: Change) -> Bool {
   match change {
     :answer(id, answer) if id == was.id => differs_only_by(answer, was, now)
-    :remove(id) if was.caregiver == id => now == was or now == Person { ..was, caregiver: none }
-    else => now == Person { ..was, basket: now.basket, shops_alone: now.shops_alone }
+    :remove(id) if was.caregiver == id => now == was
+      or now == Person { ..was, caregiver: none, not_parents: now.not_parents }
+    else => now == Person {
+      ..was,
+      basket: now.basket,
+      shops_alone: now.shops_alone,
+      not_parents: now.not_parents,
+    }
+  }
+}
+
+// "Nobody else" is refused while a parent is ticked, and is taken back by ticking or removing one.
+// No other change touches it, except to forget someone who's removed.
+spec fn ruled_out_after(change: Change, child: Person, before: Draft, after: Draft) -> [Id] {
+  match change {
+    :rule_out_parents(id, offered) if id == child.id and not before.has_ticked_parent(id) => offered
+    :relate(parent, :parent, id) | :relate(id, :child, parent)
+      if id == child.id and after.is_ticked_parent(parent, id) => []
+    :remove(id) if before.is_ticked_parent(id, child.id) => []
+    :remove(id) if before.applicant_id != id => child.not_parents.filter(other => other != id)
+    else => child.not_parents
   }
 }
 

@@ -49,6 +49,22 @@ pub fn Draft.is_applicant(self, person: Person) -> Bool { @applicant_id == perso
 // What `person` is to `other`.
 pub fn Draft.kin(self, person: Id, other: Id) -> Kin? { @relationships.get((person, other)) }
 
+// That's each resident but the applicant. A partner who turns out to count at another home stays in
+// view too, so that the couple can be undone.
+pub fn Draft.is_asked_about_kin(self, person: Person) -> Bool {
+  not @is_applicant(person)
+    and (person.lives_here() or @people.any(other => @kin(person.id, other.id) == :partner))
+}
+
+// Whether `parent` shows as ticked where it's asked if anyone else is this child's parent.
+pub fn Draft.is_ticked_parent(self, parent: Id, child: Id) -> Bool {
+  @kin(parent, child) == :parent and @people.any(it => it.id == parent and @is_asked_about_kin(it))
+}
+
+pub fn Draft.has_ticked_parent(self, child: Id) -> Bool {
+  @people.any(parent => @is_ticked_parent(parent.id, child))
+}
+
 // Everyone, with the applicant first and then from the oldest down. Every list follows this
 // order, so that none of them depends on the order of entry.
 pub fn Draft.in_order(self) -> List<Person> {
@@ -112,10 +128,16 @@ pub fn Draft.remove(edit self, id: Id) {
   }
 
   if @applicant_id == id { return }
+
+  // A ticked parent's children are asked again, even after a "Nobody else" that was chosen while
+  // that parent counted at another home.
+  children = @people.map(person => person.id).filter(child => @is_ticked_parent(id, child))
   @people.retain(person => person.id != id)
   @relationships.retain((pair, _) => pair.0 != id and pair.1 != id)
   for edit person in @people {
     if person.caregiver == id { person.caregiver = none }
+    if children.has(person.id) { person.not_parents.clear() }
+    person.not_parents.retain(other => other != id)
   }
 }
 
@@ -133,7 +155,7 @@ pub fn Draft.has_partner_besides(self, person: Id, other: Id) -> Bool {
 }
 
 // Records that `person` is `other`'s kin. It does nothing if that would give either a second
-// partner.
+// partner. Ticking a parent takes back the child's "Nobody else".
 pub fn Draft.relate(edit self, person: Id, kin: Kin, other: Id) {
   spec is_allowed = kin != :partner or (old self).are_free_to_pair(person, other)
   claim if person != other and @has(person) and @has(other) and is_allowed {
@@ -147,6 +169,14 @@ pub fn Draft.relate(edit self, person: Id, kin: Kin, other: Id) {
 
   @relationships[(person, other)] = kin
   @relationships[(other, person)] = kin.reversed()
+  if @is_ticked_parent(person, other) { @update(other, child => child.not_parents.clear()) }
+  if @is_ticked_parent(other, person) { @update(person, child => child.not_parents.clear()) }
+}
+
+// Records "Nobody else" of these people, or takes it back if there are none. It does nothing while
+// a parent is ticked.
+pub fn Draft.rule_out_parents(edit self, child: Id, offered: [Id]) {
+  if not @has_ticked_parent(child) { @update(child, it => it.not_parents = offered) }
 }
 
 pub fn Draft.unrelate(edit self, person: Id, other: Id) {

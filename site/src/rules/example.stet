@@ -41,6 +41,8 @@ fn add_relationships(edit home: Draft) {
   home.relate(marcus, :sibling, dana)
   home.relate(priya, :housemate, dana)
   home.relate(priya, :partner, marcus)
+  home.rule_out_parents(nia, [ruth, luis, marcus, priya])
+  home.rule_out_parents(leo, [ruth, luis, marcus, priya, nia])
 }
 
 // Dana and Luis get the same amount at the two intervals that are most often confused.

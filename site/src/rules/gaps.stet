@@ -4,6 +4,7 @@ import ./households { own_household }
 import ./kin { Kin }
 import ./person { Person, adult_age }
 import ./reasons { short_name }
+import ./relatives
 import ./ties
 
 pub table Step | label: Str {
@@ -149,6 +150,10 @@ pub fn gaps_about(draft: Draft, person: Person, applicant: Person) -> List<Gap> 
     found.push(Gap { step: :family, question: "How is {name} related to you?" })
   }
 
+  if relatives.needs_answer_on_parents(draft, person, applicant) {
+    found.push(Gap { step: :family, question: parents_question(name) })
+  }
+
   if ties.needs_caregiver(draft, person)
       and not draft.people.any(adult => ties.is_caregiver(draft, adult, person)) {
     found.push(Gap { step: :family, question: "Who looks after {name}?" })
@@ -160,6 +165,8 @@ pub fn gaps_about(draft: Draft, person: Person, applicant: Person) -> List<Gap> 
 
   found
 }
+
+pub fn parents_question(name: Str) -> Text { "Is anyone else here {name}’s parent or stepparent?" }
 
 fn nights_question(person: Person, name: Str) -> Text? {
   if person.is_adult() { return none }

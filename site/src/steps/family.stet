@@ -1,19 +1,13 @@
 import ../parts { Choice, Heading, Note, PersonCard, Question }
-import ../rules/gaps { Misfit, misfits }
+import ../rules/gaps { Misfit, misfits, parents_question }
 import ../rules/kin { Kin }
 import ../rules/person { Id, Person, independent_age }
+import ../rules/relatives
 import ../rules/ties
 import ../state
 
 live residents = state.people.filter(person => person.lives_here())
-
-// A partner who turns out to count at another home stays in view, so that the couple can be undone.
-live others = state.people
-  .filter(person => not state.answers.is_applicant(person))
-  .filter(
-    person => person.lives_here()
-      or state.people.any(other => ties.are_partners(state.answers, person, other))
-  )
+live others = state.people.filter(person => state.answers.is_asked_about_kin(person))
 
 pub view FamilyStep() {
   <Heading title="How is everyone related?">
@@ -68,15 +62,8 @@ fn set_kin(person: Id, answer: Kin?, other: Id) {
   })
 }
 
-// Those, apart from the applicant, who are or could be this kin of a person.
 fn candidates(kin: Kin, person: Person) -> List<Person> {
-  @others.filter(other => match state.answers.kin(other.id, person.id) {
-    some(given) => given == kin
-    none => other.id != person.id
-      and person.lives_here()
-      and other.lives_here()
-      and kin.fits_ages(other, person)
-  })
+  @others.filter(other => relatives.is_offered(state.answers, other, kin, person))
 }
 
 view Partner(person: Person, applicant: Person) {
@@ -104,12 +91,13 @@ fn set_partner(person: Id, answer: Id?) {
 // A parent who has been named stays in view after an age is corrected, so that it can be undone.
 view Parents(child: Person) {
   offered = candidates(:parent, child)
+  is_ticked = state.answers.has_ticked_parent(child.id)
 
-  is_answered = offered.any(parent => ties.is_parent(state.answers, parent, child))
+  if offered.is_empty() or (child.age >= independent_age and not is_ticked) { return }
 
-  if offered.is_empty() or (child.age >= independent_age and not is_answered) { return }
+  ids = offered.map(parent => parent.id)
 
-  <Question asks="Is anyone else here {state.name_of(child)}’s parent or stepparent?">
+  <Question asks={parents_question(state.name_of(child))}>
     for parent in offered {
       <Choice
         type="checkbox"
@@ -119,6 +107,14 @@ view Parents(child: Person) {
         {state.name_of(parent)}
       </Choice>
     }
+    <Choice
+      type="checkbox"
+      checked={relatives.has_nobody_else(state.answers, child)}
+      disabled={is_ticked}
+      on.change={state.change(:rule_out_parents(child.id, if checked { ids } else { [] }))}
+    >
+      "Nobody else"
+    </Choice>
   </Question>
 }
 

@@ -1,6 +1,6 @@
 import json
-import test_tabs { BrowserTab, css }
-import ../helpers { choose, in_card, open_with, pictured }
+import test_tabs { BrowserTab, css, open_blank_tab, open_tab }
+import ../helpers { add_person, choose, in_card, open_with, pictured }
 import ../rules/draft { Draft }
 import ../rules/example
 import ../rules/person { Age }
@@ -144,6 +144,10 @@ fn left_to_answer(tab: BrowserTab) -> List<Text> {
 
 fn parents_of(name: Str) -> Text { "Is anyone else here {name}’s parent or stepparent?" }
 
+fn ticked(tab: BrowserTab, name: Str) -> List<Text> {
+  tab.texts(in_card(name, ".choice:has(:checked)"))
+}
+
 // Only Ben's parents are still to be told.
 fn mother_and_brother() -> Draft {
   var draft = apart([("Ann", 25), ("May", 50), ("Ben", 19)])
@@ -159,4 +163,91 @@ test "there's no application while the question about a brother's parents is ski
   expect tab.texts(css(".sheet h3")) == []
   expect left_to_answer(tab) == [parents_of("Ben")] and tab.is_visible("1 question left")
   expect pictured(tab) == "Your household: Ann, May. Not placed yet: Ben."
+}
+
+test "Nobody else or a tick answers the question, and taking either back opens it again" {
+  tab = open_with(mother_and_brother(), :family)
+  tab.click("Nobody else")
+  expect left_to_answer(tab) == [] and tab.is_checked("Nobody else")
+  expect pictured(tab) == "Your household: Ann, May. Separate household: Ben."
+  choose(tab, "Ben", "May")
+  expect tab.is_disabled("Nobody else") and not tab.is_checked("Nobody else")
+  tab.click("Application")
+  expect tab.is_visible("Household of 3")
+  tab.click("Family")
+  choose(tab, "Ben", "May")
+  expect not tab.is_checked("Nobody else") and left_to_answer(tab) == [parents_of("Ben")]
+  for _ in 0..2 { tab.click("Nobody else") }
+  expect left_to_answer(tab) == [parents_of("Ben")]
+}
+
+test "Nobody else speaks only for those who were offered when it was chosen" {
+  var draft = apart([("Ann", 25), ("Ben", 19), ("Cy", 40)])
+  draft.relate(1, :sibling, 0)
+  draft.relate(2, :housemate, 0)
+  tab = open_with(draft, :family)
+  tab.click("Nobody else")
+  tab.click("People")
+  add_person(tab, "Dot", "18")
+  expect not left_to_answer(tab).has(parents_of("Ben"))
+  tab.click("People")
+  add_person(tab, "May", "50")
+  expect left_to_answer(tab).has(parents_of("Ben"))
+  tab.reload()
+  expect left_to_answer(tab).has(parents_of("Ben")) and ticked(tab, "Ben") == []
+  tab.click("People")
+  tab.click("Remove May")
+  tab.click("Remove")
+  expect not left_to_answer(tab).has(parents_of("Ben")) and ticked(tab, "Ben") == ["Nobody else"]
+  tab.click("People")
+  tab.click("Edit Dot")
+  tab.type(css(".roster input[inputmode]"), "48")
+  tab.click("Save")
+  expect left_to_answer(tab).has(parents_of("Ben"))
+}
+
+test "an ordinary family needn't answer for its children's parents, until a grandmother moves in" {
+  var draft = apart([("Ann", 45), ("Pat", 47), ("Kit", 15), ("Lou", 9)])
+  draft.relate(1, :partner, 0)
+  draft.shop_with(1, 0)
+  for child in [2, 3] { draft.relate(child, :child, 0) }
+  tab = open_with(draft, :family)
+  expect left_to_answer(tab) == []
+  tab.click("People")
+  add_person(tab, "Ruth", "70")
+  tab.click("Meals")
+  choose(tab, "Ruth", "On their own")
+  tab.click("Family")
+  tab.type("Ruth is your…", "Parent or stepparent")
+  expect left_to_answer(tab) == [parents_of("Kit"), parents_of("Lou")]
+  expect tab.is_visible("2 questions left")
+}
+
+test "a draft from before Nobody else keeps its answers, and is asked about parents" {
+  tab = open_blank_tab()
+  tab.store(
+    :local,
+    "draft",
+    """
+      \{"applicant_id":0,"people":[\{"id":0,"name":"Ann","age":25,"basket":0,"has_no_income":true},
+      \{"id":1,"name":"May","age":50,"basket":0,"has_no_income":true},
+      \{"id":2,"name":"Ben","age":19,"shops_alone":true}],
+      "relationships":[[[1,0],"parent"],[[0,1],"child"],[[2,0],"sibling"],[[0,2],"sibling"]]}
+      """,
+  )
+  tab.visit("/?step=family")
+  expect left_to_answer(tab) == [parents_of("Ben")]
+  tab.click("Nobody else")
+  tab.click("Application")
+  expect tab.is_visible("Household of 2")
+}
+
+test "two tabs answer the same question about parents in turn" {
+  first = open_with(mother_and_brother(), :family)
+  second = open_tab("/?step=family")
+  first.click("Nobody else")
+  choose(second, "Ben", "May")
+  expect ticked(first, "Ben") == ["May"] and first.is_disabled("Nobody else")
+  choose(first, "Ben", "May")
+  expect ticked(second, "Ben") == [] and second.is_visible("1 question left")
 }

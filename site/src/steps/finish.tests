@@ -131,6 +131,10 @@ test "a very large household is on the sheet in full" {
     }))
   }
 
+  for child in [4, 5] {
+    draft.rule_out_parents(child, draft.people.map(person => person.id))
+  }
+
   tab = open_with(draft, :application)
   expect cells(tab, "Members", 1).size == 45 and cells(tab, "Income", 1).size == 43
 }

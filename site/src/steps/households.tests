@@ -34,6 +34,7 @@ test "the adult who looks after a member is explained by the care rule" {
   var draft = home([("Ann", 18), ("Bo", 17), ("Cy", 60)])
   draft.relate(1, :partner, 0)
   draft.relate(2, :housemate, 0)
+  draft.rule_out_parents(1, [2])
   draft.shop_alone(2)
   draft.update(1, bo => (bo.nights, bo.caregiver) = (nights(14), 2))
   tab = open_with(draft, :households)
