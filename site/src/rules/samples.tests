@@ -3,6 +3,7 @@ import ./draft { Draft }
 import ./kin { Kin }
 import ./pay { Income }
 import ./person { Age, Fortnight, Person }
+import ./relatives
 
 // The first `count` nights of the two weeks.
 pub fn nights(count: Int) -> Fortnight {
@@ -35,6 +36,7 @@ pub table Stage | age: Age {
 pub type Answer =
   | related(Who, Kin, Who)
   | parent(Who, Who)
+  | nobody_else(Who)
   | cared_for(Who, Who)
   | shops_with(Who, Who)
   | shops_alone(Who)
@@ -67,6 +69,11 @@ fn changes_for(answer: Answer, draft: Draft) -> List<Change> {
   match answer {
     :related(a, kin, b) => [:relate(a, kin, b)]
     :parent(a, b) => [:relate(a, :parent, b)]
+    :nobody_else(a) => {
+      child = draft.find(a) else return []
+      offered = draft.people.filter(other => relatives.is_offered(draft, other, :parent, child))
+      [:rule_out_parents(a, offered.map(other => other.id))]
+    }
     :cared_for(a, b) => [:answer(a, :caregiver(b))]
     :shops_with(a, b) => [:shop_with(a, b)]
     :shops_alone(a) => [:shop_alone(a)]
