@@ -46,3 +46,12 @@ test "arrowing past those who shop on their own leaves their answers" {
   for _ in 0..3 { tab.press("down") }
   expect tab.texts(css("label:has(:checked)")) == ["On their own", "On their own", "On their own"]
 }
+
+test "three housemates who all buy food together aren't offered a true choice that parts them" {
+  tab = open_with(home([("Ann", 30), ("Bo", 31), ("Cy", 32)]), :meals)
+  expect tab.texts(in_card("Bo", "label")) == ["With you", "With Cy, but not you", "On their own"]
+  choose(tab, "Bo", "With you")
+  expect tab.texts(in_card("Cy", "label")) == ["With you and Bo", "On their own"]
+  choose(tab, "Cy", "With you and Bo")
+  expect pictured(tab) == "Your household: Ann, Cy, Bo."
+}
