@@ -1,5 +1,7 @@
+import json
 import test_tabs { css }
 import ../helpers { choose, in_card, open_with, pictured }
+import ../rules/draft { Draft }
 import ../rules/example
 import ../rules/samples { home }
 
@@ -54,4 +56,25 @@ test "three housemates who all buy food together aren't offered a true choice th
   expect tab.texts(in_card("Cy", "label")) == ["With you and Bo", "On their own"]
   choose(tab, "Cy", "With you and Bo")
   expect pictured(tab) == "Your household: Ann, Cy, Bo."
+}
+
+type Basket = Int where 0 <= it <= 1
+
+test "every choice says who it puts someone with, and whether the applicant is among them" (
+  given: [Basket?; 4],
+) {
+  set_time_limit(120s)
+  var draft = home([("Ann", 40), ("Bo", 39), ("Cy", 38), ("Dot", 37)])
+  for id, basket in given { draft.update(id, person => person.basket = basket) }
+  tab = open_with(draft, :meals)
+  for label in tab.texts(in_card("Bo", "label")) {
+    choose(tab, "Bo", label)
+    people = json.decode<Draft>(tab.stored(:local, "draft") else "").people
+    expect (label, label.starts_with("With you")) == (label, share_food(people[1], people[0]))
+    expect (label, label == "On their own" or label.ends_with(", but not you"))
+      == (label, not share_food(people[1], people[0]))
+    for other in people[2..] {
+      expect label.contains(other.name) == share_food(people[1], other)
+    }
+  }
 }
