@@ -55,7 +55,7 @@ test "someone's income waits in the draft, and is on the sheets only while they 
   expect tab.texts(css(".sum strong")) == ["$7,466.67"]
 
   tab.click("Meals")
-  choose(tab, "Marcus Okafor", "With Priya")
+  choose(tab, "Marcus Okafor", "With Priya, but not you")
   tab.click("Application")
   expect sheets(tab) == before
   expect tab.stored(:local, "draft")?.contains("Northside") == true

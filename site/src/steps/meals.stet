@@ -31,7 +31,7 @@ view Baskets(adult: Person) {
         checked={share_food(adult, basket[0])}
         on.change={state.change(:shop_with(adult.id, basket[0].id))}
       >
-        "With {and_list(basket.map(person => you_or_name(person)))}"
+        {label_for(basket)}
       </Choice>
     }
     <Choice
@@ -55,6 +55,13 @@ fn baskets(people: [Person]) -> List<List<Person>> {
   }
 
   found
+}
+
+// "With Cy" alone would also be true of someone who buys food with both Cy and the applicant.
+fn label_for(basket: [Person]) -> Text {
+  names = and_list(basket.map(person => you_or_name(person)))
+  has_you = basket.any(person => state.answers.is_applicant(person))
+  if has_you { "With {names}" } else { "With {names}, but not you" }
 }
 
 fn you_or_name(person: Person) -> Text {

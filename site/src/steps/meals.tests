@@ -9,8 +9,14 @@ with test_tabs
 
 test "someone who joins your groceries brings their partner into your household" {
   tab = open_with(example.draft(), :meals)
-  expect tab.texts(in_card("Marcus Okafor", "label"))
-    == ["With you, Ruth and Luis", "With Priya", "With Nia", "On their own"]
+  expect tab.texts(in_card("Marcus Okafor", "label")) == [
+    "With you, Ruth and Luis",
+    "With Priya, but not you",
+    "With Nia, but not you",
+    "On their own",
+  ]
+  expect tab.texts(in_card("Nia Okafor", "label"))
+    == ["With you, Ruth and Luis", "With Marcus and Priya, but not you", "On their own"]
   choose(tab, "Marcus Okafor", "With you, Ruth and Luis")
   expect pictured(tab)
     == "Your household: Dana, Ruth, Luis, Marcus, Priya, Nia, Leo. Counted at another home: Sofia."
@@ -19,8 +25,8 @@ test "someone who joins your groceries brings their partner into your household"
 test "one answer covers both people, and taking it back asks the other again" {
   tab = open_with(home([("Ann", 40), ("Bo", 30), ("Cy", 20)]), :meals)
   expect tab.is_visible("2 questions left")
-  choose(tab, "Bo", "With Cy")
-  expect tab.is_checked("With Bo") and not tab.is_visible("1 question left")
+  choose(tab, "Bo", "With Cy, but not you")
+  expect tab.is_checked("With Bo, but not you") and not tab.is_visible("1 question left")
   choose(tab, "Bo", "With you")
   expect tab.is_visible("1 question left")
   expect tab.texts(in_card("Cy", "label")) == ["With you and Bo", "On their own"]
@@ -33,7 +39,7 @@ test "children aren't asked who they buy food with" {
 
 test "someone who bought food only with a person who's then removed is asked again" {
   tab = open_with(home([("Ann", 40), ("Bo", 30), ("Cy", 20)]), :meals)
-  choose(tab, "Bo", "With Cy")
+  choose(tab, "Bo", "With Cy, but not you")
   tab.click("People")
   tab.click("Remove Cy")
   tab.click("Remove")
