@@ -94,7 +94,8 @@ fn income_hint(income: Income) -> Text {
   match income.source {
     :job => pay_stubs(income.interval)
     :own_business => "Last year’s tax return, or three months of records."
-    :pension | :unemployment | :disability => "The award letter or the latest statement."
+    :social_security | :pension | :unemployment | :disability =>
+      "The award letter or the latest statement."
     :child_support => "The support order or a record of payments."
     :other => "A statement or letter that shows the amount."
   }

@@ -13,14 +13,15 @@ pub table Interval | label: Str           | paydays_a_year: Int {
   yearly           | "Once a year"        | 1
 }
 
-pub table Source | label: Str {
-  job            | "Job"
-  own_business   | "Self-employment"
-  pension        | "Pension"
-  unemployment   | "Unemployment benefit"
-  disability     | "Disability benefit"
-  child_support  | "Child support"
-  other          | "Other income"
+pub table Source  | label: Str {
+  job             | "Job"
+  own_business    | "Self-employment"
+  social_security | "Social Security"
+  pension         | "Pension"
+  unemployment    | "Unemployment benefit"
+  disability      | "Disability benefit"
+  child_support   | "Child support"
+  other           | "Other income"
 }
 
 // An income has no default interval, so that nobody is given one that they didn't choose.

@@ -1,6 +1,7 @@
 import test_tabs { BrowserTab, css, open_tab }
 import ../helpers { add_person, choose, in_card, open_with }
 import ../rules/example
+import ../rules/samples { home }
 
 with test_tabs
 
@@ -75,6 +76,19 @@ test "an income's kind and payer decide what's asked, and which proof to bring" 
   expect tab.texts(css(".proofs strong"))[3] == "Self-employment (Dog walking) for Dana Okafor"
   expect tab.texts(css(".proofs li small"))[3]
     == "Last year’s tax return, or three months of records."
+}
+
+test "Social Security is a kind of income, with the same proof as a pension" {
+  tab = open_with(home([("Ann", 70)]), :income)
+  tab.click("Add income for Ann")
+  tab.type("Kind of income", "Social Security")
+  tab.type(amount_field, "1000")
+  tab.click("Once a month")
+  tab.click("Save income")
+  tab.reload()
+  tab.click("Next: Application")
+  expect tab.texts(css(".proofs strong"))[2..] == ["Social Security for Ann"]
+  expect tab.texts(css(".proofs li small"))[2] == "The award letter or the latest statement."
 }
 
 test "removing someone's only income asks about them again, and can be undone" {
