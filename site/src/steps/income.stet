@@ -97,10 +97,12 @@ task withdraw_undo {
 }
 
 view IncomeRow(income: Income, on.correct, on.remove) {
+  paid = working(income.amount, income.interval) else dollars(income.amount)
+
   <div class="income">
     <div class="what">
       <strong>{income.title()}</strong>
-      <small>"{income.interval.label}: {working(income.amount, income.interval)}"</small>
+      <small>"{income.interval.label}: {paid}"</small>
     </div>
     <div class="monthly"><strong>{dollars(income.monthly())}</strong><small>"a month"</small></div>
     <button class="ghost icon" aria-label="Edit {income.title()}" on.click={on.correct()}>

@@ -38,6 +38,15 @@ test "every two weeks and twice a month are worked out and drawn differently" {
   expect total(tab) == "$6,556.67"
 }
 
+test "monthly pay is shown without arithmetic, in its row and in its form" {
+  tab = open_with(example.draft(), :income)
+  expect tab.texts(in_card("Ruth Okafor", ".what small")) == ["Once a month: $640.00"]
+  tab.click("Edit Pension")
+  expect tab.texts(css("dialog output")) == ["$640.00 a month"]
+  tab.click("Once a year")
+  expect tab.texts(css("dialog output")) == ["$640.00 × 1 payday ÷ 12 = $53.33 a month"]
+}
+
 test "an income isn't saved without an amount and an interval" {
   tab = open_with(example.draft(), :income)
   tab.click("Add income for Dana")

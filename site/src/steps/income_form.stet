@@ -103,12 +103,15 @@ view Paydays(interval: Interval, amount: Amount?) {
     }
     if amount is some(paid) {
       <output>
-        "{working(paid, interval)} = {dollars(pay.per_month(paid, interval))} a month"
+        if working(paid, interval) is some(arithmetic) { "{arithmetic} = " }
+        "{dollars(pay.per_month(paid, interval))} a month"
       </output>
     }
   </div>
 }
 
-pub fn working(amount: Amount, interval: Interval) -> Text {
+// The arithmetic behind a monthly figure. Monthly pay needs none.
+pub fn working(amount: Amount, interval: Interval) -> Text? {
+  if interval == :monthly { return none }
   "{dollars(amount)} × {interval.paydays_a_year.with_noun("payday", "paydays")} ÷ 12"
 }
