@@ -20,7 +20,7 @@ pub view ApplicationSheet(application: Application) {
     <h3>"Household of {application.members.size}"</h3>
     <Members members={application.members}/>
     <h3>"Income before taxes"</h3>
-    if not application.incomes.is_empty() { <Incomes lines={application.incomes}/> }
+    <Incomes lines={application.incomes}/>
     <p class="sum">"Total each month" <strong>{dollars(application.monthly_income())}</strong></p>
     <p class="oath">
       "This lists everyone in my household and all of the income that counts. It is true, as far as I know."
@@ -66,16 +66,16 @@ view Members(members: [Member]) {
   <data_table.Table table={@table} label="Members" class="members"/>
 }
 
-data IncomeRow { id: Int, name: Text, source: Text, paid: Text, monthly: Text }
+data IncomeRow { id: Text, name: Text, source: Text, paid: Text, monthly: Text }
 IncomeRow is fields.Fields
 
 view Incomes(lines: [IncomeLine]) {
   live rows = lines.map(line => IncomeRow {
-    id: line.income.id,
+    id: if line.income is some(income) { "income {income.id}" } else { "person {line.person_id}" },
     name: line.name,
-    source: line.income.title(),
-    paid: "{dollars(line.income.amount)} {line.income.interval.label.lower_ascii()}",
-    monthly: dollars(line.income.monthly()),
+    source: line.income?.title() else "No income",
+    paid: line.income.map(it => "{dollars(it.amount)} {it.interval.label.lower_ascii()}") else "",
+    monthly: dollars(line.monthly()),
   })
 
   live columns = [
@@ -84,7 +84,7 @@ view Incomes(lines: [IncomeLine]) {
     column("paid", "Paid"),
     column("monthly", "Each month", numeric: true),
   ]
-  live table = data_table.table(@rows, row => "{row.id}", @columns, query: every_row)
+  live table = data_table.table(@rows, row => row.id, @columns, query: every_row)
 
   <data_table.Table table={@table} label="Income"/>
 }

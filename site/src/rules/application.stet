@@ -11,7 +11,13 @@ import ./ties
 part independence
 
 pub data Member { key id: Id, name: Text, age: Age, relationship: Text, reason: Text }
-pub data IncomeLine { person_id: Id, name: Text, income: Income }
+
+// A line with no income is for someone who said that they have none.
+pub data IncomeLine { person_id: Id, name: Text, income: Income? }
+
+pub fn IncomeLine.monthly(self) -> Usd {
+  if @income is some(income) { income.monthly() } else { 0 }
+}
 
 pub data Application {
   applicant: Text,
@@ -23,15 +29,19 @@ pub data Application {
 }
 
 pub fn Application.monthly_income(self) -> Usd {
-  claim result == @incomes.sum(line => pay.per_month(line.income.amount, line.income.interval))
+  claim result == @incomes.sum(at_its_own_interval)
 
   monthly_total(@incomes)
 }
 
 pub fn monthly_total(lines: [IncomeLine]) -> Usd {
-  claim result == lines.sum(line => pay.per_month(line.income.amount, line.income.interval))
+  claim result == lines.sum(at_its_own_interval)
 
-  lines.sum(line => line.income.monthly())
+  lines.sum(line => line.monthly())
+}
+
+spec fn at_its_own_interval(line: IncomeLine) -> Usd {
+  if line.income is some(income) { pay.per_month(income.amount, income.interval) } else { 0 }
 }
 
 // There's no application until every earlier step has its answers.
@@ -92,18 +102,33 @@ spec fn is_counted(line: IncomeLine, household: [Person]) -> Bool {
     person.is_earner()
       and person.id == line.person_id
       and person.name == line.name
-      and person.incomes.has(line.income)
+      and match line.income {
+        some(income) => person.incomes.has(income)
+        none => person.has_no_income and person.incomes.is_empty()
+      }
   }
 }
 
-// Every member is there, and so is each income that counts, exactly once.
+// Every member is there, and every earner is in the income table. So is each income that counts, or
+// answer of none, exactly once.
 spec fn leaves_out_nothing(application: Application, household: [Person]) -> Bool {
   application.members.map(member => member.id) == household.map(person => person.id)
-    and application.incomes.map(line => line.income) == counted_incomes(household)
+    and application.incomes.map(line => (line.person_id, line.income))
+      == household.flat_map(declared_by)
+    and every person in household {
+      if person.is_earner() {
+        any line in application.incomes { line.person_id == person.id }
+      }
+    }
 }
 
-spec fn counted_incomes(household: [Person]) -> [Income] {
-  household.filter(person => person.is_earner()).flat_map(person => person.incomes)
+spec fn declared_by(person: Person) -> [(Id, Income?)] {
+  if not person.is_earner() { return [] }
+  if person.incomes.size > 0 {
+    return person.incomes.map(income => (person.id, some(income)))
+  }
+
+  if person.has_no_income { [(person.id, none)] } else { [] }
 }
 
 spec fn is_true_of(
@@ -152,6 +177,7 @@ fn fill_in(draft: Draft, applicant: Person, household: Household) -> Application
   }
 
   proved require households(draft).has(household)
+  proved require every person in household { gaps.has_told_income(person) }
   claim is_true_of(result, draft, applicant, household)
   claim is_only_about(result, household) and leaves_out_nothing(result, household)
 
@@ -183,18 +209,18 @@ fn why_counted(person: Person, links: [reasons.Reason], household: [Person]) -> 
 
 pub fn income_lines(household: [Person]) -> List<IncomeLine> {
   claim every line in result { is_counted(line, household) }
-  claim result.map(line => line.income) == counted_incomes(household)
+  claim result.map(line => (line.person_id, line.income)) == household.flat_map(declared_by)
 
   var lines = List<IncomeLine>()
-  for person in household {
-    if person.is_earner() {
-      lines.append(person.incomes.map(income => IncomeLine {
-        person_id: person.id,
-        name: person.name,
-        income,
-      }))
-    }
-  }
-
+  for person in household { lines.append(lines_for(person)) }
   lines
+}
+
+fn lines_for(person: Person) -> List<IncomeLine> {
+  claim result.map(line => (line.person_id, line.income)) == declared_by(person)
+
+  if not person.is_earner() { return [] }
+  line = IncomeLine { person_id: person.id, name: person.name, income: none }
+  if person.has_no_income and person.incomes.is_empty() { return [line] }
+  person.incomes.map(income => IncomeLine { ..line, income })
 }

@@ -7,7 +7,7 @@ fn prepared(draft: Draft) -> Application {
   prepare(draft) else panic("every question has an answer")
 }
 
-test "the example's application has five members and three incomes" {
+test "the example's application has five members, three incomes and one answer of none" {
   application = prepared(example.draft())
   expect application.members.map(member => "{member.name}: {member.relationship}") == [
     "Dana Okafor: Applicant",
@@ -16,7 +16,7 @@ test "the example's application has five members and three incomes" {
     "Nia Okafor: Child or stepchild",
     "Leo Okafor: Child or stepchild",
   ]
-  expect application.incomes.map(line => line.income.monthly()) == [1950, 640, 1800]
+  expect application.incomes.map(line => line.monthly()) == [1950, 640, 1800, 0]
   expect application.monthly_income() == 4390
 }
 
@@ -44,8 +44,14 @@ test "a student's wages stay in the draft, and school is proved instead" {
     cy.save_income(Income { id: 1, source: :job, payer: "", amount: 80, interval: :weekly })
   })
 
-  expect prepared(draft).incomes.is_empty()
+  expect prepared(draft).incomes == [IncomeLine { person_id: 0, name: "Ann", income: none }]
   expect prepared(draft).documents[2..].map(it => it.title) == ["Proof that Cy is in school"]
+}
+
+test "an answer of none from a tab that's behind doesn't stand beside an income" {
+  var draft = example.draft()
+  draft.update(3, ruth => ruth.record(:no_income(true)))
+  expect prepared(draft) == prepared(example.draft())
 }
 
 test "an outsider who shares a member's first name changes nothing" {
@@ -116,7 +122,7 @@ fn entered_again(draft: Draft, seed: u32) -> Draft {
 
 fn words(application: Application) -> List<Text> {
   application.members.map(it => "{it.name} {it.age} {it.relationship} {it.reason}")
-    + application.incomes.map(it => "{it.name} {it.income.title()} {it.income.monthly()}")
+    + application.incomes.map(it => "{it.name} {it.income?.title() else "none"} {it.monthly()}")
     + application.documents.map(it => "{it.title} {it.hint}")
 }
 

@@ -3,6 +3,7 @@ import ../helpers { choose, open_with }
 import ../rules/example
 import ../rules/pay { Income }
 import ../rules/person { Person }
+import ../rules/samples { home, nights }
 
 with test_tabs
 
@@ -21,10 +22,12 @@ test "the sheets have the household, its income and its proofs" {
   expect cells(tab, "Members", 2) == ["41", "68", "43", "19", "9"]
   expect cells(tab, "Members", 3)[1] == "Parent or stepparent"
   expect cells(tab, "Members", 4)[1] == "Ruth buys food with Dana."
-  expect cells(tab, "Income", 1) == ["Dana Okafor", "Ruth Okafor", "Luis Ortega"]
+  expect cells(tab, "Income", 1) == ["Dana Okafor", "Ruth Okafor", "Luis Ortega", "Nia Okafor"]
+  expect cells(tab, "Income", 2)
+    == ["Job (Millbrook Clinic)", "Pension", "Job (Harbor Bakery)", "No income"]
   expect cells(tab, "Income", 3)
     == ["$900.00 every two weeks", "$640.00 once a month", "$900.00 twice a month"]
-  expect cells(tab, "Income", 4) == ["$1,950.00", "$640.00", "$1,800.00"]
+  expect cells(tab, "Income", 4) == ["$1,950.00", "$640.00", "$1,800.00", "$0.00"]
   expect tab.texts(css(".sum strong")) == ["$4,390.00"]
   expect tab.is_visible("6 things to bring")
   expect tab.texts(css(".proofs strong")) == [
@@ -136,5 +139,44 @@ test "a very large household is on the sheet in full" {
   }
 
   tab = open_with(draft, :application)
-  expect cells(tab, "Members", 1).size == 45 and cells(tab, "Income", 1).size == 43
+  expect cells(tab, "Members", 1).size == 45 and cells(tab, "Income", 1).size == 44
+}
+
+test "a housemate's row of no income comes and goes with them, and isn't asked for again" {
+  var draft = home([("Ann", 70), ("Bo", 66)])
+  draft.relate(1, :housemate, 0)
+  draft.shop_with(1, 0)
+
+  // The income has the same id as Bo, and their rows mustn't be taken for one.
+  check = Income { id: 1, source: :social_security, payer: "", amount: 1000, interval: :monthly }
+  draft.update(0, ann => ann.save_income(check))
+  tab = open_with(draft, :income)
+  tab.click("Bo has no income")
+  expect not tab.screen().contains("÷ 12")
+  tab.click("Application")
+  expect cells(tab, "Income", 1) == ["Ann", "Bo"]
+  expect cells(tab, "Income", 2) == ["Social Security", "No income"]
+  expect tab.texts(css(".sum strong")) == ["$1,000.00"] and tab.is_visible("3 things to bring")
+  for (answer, names) in [("On their own", "Ann"), ("With you", "Ann Bo")] {
+    tab.click("Meals")
+    choose(tab, "Bo", answer)
+    tab.click("Application")
+    expect cells(tab, "Income", 1).join(" ") == names
+  }
+}
+
+test "a teenager has a row of no income only while they're out of school" {
+  var draft = home([("Ann", 40), ("Jo", 17)])
+  draft.relate(1, :child, 0)
+  draft.update(1, jo => (jo.nights, jo.is_in_school) = (nights(14), false))
+  tab = open_with(draft, :income)
+  for name in ["Ann", "Jo"] { tab.click("{name} has no income") }
+  tab.click("Application")
+  expect cells(tab, "Income", 1) == ["Ann", "Jo"]
+  expect cells(tab, "Income", 2) == ["No income", "No income"]
+  expect tab.texts(css(".sum strong")) == ["$0.00"] and tab.is_visible("2 things to bring")
+  tab.visit("/?step=income")
+  choose(tab, "Jo", "Yes")
+  tab.click("Application")
+  expect cells(tab, "Income", 1) == ["Ann"] and tab.is_visible("3 things to bring")
 }
