@@ -6,6 +6,7 @@ import ./households { Household, households, own_household }
 import ./pay { Income, Usd }
 import ./person { Age, Id, Person }
 import ./reasons
+import ./relatives
 import ./ties
 
 part independence
@@ -115,11 +116,15 @@ spec fn leaves_out_nothing(application: Application, household: [Person]) -> Boo
   application.members.map(member => member.id) == household.map(person => person.id)
     and application.incomes.map(line => (line.person_id, line.income))
       == household.flat_map(declared_by)
-    and every person in household {
-      if person.is_earner() {
-        any line in application.incomes { line.person_id == person.id }
-      }
+    and has_every_earner(application.incomes, household)
+}
+
+spec fn has_every_earner(lines: [IncomeLine], household: [Person]) -> Bool {
+  every person in household {
+    if person.is_earner() {
+      any line in lines { line.person_id == person.id }
     }
+  }
 }
 
 spec fn declared_by(person: Person) -> [(Id, Income?)] {
@@ -210,6 +215,7 @@ fn why_counted(person: Person, links: [reasons.Reason], household: [Person]) -> 
 pub fn income_lines(household: [Person]) -> List<IncomeLine> {
   claim every line in result { is_counted(line, household) }
   claim result.map(line => (line.person_id, line.income)) == household.flat_map(declared_by)
+  claim if household.all(gaps.has_told_income) { has_every_earner(result, household) }
 
   var lines = List<IncomeLine>()
   for person in household { lines.append(lines_for(person)) }

@@ -127,18 +127,45 @@ pub fn Draft.remove(edit self, id: Id) {
       and every other: Id { @kin(id, other) is none }
   }
 
+  claim if @applicant_id != id {
+    every was in old @people {
+      every now in @people {
+        if now.id == was.id {
+          if (old self).is_ticked_parent(id, was.id) {
+            now.not_parents.is_empty()
+          } else {
+            now.not_parents == was.not_parents.filter(other => other != id)
+          }
+        }
+      }
+    }
+  }
+
   if @applicant_id == id { return }
 
   // A ticked parent's children are asked again, even after a "Nobody else" that was chosen while
   // that parent counted at another home.
-  children = @people.map(person => person.id).filter(child => @is_ticked_parent(id, child))
+  was_shown = @people.any(person => person.id == id and @is_asked_about_kin(person))
   @people.retain(person => person.id != id)
-  @relationships.retain((pair, _) => pair.0 != id and pair.1 != id)
+  spec kept = @people
   for edit person in @people {
-    if person.caregiver == id { person.caregiver = none }
-    if children.has(person.id) { person.not_parents.clear() }
-    person.not_parents.retain(other => other != id)
+    person.forget(id, was_shown and @relationships.get((id, person.id)) == :parent)
   }
+
+  prove every at, now in @people {
+    now.id == kept[at].id
+      and if (old self).is_ticked_parent(id, now.id) {
+        now.not_parents.is_empty()
+      } else {
+        now.not_parents == kept[at].not_parents.filter(other => other != id)
+      }
+  }
+
+  prove every was in old @people {
+    every it in kept { it.id != was.id or it == was }
+  }
+
+  @relationships.retain((pair, _) => pair.0 != id and pair.1 != id)
 }
 
 // Whether neither of two people has anyone else for a partner.
@@ -169,14 +196,22 @@ pub fn Draft.relate(edit self, person: Id, kin: Kin, other: Id) {
 
   @relationships[(person, other)] = kin
   @relationships[(other, person)] = kin.reversed()
-  if @is_ticked_parent(person, other) { @update(other, child => child.not_parents.clear()) }
-  if @is_ticked_parent(other, person) { @update(person, child => child.not_parents.clear()) }
+  (parent, child) = if kin == :child { (other, person) } else { (person, other) }
+  if @is_ticked_parent(parent, child) { @set_not_parents(child, []) }
 }
 
 // Records "Nobody else" of these people, or takes it back if there are none. It does nothing while
 // a parent is ticked.
-pub fn Draft.rule_out_parents(edit self, child: Id, offered: [Id]) {
-  if not @has_ticked_parent(child) { @update(child, it => it.not_parents = offered) }
+pub fn Draft.rule_out_parents(edit self, child: Id, offered: List<Id>) {
+  if not @has_ticked_parent(child) { @set_not_parents(child, offered) }
+}
+
+fn Draft.set_not_parents(edit self, child: Id, not_parents: List<Id>) {
+  claim @people.size == (old @people).size and every at, was in old @people {
+    @people[at] == if was.id == child { Person { ..was, not_parents } } else { was }
+  }
+
+  @update(child, person => person.not_parents = not_parents)
 }
 
 pub fn Draft.unrelate(edit self, person: Id, other: Id) {
@@ -217,6 +252,8 @@ pub fn Draft.shop_with(edit self, id: Id, other: Id) {
 }
 
 fn Draft.unused_basket(self) -> Int {
+  claim every person in @people { person.basket != result }
+
   var unused = 0
   while @people.any(person => person.basket == unused) { unused += 1 }
   unused

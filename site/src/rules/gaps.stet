@@ -41,7 +41,7 @@ pub spec fn is_placed(draft: Draft, person: Person, applicant: Person) -> Bool {
 
   if not person.lives_here() or person.id == applicant.id { return true }
   if draft.kin(person.id, applicant.id) is none { return false }
-  if not has_told_parents(draft, person, applicant) { return false }
+  if not relatives.has_told_parents(draft, person, applicant) { return false }
   if person.age >= 18 {
     return person.shops_alone or any other in draft.people {
       other.id != person.id and ties.rule_holds(:shares_food, draft, person, other)
@@ -52,33 +52,6 @@ pub spec fn is_placed(draft: Draft, person: Person, applicant: Person) -> Bool {
     (other.lives_here() and draft.kin(other.id, person.id) == :parent)
       or (other.age >= 18 and person.caregiver == other.id)
   }
-}
-
-// Under 22, a parent is ticked, or "Nobody else" was said of all who could be one. The applicant's
-// own child needs neither if those are just the applicant's partner and children.
-spec fn has_told_parents(draft: Draft, child: Person, applicant: Person) -> Bool {
-  child.age >= 22
-    or (any other in draft.people {
-      other.id != applicant.id
-        and draft.kin(other.id, child.id) == :parent
-        and (other.lives_here()
-          or any it in draft.people { draft.kin(other.id, it.id) == :partner })
-    })
-    or (every other in draft.people {
-      if might_be_parent(draft, other, child, applicant) { child.not_parents.has(other.id) }
-    })
-    or (draft.kin(child.id, applicant.id) == :child and every other in draft.people {
-      if might_be_parent(draft, other, child, applicant) {
-        draft.kin(other.id, applicant.id) is some(:partner | :child)
-      }
-    })
-}
-
-spec fn might_be_parent(draft: Draft, other: Person, child: Person, applicant: Person) -> Bool {
-  other.id != applicant.id
-    and other.lives_here()
-    and other.age >= max(12, child.age + 1)
-    and draft.kin(other.id, child.id) is none
 }
 
 pub spec fn ages_fit(draft: Draft) -> Bool {

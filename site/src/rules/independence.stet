@@ -40,6 +40,13 @@ pub proof fn order_changes_nothing(draft: Draft, shuffled: Draft) {
   }
 
   prove draft.applicant() == shuffled.applicant()
+  prove every child: Person {
+    every applicant: Person {
+      relatives.has_told_parents(draft, child, applicant)
+        == relatives.has_told_parents(shuffled, child, applicant)
+    }
+  }
+
   prove gaps.is_settled(draft) == gaps.is_settled(shuffled)
 
   if gaps.is_settled(draft) {

@@ -148,3 +148,8 @@ pub fn Person.save_income(edit self, income: Income) {
     none => @incomes.push(income)
   }
 }
+
+pub fn Person.forget(edit self, other: Id, was_ticked_parent: Bool) {
+  if @caregiver == other { @caregiver = none }
+  @not_parents = if was_ticked_parent { [] } else { @not_parents.filter(id => id != other) }
+}

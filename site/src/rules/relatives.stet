@@ -22,7 +22,38 @@ pub fn has_nobody_else(draft: Draft, child: Person) -> Bool {
     )
 }
 
+// Under 22, a parent is ticked, or "Nobody else" was said of all who could be one. The applicant's
+// own child needs neither if those are just the applicant's partner and children.
+pub spec fn has_told_parents(draft: Draft, child: Person, applicant: Person) -> Bool {
+  child.age >= 22
+    or (any other in draft.people {
+      other.id != draft.applicant_id
+        and draft.kin(other.id, child.id) == :parent
+        and (other.lives_here()
+          or any it in draft.people { draft.kin(other.id, it.id) == :partner })
+    })
+    or (every other in draft.people {
+      if might_be_parent(draft, other, child) { child.not_parents.has(other.id) }
+    })
+    or (draft.kin(child.id, applicant.id) == :child and every other in draft.people {
+      if might_be_parent(draft, other, child) {
+        draft.kin(other.id, applicant.id) is some(:partner | :child)
+      }
+    })
+}
+
+spec fn might_be_parent(draft: Draft, other: Person, child: Person) -> Bool {
+  other.id != draft.applicant_id
+    and other.id != child.id
+    and other.lives_here()
+    and other.age >= max(12, child.age + 1)
+    and draft.kin(other.id, child.id) is none
+}
+
 pub fn needs_answer_on_parents(draft: Draft, child: Person, applicant: Person) -> Bool {
+  proved require child.lives_here()
+  claim result == not has_told_parents(draft, child, applicant)
+
   child.age < independent_age
     and not draft.has_ticked_parent(child.id)
     and not has_nobody_else(draft, child)
