@@ -21,6 +21,8 @@ pub type Change =
   | open_example
 
 pub fn apply(edit draft: Draft, change: Change) {
+  claim takes_effect(change, old draft, draft)
+
   // A change touches only the answer that it's about. So whoever stops counting because of it keeps
   // all of theirs.
   claim every was in (old draft).people {
@@ -80,6 +82,53 @@ pub fn apply(edit draft: Draft, change: Change) {
     :phone(phone) => draft.phone = phone
     :open_example => if draft.people.is_empty() { draft = example.draft() }
   }
+}
+
+// What each change has to bring about, wherever it's allowed. There's no `else`, so that a new kind
+// of change has to be given its line.
+spec fn takes_effect(change: Change, before: Draft, after: Draft) -> Bool {
+  match change {
+    :add(person) => if not before.has(person.id) {
+      after.people.has(person) and if before.applicant() is none { after.applicant_id == person.id }
+    }
+    :remove(id) => if before.applicant_id != id {
+      (every now in after.people { now.id != id and now.caregiver != id })
+        and every other: Id { after.kin(id, other) is none }
+    }
+    :answer(id, answer) => every was in before.people {
+      if was.id == id {
+        any now in after.people { differs_only_by(answer, was, now) }
+      }
+    }
+    :relate(id, kin, other) => if are_two_people(id, other, before)
+        and (kin != :partner or before.are_free_to_pair(id, other)) {
+      after.kin(id, other) == kin
+    }
+    :unrelate(id, other) => after.kin(id, other) is none
+    :rule_out_parents(id, offered) => if not before.has_ticked_parent(id) {
+      every now in after.people {
+        if now.id == id { now.not_parents == offered }
+      }
+    }
+    :make_single(id) => every other: Id { after.kin(id, other) != :partner }
+    :shop_alone(id) => every now in after.people {
+      if now.id == id { now.shops_alone and now.basket is none }
+    }
+    :shop_with(id, other) => if are_two_people(id, other, before) {
+      after.find(id) is some(mover)
+        and after.find(other) is some(joined)
+        and mover.basket is not none
+        and mover.basket == joined.basket
+        and not mover.shops_alone
+    }
+    :address(address) => after.address == address
+    :phone(phone) => after.phone == phone
+    :open_example => if before.people.is_empty() { after == example.draft() }
+  }
+}
+
+spec fn are_two_people(id: Id, other: Id, draft: Draft) -> Bool {
+  id != other and draft.has(id) and draft.has(other)
 }
 
 spec fn keeps_answers(was: Person, now: Person, change: Change) -> Bool {

@@ -1,4 +1,4 @@
-import test_tabs { BrowserTab, css }
+import test_tabs { BrowserTab, css, open_tab }
 import ../helpers { choose, open_with }
 import ../rules/example
 import ../rules/pay { Income }
@@ -118,6 +118,15 @@ test "printing needs an address" {
   tab.type("Home address", "1 Elm Road")
   tab.type("Phone (optional)", "")
   expect tab.texts(css(".facts dd")) == ["Dana Okafor", "1 Elm Road", "Not given"]
+}
+
+test "an address that's cleared stays cleared after a reload" {
+  tab = open_tab("/")
+  tab.click("Try it with this family")
+  tab.click("Application")
+  tab.type("Home address", "")
+  tab.reload()
+  expect tab.texts(css(".facts dd")) == ["Dana Okafor", "Not given", "555-0142"]
 }
 
 test "a very large household is on the sheet in full" {
