@@ -71,7 +71,7 @@ pub fn apply(edit draft: Draft, change: Change) {
   match change {
     :add(person) => draft.add(person)
     :remove(id) => draft.remove(id)
-    :answer(id, answer) => draft.update(id, person => person.record(answer))
+    :answer(id, answer) => draft.record(id, answer)
     :relate(id, kin, other) => draft.relate(id, kin, other)
     :unrelate(id, other) => draft.unrelate(id, other)
     :rule_out_parents(child, offered) => draft.rule_out_parents(child, offered)

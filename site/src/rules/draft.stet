@@ -1,7 +1,7 @@
 // The draft holds every answer that has been given, whether or not it turns out to matter.
 import json { Json }
 import ./kin { Kin }
-import ./person { Id, Person }
+import ./person { Answer, Id, Person, differs_only_by }
 
 pub type Draft {
   pub readonly people: List<Person> = [],
@@ -120,6 +120,14 @@ pub fn Draft.update(edit self, id: Id, change: fn(edit Person)) {
   }
 }
 
+pub fn Draft.record(edit self, id: Id, answer: Answer) {
+  claim @people.size == (old @people).size and every at, was in old @people {
+    if was.id == id { differs_only_by(answer, was, @people[at]) } else { @people[at] == was }
+  }
+
+  @update(id, person => person.record(answer))
+}
+
 // Removes a person, and every answer that names them. The applicant can't be removed.
 pub fn Draft.remove(edit self, id: Id) {
   claim if @applicant_id != id {
@@ -189,6 +197,12 @@ pub fn Draft.relate(edit self, person: Id, kin: Kin, other: Id) {
     @kin(person, other) == kin
   } else {
     identical(self, old self)
+  }
+
+  claim @people.size == (old @people).size and every at, was in old @people {
+    is_ticked = (kin == :parent and was.id == other and @is_ticked_parent(person, other))
+      or (kin == :child and was.id == person and @is_ticked_parent(other, person))
+    @people[at] == if is_ticked { Person { ..was, not_parents: [] } } else { was }
   }
 
   if person == other or not @has(person) or not @has(other) { return }

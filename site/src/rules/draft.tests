@@ -1,6 +1,6 @@
 import random
 import ./gaps { gaps }
-import ./samples { Answer, Stage, generated, home }
+import ./samples { Stage, generated, home }
 
 // The same answers, with the people in another order.
 pub fn shuffled(take draft: Draft, seed: u32) -> Draft {
@@ -119,7 +119,10 @@ test "a draft reads back as it was saved" (people: List<Person>, address: Text, 
   expect json.try_decode<Draft>(json.encode(draft)) == draft
 }
 
-test "a draft with relationships reads back too" (stages: [Stage; 6], answers: List<Answer>) {
+test "a draft with relationships reads back too" (
+  stages: [Stage; 6],
+  answers: List<samples.Answer>,
+) {
   draft = generated(stages, answers)
   expect json.try_decode<Draft>(json.encode(draft)) == draft
 }
