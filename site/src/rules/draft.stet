@@ -49,8 +49,8 @@ pub fn Draft.is_applicant(self, person: Person) -> Bool { @applicant_id == perso
 // What `person` is to `other`.
 pub fn Draft.kin(self, person: Id, other: Id) -> Kin? { @relationships.get((person, other)) }
 
-// That's each resident but the applicant. A partner who turns out to count at another home stays in
-// view too, so that the couple can be undone.
+// The Family step asks about each resident but the applicant. A partner who turns out to count at
+// another home stays in view too, so that the couple can be undone.
 pub fn Draft.is_asked_about_kin(self, person: Person) -> Bool {
   not @is_applicant(person)
     and (person.lives_here() or @people.any(other => @kin(person.id, other.id) == :partner))

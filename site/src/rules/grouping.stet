@@ -32,6 +32,7 @@ pub fn label_groups(ids: [Id], links: [Link]) -> Labels {
 
   var labels = Map.of(ids, id => (id, id))
   for at, link in links {
+    // Merging two groups leaves nobody without a label.
     invariant every id in ids { labels.has(id) }
 
     // Merging two groups never undoes an earlier link.
