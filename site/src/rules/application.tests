@@ -94,6 +94,13 @@ test "the application reads the same as if nobody else had been entered" (
     if not own_household(draft).has(person) { without_others.remove(person.id) }
   }
 
+  // A ticked parent may count at another home, and removing them opens their child's question.
+  for child in own_household(draft) {
+    if draft.has_ticked_parent(child.id) {
+      without_others.rule_out_parents(child.id, without_others.people.map(person => person.id))
+    }
+  }
+
   expect prepared(shuffled(without_others, seed)) == prepared(draft)
 }
 

@@ -89,6 +89,16 @@ test "a ticked parent who counts at another home neither answers the question no
   expect is_open(draft, 1)
 }
 
+test "a ticked parent who counts at another home, but is still shown as a partner, answers it" {
+  var draft = home([("Ann", 18), ("Kit", 1), ("Cy", 40), ("Dot", 17)])
+  draft.relate(3, :partner, 0)
+  draft.relate(3, :parent, 1)
+  draft.update(3, dot => dot.nights = nights(6))
+  expect not is_open(draft, 1)
+  draft.remove(3)
+  expect is_open(draft, 1)
+}
+
 test "the question stays answered until the last ticked parent is removed" {
   var draft = home([("Ann", 25), ("Ben", 19), ("Cy", 40), ("May", 50), ("Ned", 50)])
   draft.rule_out_parents(1, [2, 3, 4])
