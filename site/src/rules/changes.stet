@@ -1,6 +1,7 @@
 // Every change that the page can make to a draft, short of starting over. They're values, so that
 // claims and generated tests cover just what the screens can do.
-import ./draft { Draft }
+import ./costs { Cost }
+import ./draft { Draft, are_listed_for }
 import ./example
 import ./kin { Kin }
 import ./person { Answer, Id, Person, differs_only_by }
@@ -16,6 +17,8 @@ pub type Change =
   | make_single(Id)
   | shop_alone(Id)
   | shop_with(Id, Id)
+  | save_cost(Cost)
+  | remove_cost(Int)
   | address(Text)
   | phone(Text)
   | open_example
@@ -59,6 +62,10 @@ pub fn apply(edit draft: Draft, change: Change) {
     }
   }
 
+  claim every cost: Cost {
+    draft.costs.has(cost) == has_cost_after(change, cost, old draft)
+  }
+
   claim if not (old draft).people.is_empty() {
     (change is :address(_) or draft.address == (old draft).address)
       and (change is :phone(_) or draft.phone == (old draft).phone)
@@ -78,6 +85,8 @@ pub fn apply(edit draft: Draft, change: Change) {
     :make_single(id) => draft.make_single(id)
     :shop_alone(id) => draft.shop_alone(id)
     :shop_with(id, other) => draft.shop_with(id, other)
+    :save_cost(cost) => draft.save_cost(cost)
+    :remove_cost(id) => draft.remove_cost(id)
     :address(address) => draft.address = address
     :phone(phone) => draft.phone = phone
     :open_example => if draft.people.is_empty() { draft = example.draft() }
@@ -121,6 +130,8 @@ spec fn takes_effect(change: Change, before: Draft, after: Draft) -> Bool {
         and mover.basket == joined.basket
         and not mover.shops_alone
     }
+    :save_cost(cost) => if are_listed_for(cost, before.people) { after.costs.has(cost) }
+    :remove_cost(id) => every cost in after.costs { cost.id != id }
     :address(address) => after.address == address
     :phone(phone) => after.phone == phone
     :open_example => if before.people.is_empty() { after == example.draft() }
@@ -155,6 +166,18 @@ spec fn ruled_out_after(change: Change, child: Person, before: Draft, after: Dra
     :remove(id) if before.is_ticked_parent(id, child.id) => []
     :remove(id) if before.applicant_id != id => child.not_parents.filter(other => other != id)
     else => child.not_parents
+  }
+}
+
+// A cost stays as it was saved until it's replaced or removed, or its payer or child is.
+spec fn has_cost_after(change: Change, cost: Cost, before: Draft) -> Bool {
+  match change {
+    :save_cost(saved) if saved.id == cost.id and are_listed_for(saved, before.people) =>
+      cost == saved
+    :remove_cost(id) if id == cost.id => false
+    :remove(id) if before.applicant_id != id and (cost.payer == id or cost.child == id) => false
+    :open_example if before.people.is_empty() => example.draft().costs.has(cost)
+    else => before.costs.has(cost)
   }
 }
 

@@ -1,5 +1,6 @@
 // The draft holds every answer that has been given, whether or not it turns out to matter.
 import json { Json }
+import ./costs { Cost }
 import ./kin { Kin }
 import ./person { Answer, Id, Person, differs_only_by }
 
@@ -8,6 +9,7 @@ pub type Draft {
   pub readonly applicant_id: Id? = none,
   // The entry for (a, b) says what a is to b. Each relationship is kept from both sides.
   pub readonly relationships: Map<(Id, Id), Kin> = Map(),
+  pub readonly costs: List<Cost> = [],
   pub address: Text = "",
   pub phone: Text = "",
 }
@@ -27,6 +29,14 @@ pub type Draft {
       }
     }
   }
+  // No cost is listed twice.
+  // allow(slow-guard): a home has few costs.
+  claim every later in 0..@costs.size {
+    every earlier in 0..later { @costs[later].id != @costs[earlier].id }
+  }
+  // No cost outlasts its payer or its child.
+  // allow(slow-guard): a home has few costs.
+  claim every cost in @costs { are_listed_for(cost, @people) }
 
 pub Draft is Json
 
@@ -34,6 +44,11 @@ pub spec fn have_distinct_ids(people: [Person]) -> Bool {
   every later in 0..people.size {
     every earlier in 0..later { people[later].id != people[earlier].id }
   }
+}
+
+pub fn are_listed_for(cost: Cost, people: [Person]) -> Bool {
+  people.any(person => person.id == cost.payer)
+    and (cost.child is none or people.any(person => person.id == cost.child))
 }
 
 pub fn Draft.new() -> Draft { Draft {} }
@@ -154,6 +169,7 @@ pub fn Draft.remove(edit self, id: Id) {
   // A ticked parent's children are asked again, even after a "Nobody else" that was chosen while
   // that parent counted at another home.
   was_shown = @people.any(person => person.id == id and @is_asked_about_kin(person))
+  @costs.retain(cost => not cost.names(id))
   @people.retain(person => person.id != id)
   spec kept = @people
   for edit person in @people {
@@ -272,3 +288,15 @@ fn Draft.unused_basket(self) -> Int {
   while @people.any(person => person.basket == unused) { unused += 1 }
   unused
 }
+
+// Adds a cost, or replaces the one that has its id. It does nothing if the payer or the child has
+// gone, as when Undo is pressed after they were removed.
+pub fn Draft.save_cost(edit self, cost: Cost) {
+  if not are_listed_for(cost, @people) { return }
+  match @costs.find_where(other => other.id == cost.id) {
+    some(at) => @costs[at] = cost
+    none => @costs.push(cost)
+  }
+}
+
+pub fn Draft.remove_cost(edit self, id: Int) { @costs.retain(cost => cost.id != id) }

@@ -1,6 +1,6 @@
 import random
 import ./gaps { gaps }
-import ./samples { Stage, generated, home }
+import ./samples { Stage, care, generated, home, rent }
 
 // The same answers, with the people in another order.
 pub fn shuffled(take draft: Draft, seed: u32) -> Draft {
@@ -82,6 +82,25 @@ test "adding someone twice, or changing an id, lists nobody twice" {
   expect draft == home([("Ann", 30), ("Bo", 30)])
 }
 
+test "saving a cost again replaces it, and removing one leaves the rest" {
+  var draft = home([("Ann", 30)])
+  for cost in [rent(1, 0, 500), rent(2, 0, 600), rent(1, 0, 700)] { draft.save_cost(cost) }
+  expect draft.costs == [rent(1, 0, 700), rent(2, 0, 600)]
+  draft.remove_cost(1)
+  expect draft.costs == [rent(2, 0, 600)]
+}
+
+test "removing the payer or the child erases a cost, which can't then be saved again" {
+  var draft = home([("Ann", 30), ("Bo", 30), ("Cy", 3)])
+  for cost in [rent(1, 0, 500), care(2, 1, 2, 100)] { draft.save_cost(cost) }
+  draft.remove(0)
+  expect draft.costs.size == 2
+  draft.remove(each(1, 2))
+  expect draft.costs == [rent(1, 0, 500)]
+  draft.save_cost(care(2, 1, 2, 100))
+  expect draft.costs == [rent(1, 0, 500)]
+}
+
 test "a draft in the first saved layout is still read" {
   saved = """
     \{"people":[\{"id":0,"name":"Ann","age":50},\{"id":1,"name":"Bo","age":5}],
@@ -111,6 +130,19 @@ test "a saved draft that contradicts itself isn't read" {
   expect json.try_decode<Draft>(saved.replace(`"id":3`, `"id":1`)) is none
   expect json.try_decode<Draft>(saved.replace(`"parent"`, `"child"`)) is none
   expect json.try_decode<Draft>(saved.replace(`"sibling"`, `"partner"`)) is none
+}
+
+test "a saved cost isn't read if it's repeated, names a stranger, or has the wrong kind for its child" {
+  var draft = home([("Ann", 50), ("Bo", 5)])
+  for cost in [rent(7, 0, 500), care(8, 0, 1, 100)] { draft.save_cost(cost) }
+  saved = json.encode(draft)
+  expect json.try_decode<Draft>(saved) == draft
+  for (good, bad) in [
+    (`"id":8`, `"id":7`), (`"payer":0`, `"payer":2`), (`"child":1`, `"child":2`),
+    (`"rent"`, `"child_care"`), (`"child_care"`, `"rent"`),
+  ] {
+    expect json.try_decode<Draft>(saved.replace(good, bad)) is none
+  }
 }
 
 test "a draft reads back as it was saved" (people: List<Person>, address: Text, phone: Text) {

@@ -1,7 +1,8 @@
 import ./changes { Change, apply }
+import ./costs { Cost, Kind }
 import ./draft { Draft }
 import ./kin { Kin }
-import ./pay { Income }
+import ./pay { Amount, Income, Interval }
 import ./person { Age, Fortnight, Person }
 import ./relatives
 
@@ -19,18 +20,32 @@ pub fn home(people: [(Str, Age)]) -> Draft {
   draft
 }
 
+pub fn rent(id: Int, payer: Who, amount: Amount) -> Cost {
+  Cost { id, payer, kind: :rent, amount, interval: :monthly }
+}
+
+pub fn care(id: Int, payer: Who, child: Who, amount: Amount) -> Cost {
+  Cost { id, payer, kind: :child_care, child, amount, interval: :monthly }
+}
+
 // Generated drafts have few people and few ages, so that answers often meet at the rules' edges.
 pub type Who = Int where 0 <= it <= 5
 pub type NightCount = Int where 6 <= it <= 8
 
+pub type CostId = Int where 0 <= it <= 7
+
 pub table Stage | age: Age {
   infant        | 1
+  twelve        | 12
+  thirteen      | 13
   sixteen       | 16
   seventeen     | 17
   eighteen      | 18
   twenty_one    | 21
   twenty_two    | 22
   older         | 50
+  fifty_nine    | 59
+  sixty         | 60
 }
 
 pub type Answer =
@@ -47,6 +62,8 @@ pub type Answer =
   | single(Who)
   | earns_nothing(Who, Bool)
   | loses_income(Who)
+  | pays(CostId, Who, Kind, Who, Amount, Interval)
+  | stops_paying(CostId)
   | aged(Who, Stage)
   | leaves(Who)
   | arrives(Stage)
@@ -87,6 +104,11 @@ fn changes_for(answer: Answer, draft: Draft) -> List<Change> {
     :single(a) => [:make_single(a)]
     :earns_nothing(a, has_none) => [:answer(a, :no_income(has_none))]
     :loses_income(a) => [:answer(a, :income_removed(draft.find(a)?.incomes.first()?.id else 0))]
+    :pays(id, payer, kind, cared_for, amount, interval) => {
+      child = if kind == :child_care { some(cared_for) } else { none }
+      [:save_cost(Cost { id, payer, kind, child, amount, interval })]
+    }
+    :stops_paying(id) => [:remove_cost(id)]
     :aged(a, stage) => [:answer(a, :name_and_age("Person{a}", stage.age))]
     :leaves(a) => [:remove(a)]
     :arrives(stage) => {
