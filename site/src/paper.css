@@ -21,6 +21,7 @@ dd { margin: 0; font-weight: 600 }
 
 .sum { display: flex; align-items: baseline; justify-content: space-between; max-width: none; margin: 0; padding-top: .6rem; border-top: 2px solid var(--foreground) }
 .sum strong { font-size: 1.15rem }
+.no-costs { margin: 0 }
 .oath { margin: 1.5rem 0 0; color: var(--muted-foreground) }
 .signature { display: grid; grid-template-columns: 2fr 1fr; gap: 1.5rem; margin-top: 2.75rem; color: var(--muted-foreground); font-size: .8rem; break-before: avoid }
 .signature span { padding-top: .2rem; border-top: 1px solid var(--foreground) }

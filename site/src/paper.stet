@@ -3,8 +3,9 @@
 import fields
 import extra/data_table { Column }
 import ./rules/application { Application, IncomeLine, Member }
+import ./rules/costs { CostLine }
 import ./rules/documents { Document }
-import ./rules/pay { dollars }
+import ./rules/pay { Amount, Interval, dollars }
 
 pub view ApplicationSheet(application: Application) {
   <article class="sheet" aria-label="Application">
@@ -22,6 +23,13 @@ pub view ApplicationSheet(application: Application) {
     <h3>"Income before taxes"</h3>
     <Incomes lines={application.incomes}/>
     <p class="sum">"Total each month" <strong>{dollars(application.monthly_income())}</strong></p>
+    <h3>"Costs"</h3>
+    if application.costs.is_empty() {
+      <p class="no-costs">"No costs claimed"</p>
+    } else {
+      <Costs lines={application.costs}/>
+      <p class="sum">"Total each month" <strong>{dollars(costs.total(application.costs))}</strong></p>
+    }
     <p class="oath">
       "This lists everyone in my household and all of the income that counts. It is true, as far as I know."
     </p>
@@ -74,7 +82,7 @@ view Incomes(lines: [IncomeLine]) {
     id: if line.income is some(income) { "income {income.id}" } else { "person {line.person_id}" },
     name: line.name,
     source: line.income?.title() else "No income",
-    paid: line.income.map(it => "{dollars(it.amount)} {it.interval.label.lower_ascii()}") else "",
+    paid: line.income.map(it => payment(it.amount, it.interval)) else "",
     monthly: dollars(line.monthly()),
   })
 
@@ -87,6 +95,35 @@ view Incomes(lines: [IncomeLine]) {
   live table = data_table.table(@rows, row => row.id, @columns, query: every_row)
 
   <data_table.Table table={@table} label="Income"/>
+}
+
+data CostRow { id: Int, payer: Text, kind: Text, child: Text, paid: Text, monthly: Text }
+CostRow is fields.Fields
+
+view Costs(lines: [CostLine]) {
+  live rows = lines.map(line => CostRow {
+    id: line.cost.id,
+    payer: line.payer,
+    kind: line.cost.kind.label,
+    child: line.child else "",
+    paid: payment(line.cost.amount, line.cost.interval),
+    monthly: dollars(line.cost.monthly()),
+  })
+
+  live columns = [
+    column("payer", "Paid by"),
+    column("kind", "Kind"),
+    column("child", "Child"),
+    column("paid", "Payment"),
+    column("monthly", "Each month", numeric: true),
+  ]
+  live table = data_table.table(@rows, row => "{row.id}", @columns, query: every_row)
+
+  <data_table.Table table={@table} label="Costs"/>
+}
+
+fn payment(amount: Amount, interval: Interval) -> Text {
+  "{dollars(amount)} {interval.label.lower_ascii()}"
 }
 
 pub view ProofsSheet(documents: [Document]) {

@@ -1,4 +1,5 @@
 // The application is the part of the draft that's handed in.
+import ./costs { CostLine, cost_lines }
 import ./documents { Document }
 import ./draft { Draft, has_one_order }
 import ./gaps { gaps, is_finished }
@@ -26,6 +27,7 @@ pub data Application {
   phone: Text,
   members: List<Member>,
   incomes: List<IncomeLine>,
+  costs: List<CostLine>,
   documents: List<Document>,
 }
 
@@ -145,7 +147,8 @@ spec fn is_true_of(
   application.applicant == applicant.name
     and application.address == draft.address.trim()
     and application.phone == draft.phone.trim()
-    and documents.are_the_proofs(application.documents, applicant, household)
+    and costs.are_the_costs(application.costs, draft.costs, household)
+    and documents.are_the_proofs(application.documents, applicant, household, application.costs)
     and application.members.size == household.size
     and every at, member in application.members {
       describes(member, household[at], applicant, draft, household)
@@ -188,6 +191,7 @@ fn fill_in(draft: Draft, applicant: Person, household: Household) -> Application
 
   links = reasons.why_together(draft, household)
   proof reasons.every_member_is_explained(draft, household)
+  claimed = cost_lines(draft.costs, household)
   Application {
     applicant: applicant.name,
     address: draft.address.trim(),
@@ -200,7 +204,8 @@ fn fill_in(draft: Draft, applicant: Person, household: Household) -> Application
       reason: why_counted(person, links, household),
     }),
     incomes: income_lines(household),
-    documents: documents.to_bring(applicant, household),
+    costs: claimed,
+    documents: documents.to_bring(applicant, household, claimed),
   }
 }
 

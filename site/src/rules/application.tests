@@ -1,3 +1,4 @@
+import ./costs { Cost }
 import ./draft { shuffled }
 import ./example
 import ./gaps { misfits }
@@ -26,6 +27,8 @@ test "the example's proofs follow its answers" {
     "Pension for Ruth Okafor: The award letter or the latest statement.",
     "Job (Harbor Bakery) for Luis Ortega: The last 2 pay stubs.",
     "Proof that Leo Okafor lives here: A custody order, a written agreement or a calendar of nights.",
+    "Rent or mortgage, paid by Dana Okafor: A lease, bill or receipt that shows the amount.",
+    "Child care for Leo Okafor, paid by Luis Ortega: A lease, bill or receipt that shows the amount.",
   ]
 }
 
@@ -124,12 +127,24 @@ fn entered_again(draft: Draft, seed: u32) -> Draft {
     }
   }
 
+  for cost in shuffled(draft, seed).costs {
+    again.save_cost(Cost {
+      ..cost,
+      id: 9 - cost.id,
+      payer: 9 - cost.payer,
+      child: cost.child.map(id => 9 - id),
+    })
+  }
+
   again
 }
 
 fn words(application: Application) -> List<Text> {
   application.members.map(it => "{it.name} {it.age} {it.relationship} {it.reason}")
     + application.incomes.map(it => "{it.name} {it.income?.title() else "none"} {it.monthly()}")
+    + application.costs.map(
+      it => "{it.payer} {costs.title(it.cost.kind, it.child)} {it.cost.amount} {it.cost.interval.label}"
+    )
     + application.documents.map(it => "{it.title} {it.hint}")
 }
 

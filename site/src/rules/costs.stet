@@ -1,7 +1,9 @@
-// What people pay for their home and for child care.
+// What people pay for their home and for child care, and which of it counts.
 import json { Json }
 import ./pay { Amount, Interval, Usd }
-import ./person { Id }
+import ./person { Id, Person }
+
+pub const care_ends_at = 13  // From this age, a child's care no longer counts.
 
 pub table Kind | label: Str {
   rent         | "Rent or mortgage"
@@ -25,3 +27,85 @@ pub Cost is Json
 pub fn Cost.monthly(self) -> Usd { pay.per_month(@amount, @interval) }
 
 pub fn Cost.names(self, person: Id) -> Bool { @payer == person or @child == person }
+
+// The payer is an adult member, and any child is a member under 13.
+pub spec fn is_claimable(cost: Cost, household: [Person]) -> Bool {
+  (any payer in household { payer.id == cost.payer and payer.age >= 18 })
+    and if cost.kind == :child_care {
+      any child in household { child.id == cost.child and child.age < 13 }
+    }
+}
+
+pub fn Cost.counts_for(self, household: [Person]) -> Bool {
+  claim result == is_claimable(self, household)
+
+  household.any(member => member.id == @payer and member.is_adult())
+    and (@child is none or children_in_care(household).any(child => child.id == @child))
+}
+
+// The members whose child care counts.
+pub fn children_in_care(household: [Person]) -> List<Person> {
+  household.filter(member => member.age < care_ends_at)
+}
+
+// A cost with the full names of the people in it.
+pub data CostLine { cost: Cost, payer: Text, child: Text? }
+
+// The costs that count. This is given only the household, so it can't name anyone else.
+pub fn cost_lines(entered: [Cost], household: [Person]) -> List<CostLine> {
+  claim are_the_costs(result, entered, household)
+
+  counted_in_order(entered, household).map(cost => CostLine {
+    cost,
+    payer: member_of(household, cost.payer).name,
+    child: cost.child.map(id => member_of(household, id).name),
+  })
+}
+
+// The lines have each cost that counts, once, and no other, with the right names.
+pub spec fn are_the_costs(lines: [CostLine], entered: [Cost], household: [Person]) -> Bool {
+  is_permutation(
+    lines.map(line => line.cost),
+    entered.filter(cost => is_claimable(cost, household)),
+  )
+    and every line in lines {
+      (any payer in household { payer.id == line.cost.payer and payer.name == line.payer })
+        and match line.child {
+          some(name) => any child in household {
+            child.id == line.cost.child and child.name == name
+          }
+          none => line.cost.child is none
+        }
+    }
+}
+
+// The id only decides between costs that read the same, so the order of entry never shows.
+fn counted_in_order(entered: [Cost], household: [Person]) -> List<Cost> {
+  entered.filter(cost => cost.counts_for(household)).sorted_by(cost => place_of(cost, household))
+}
+
+fn place_of(cost: Cost, household: [Person]) -> (Int, Int, Int, Int, Int, Int) {
+  (payer, child) = (position(cost.payer, household), position(cost.child, household))
+  (payer, Int(cost.kind), child, cost.amount.units, Int(cost.interval), cost.id)
+}
+
+fn position(id: Id?, household: [Person]) -> Int {
+  household.find_where(member => member.id == id) else household.size
+}
+
+pub fn member_of(household: [Person], id: Id) -> Person {
+  proved require any member in household { member.id == id }
+
+  household.first_where(member => member.id == id) else panic("a member has this id")
+}
+
+// As in "Utilities" or "Child care for Kit".
+pub fn title(kind: Kind, child: Text?) -> Text {
+  if child is some(name) { "{kind.label} for {name}" } else { kind.label }
+}
+
+pub fn total(lines: [CostLine]) -> Usd {
+  claim result == lines.sum(line => pay.per_month(line.cost.amount, line.cost.interval))
+
+  lines.sum(line => line.cost.monthly())
+}

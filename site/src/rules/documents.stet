@@ -1,28 +1,31 @@
 // The proofs that a household has to bring with its application.
+import ./costs { CostLine, member_of }
 import ./pay { Income, Interval }
 import ./person { Id, Person, nights_in_fortnight }
 
-pub type Subject = identity | address | nights | school | income(Income)
+pub type Subject = identity | address | nights | school | income(Income) | cost(CostLine)
 pub data Document { person_id: Id, subject: Subject, title: Text, hint: Text }
 
-pub fn to_bring(applicant: Person, household: [Person]) -> List<Document> {
+pub fn to_bring(applicant: Person, household: [Person], claimed: [CostLine]) -> List<Document> {
   proved require household.has(applicant)
+  proved require every line in claimed { any member in household { member.id == line.cost.payer } }
   claim every document in result {
     any member in household { member.id == document.person_id }
   }
 
-  claim are_the_proofs(result, applicant, household)
+  claim are_the_proofs(result, applicant, household, claimed)
 
   var documents: List<Document> = [about(applicant, :identity), about(applicant, :address)]
   for member in household { documents.append(for_member(member)) }
-  documents
+  documents + claimed.map(line => about(member_of(household, line.cost.payer), :cost(line)))
 }
 
 // The list has each proof that's needed, once, and no other.
-pub spec fn are_the_proofs(documents: [Document], applicant: Person, household: [Person]) -> Bool {
+pub spec fn are_the_proofs(documents: [Document], applicant: Person, household: [Person], claimed: [CostLine]) -> Bool {
   documents.map(document => (document.person_id, document.subject))
     == [(applicant.id, Subject.identity), (applicant.id, Subject.address)]
       + household.flat_map(needed_from)
+      + claimed.map(line => (line.cost.payer, Subject.cost(line)))
 }
 
 spec fn needed_from(member: Person) -> [(Id, Subject)] {
@@ -75,6 +78,7 @@ fn title_of(subject: Subject, name: Str) -> Text {
     :nights => "Proof that {name} lives here"
     :school => "Proof that {name} is in school"
     :income(income) => "{income.title()} for {name}"
+    :cost(line) => "{costs.title(line.cost.kind, line.child)}, paid by {name}"
   }
 }
 
@@ -87,6 +91,7 @@ fn hint_for(subject: Subject, person: Person) -> Text {
     :nights => "A custody order, a written agreement or a calendar of nights."
     :school => "A student card or a report card."
     :income(income) => income_hint(income)
+    :cost(_) => "A lease, bill or receipt that shows the amount."
   }
 }
 

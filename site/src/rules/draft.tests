@@ -2,10 +2,11 @@ import random
 import ./gaps { gaps }
 import ./samples { Stage, care, generated, home, rent }
 
-// The same answers, with the people in another order.
+// The same answers, with the people and the costs in another order.
 pub fn shuffled(take draft: Draft, seed: u32) -> Draft {
   var rng = random.new(seed)
   rng.shuffle(edit draft.people)
+  rng.shuffle(edit draft.costs)
   draft
 }
 

@@ -1,4 +1,5 @@
 // A made-up home that shows off the rules, for someone who wants to look before they type.
+import ./costs { Cost }
 import ./draft { Draft }
 import ./pay { Income }
 import ./person { Person, fortnight_of }
@@ -28,6 +29,7 @@ pub fn draft() -> Draft {
   home.add(Person { id: priya, name: "Priya Shah", age: 31, basket: 2 })
   add_relationships(edit home)
   add_incomes(edit home)
+  add_costs(edit home)
   home
 }
 
@@ -70,6 +72,16 @@ fn add_incomes(edit home: Draft) {
   ]
 
   for (id, income) in incomes { home.update(id, person => person.save_income(income)) }
+}
+
+// Marcus's rent and Sofia's care don't count, until an answer brings them into the household.
+fn add_costs(edit home: Draft) {
+  rent = Cost { id: 1, payer: dana, kind: :rent, amount: 1800, interval: :monthly }
+  care = Cost { id: 3, payer: luis, kind: :child_care, child: leo, amount: 60, interval: :weekly }
+  home.save_cost(rent)
+  home.save_cost(Cost { ..rent, id: 2, payer: marcus, amount: 500 })
+  home.save_cost(care)
+  home.save_cost(Cost { ..care, id: 4, child: sofia, amount: 40 })
 }
 
 pub data WhatIf {

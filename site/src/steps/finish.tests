@@ -1,4 +1,4 @@
-import test_tabs { BrowserTab, css, open_tab }
+import test_tabs { BrowserTab, css, open_blank_tab, open_tab }
 import ../helpers { choose, open_with }
 import ../rules/example
 import ../rules/pay { Income }
@@ -13,7 +13,7 @@ fn cells(tab: BrowserTab, table: Str, column: Int) -> List<Text> {
   tab.texts(css("table[aria-label={table}] tbody tr > :nth-child({column}):not(:empty)"))
 }
 
-test "the sheets have the household, its income and its proofs" {
+test "the sheets have the household, its income, its costs and its proofs" {
   tab = open_with(example.draft(), :application)
   expect tab.texts(css(".facts dd")) == ["Dana Okafor", "48 Alder Street, Millbrook", "555-0142"]
   expect tab.is_visible("Household of 5")
@@ -28,8 +28,13 @@ test "the sheets have the household, its income and its proofs" {
   expect cells(tab, "Income", 3)
     == ["$900.00 every two weeks", "$640.00 once a month", "$900.00 twice a month"]
   expect cells(tab, "Income", 4) == ["$1,950.00", "$640.00", "$1,800.00", "$0.00"]
-  expect tab.texts(css(".sum strong")) == ["$4,390.00"]
-  expect tab.is_visible("6 things to bring")
+  expect cells(tab, "Costs", 1) == ["Dana Okafor", "Luis Ortega"]
+  expect cells(tab, "Costs", 2) == ["Rent or mortgage", "Child care"]
+  expect cells(tab, "Costs", 3) == ["Leo Okafor"]
+  expect cells(tab, "Costs", 4) == ["$1,800.00 once a month", "$60.00 every week"]
+  expect cells(tab, "Costs", 5) == ["$1,800.00", "$260.00"]
+  expect tab.texts(css(".sum strong")) == ["$4,390.00", "$2,060.00"]
+  expect tab.is_visible("8 things to bring") and not tab.is_visible("No costs claimed")
   expect tab.texts(css(".proofs strong")) == [
     "Photo ID for Dana Okafor",
     "Proof of your address",
@@ -37,13 +42,30 @@ test "the sheets have the household, its income and its proofs" {
     "Pension for Ruth Okafor",
     "Job (Harbor Bakery) for Luis Ortega",
     "Proof that Leo Okafor lives here",
+    "Rent or mortgage, paid by Dana Okafor",
+    "Child care for Leo Okafor, paid by Luis Ortega",
   ]
+}
+
+test "a draft that was saved before there were costs opens with none" {
+  tab = open_blank_tab()
+  tab.store(
+    :local,
+    "draft",
+    `{"people":[{"id":1,"name":"Ann","age":30,"has_no_income":true}],"applicant_id":1}`,
+  )
+  tab.visit("/?step=application")
+  expect tab.is_visible("No costs claimed") and tab.is_visible("2 things to bring")
+  expect tab.texts(css(".sum strong")) == ["$0.00"] and tab.count(css(".alert")) == 0
 }
 
 test "someone's income waits in the draft, and is on the sheets only while they count" {
   tab = open_with(example.draft(), :application)
   before = sheets(tab)
-  for word in ["Marcus", "Priya", "Sofia", "Northside", "710"] { expect not before.contains(word) }
+  for word in ["Marcus", "Priya", "Sofia", "Northside", "710", "$500", "$40.00"] {
+    expect not before.contains(word)
+  }
+
   expect tab.has_text(css(".footnote"), "Nothing about Marcus, Priya and Sofia is on these sheets.")
 
   tab.click("Meals")
@@ -55,7 +77,7 @@ test "someone's income waits in the draft, and is on the sheets only while they 
   tab.click("Priya has no income")
   tab.click("Application")
   expect sheets(tab).contains("Northside")
-  expect tab.texts(css(".sum strong")) == ["$7,466.67"]
+  expect tab.texts(css(".sum strong")) == ["$7,466.67", "$2,560.00"]
 
   tab.click("Meals")
   choose(tab, "Marcus Okafor", "With Priya, but not you")
@@ -106,7 +128,7 @@ test "the printout has the sheets, and none of the names that the screen shows b
   tab = open_with(example.draft(), :application)
   expect tab.screen().contains("Marcus")
   tab.set_printing(true)
-  expect tab.is_visible("Household of 5") and tab.is_visible("6 things to bring")
+  expect tab.is_visible("Household of 5") and tab.is_visible("8 things to bring")
   for name in ["Marcus", "Priya", "Sofia"] { expect not tab.screen().contains(name) }
 }
 
