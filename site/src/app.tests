@@ -115,7 +115,7 @@ test "whatever state a draft is in, starting over leaves nothing of it in storag
   first = open_blank_tab()
   first.store(:local, "draft", each(whole, damaged, from_a_later_version))
   first.visit("/?step=income")
-  if first.count(css(".income")) > 0 {
+  if first.count(css(".payment")) > 0 {
     first.click(each("Remove Job (Millbrook Clinic)", "Edit Job (Millbrook Clinic)", "Application"))
   }
 

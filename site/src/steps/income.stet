@@ -1,11 +1,11 @@
-import icons { Icon }
 import widgets/toasts
 import ../parts { Choice, Heading, Note, OnceAnswered, PersonCard, YesOrNo }
 import ../rules/application { income_lines, monthly_total }
-import ../rules/pay { Income, dollars }
+import ../rules/pay { Income }
 import ../rules/person { Id, Person, working_age }
 import ../state
-import ./income_form { IncomeForm, working }
+import ./income_form { IncomeForm }
+import ./payment { AddButton, PaymentRow, Total }
 
 // Whose income the form is for, and which one if it isn't new.
 data Entry { earner: Id, edited: Income? }
@@ -25,10 +25,10 @@ pub view IncomeStep() {
         }
       </PersonCard>
     }
-    <p class="total">
-      "Your household’s income each month"
-      <output>{dollars(monthly_total(income_lines(state.household)))}</output>
-    </p>
+    <Total
+      label="Your household’s income each month"
+      monthly={monthly_total(income_lines(state.household))}
+    />
     <NotAsked/>
   </OnceAnswered>
 
@@ -62,12 +62,17 @@ view Incomes(earner: Person, on.open: Income?) {
   live name = state.name_of(earner)
 
   for income in earner.incomes {
-    <IncomeRow income={income} on.correct={on.open(income)} on.remove={remove(earner.id, income)}/>
+    <PaymentRow
+      flow={:income}
+      title={income.title()}
+      amount={income.amount}
+      interval={income.interval}
+      on.correct={on.open(income)}
+      on.remove={remove(earner.id, income)}
+    />
   }
   <div class="row">
-    <button class="add" aria-label="Add income for {@name}" on.click={on.open(none)}>
-      <Icon name={icons.plus}/>"Add income"
-    </button>
+    <AddButton flow={:income} name={@name} on.add={on.open(none)}/>
     if earner.incomes.is_empty() {
       <Choice
         type="checkbox"
@@ -94,24 +99,6 @@ task withdraw_undo {
   run while state.people.is_empty()
 
   remove.stop()
-}
-
-view IncomeRow(income: Income, on.correct, on.remove) {
-  paid = working(income.amount, income.interval) else dollars(income.amount)
-
-  <div class="income">
-    <div class="what">
-      <strong>{income.title()}</strong>
-      <small>"{income.interval.label}: {paid}"</small>
-    </div>
-    <div class="monthly"><strong>{dollars(income.monthly())}</strong><small>"a month"</small></div>
-    <button class="ghost icon" aria-label="Edit {income.title()}" on.click={on.correct()}>
-      <Icon name={icons.pencil}/>
-    </button>
-    <button class="ghost icon" aria-label="Remove {income.title()}" on.click={on.remove()}>
-      <Icon name={icons.trash}/>
-    </button>
-  </div>
 }
 
 view NotAsked() {
