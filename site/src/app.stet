@@ -5,6 +5,7 @@ import widgets/toasts
 import ./frame { StepFrame }
 import ./rules/gaps { Step }
 import ./state
+import ./steps/costs { CostsStep }
 import ./steps/family { FamilyStep }
 import ./steps/finish { ApplicationStep }
 import ./steps/households { HouseholdsStep }
@@ -38,6 +39,7 @@ view Questions(step: Step) {
     :meals => <MealsStep/>
     :households => <HouseholdsStep/>
     :income => <IncomeStep key={state.answers.applicant_id}/>
+    :costs => <CostsStep key={state.answers.applicant_id}/>
     :application => <ApplicationStep/>
   }
 }

@@ -28,6 +28,7 @@ test "a family applies from start to finish, in either order of entry" {
   tab.type("Dollars in one payment, before taxes", "600")
   tab.click("Every two weeks")
   tab.click("Save income")
+  tab.click("Next: Costs")
   tab.click("Next: Application")
   expect tab.texts(css(".sum strong")) == ["$1,300.00"]
   expect tab.texts(css(".proofs li small"))[2..]
@@ -98,9 +99,10 @@ test "a full browser says that answers aren't saved, and starting over still era
   expect tab.is_visible("Start an application") and tab.stored(:local, "draft") is none
 }
 
-test "starting over takes away the offer to undo a removed income" {
-  tab = open_with(example.draft(), :income)
-  tab.click("Remove Job (Millbrook Clinic)")
+test "starting over takes away the offer to undo a removed income or cost" {
+  (step, title) = each((Step.income, "Job (Millbrook Clinic)"), (Step.costs, "Child care for Leo"))
+  tab = open_with(example.draft(), step)
+  tab.click("Remove {title}")
   expect tab.is_visible("Undo")
   tab.click("Start over")
   tab.click("Erase my answers")
@@ -154,7 +156,7 @@ test "every step fits a small phone, even with a long name" {
 
 test "random clicking and typing never breaks the page" {
   set_time_limit(240s)
-  open_with(example.draft(), each(Step.family, Step.income)).run_random_steps(60)
+  open_with(example.draft(), each(Step.family, Step.income, Step.costs)).run_random_steps(60)
 }
 
 // Each field that has to be saved: its step, what opens its form, and something to enter in it.
@@ -167,6 +169,8 @@ const unsaved_fields: List<(Step, Text, Text, Text)> = [
   (:income, "Edit Pension", "Dollars in one payment, before taxes", "600"),
   (:income, "Edit Pension", "Who pays it (optional)", "Railway"),
   (:income, "Edit Pension", "Kind of income", "disability"),
+  (:costs, "Add cost for Nia", "Dollars in one payment, only Nia’s own share", "600"),
+  (:costs, "Edit Rent or mortgage", "Kind of cost", "utilities"),
 ]
 
 test "no unsaved field is lost to another tab, or to Back or a reload without a question" {

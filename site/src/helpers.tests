@@ -35,3 +35,17 @@ pub fn in_card(title: Str, selector: Str, text: Str? = none) -> Text {
 pub fn choose(tab: BrowserTab, name: Str, answer: Str) {
   tab.click(in_card(name, ":is(label, button)", text: answer))
 }
+
+pub fn remove_person(tab: BrowserTab, name: Str) {
+  tab.click("People")
+  tab.click("Remove {name}")
+  tab.click("Remove")
+}
+
+pub fn add_cost(tab: BrowserTab, payer: Str, kind: Str, amount: Str, interval: Str) {
+  tab.click("Add cost for {payer}")
+  tab.type("Kind of cost", kind)
+  tab.type(css("#amount"), amount)
+  tab.click(interval)
+  tab.click("Save cost")
+}

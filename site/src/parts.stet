@@ -80,6 +80,12 @@ pub view Note(children: view()) {
   <p class="note" role="status">children()</p>
 }
 
+// Why someone isn't a member, as words to follow their name.
+pub fn why_outside(person: Person) -> Text? {
+  if not person.lives_here() { return "counts at another home" }
+  if state.household.has(person) { none } else { "is in a separate household" }
+}
+
 // Draws its children once the earlier steps are finished, and until then links to what's missing.
 pub view OnceAnswered(before: Step, children: view()) {
   missing = state.open_questions.filter(gap => gap.step.is_before(before))

@@ -14,6 +14,7 @@ pub table Step | label: Str {
   meals        | "Meals"
   households   | "Households"
   income       | "Income"
+  costs        | "Costs"
   application  | "Application"
 }
 

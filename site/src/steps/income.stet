@@ -1,5 +1,5 @@
 import widgets/toasts
-import ../parts { Choice, Heading, Note, OnceAnswered, PersonCard, YesOrNo }
+import ../parts { Choice, Heading, Note, OnceAnswered, PersonCard, YesOrNo, why_outside }
 import ../rules/application { income_lines, monthly_total }
 import ../rules/pay { Income }
 import ../rules/person { Id, Person, working_age }
@@ -115,10 +115,8 @@ view NotAsked() {
 }
 
 fn why_not_asked(person: Person) -> Text? {
-  reason = if not person.lives_here() {
-    "counts at another home"
-  } else if not state.household.has(person) {
-    "is in a separate household"
+  reason = if why_outside(person) is some(outside) {
+    outside
   } else if person.age < working_age {
     "is under {working_age}"
   } else if person.is_asked_about_school() and person.is_in_school == true {

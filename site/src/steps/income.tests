@@ -81,7 +81,7 @@ test "an income's kind and payer decide what's asked, and which proof to bring" 
   tab.click("Every three months")
   tab.click("Save income")
   expect total(tab) == "$4,490.00"
-  tab.click("Next: Application")
+  tab.click("Application")
   expect tab.texts(css(".proofs strong"))[3] == "Self-employment (Dog walking) for Dana Okafor"
   expect tab.texts(css(".proofs li small"))[3]
     == "Last year’s tax return, or three months of records."
@@ -95,7 +95,7 @@ test "Social Security is a kind of income, with the same proof as a pension" {
   tab.click("Once a month")
   tab.click("Save income")
   tab.reload()
-  tab.click("Next: Application")
+  tab.click("Application")
   expect tab.texts(css(".proofs strong"))[2..] == ["Social Security for Ann"]
   expect tab.texts(css(".proofs li small"))[2] == "The award letter or the latest statement."
 }

@@ -18,17 +18,20 @@ table example(interval: Interval) -> Str? {
 // What's paid, and what one payment of it is called.
 pub table Flow | each_one: Str {
   income       | "payday"
+  cost         | "payment"
 }
 
 pub data Payment { amount: Amount, interval: Interval }
 
-// Its children are the fields that come before the amount, and `has_changes` is about those.
+// Its children are the fields that come before the amount, and `has_changes` and `problem` are about
+// those.
 pub view PaymentForm(
   flow: Flow,
   name: Str,
   amount_label: Str,
   edited: Payment?,
   has_changes: Bool,
+  problem: Str? = none,
   on.save: Payment,
   on.close,
   children: view(),
@@ -42,7 +45,7 @@ pub view PaymentForm(
   fn submit() {
     @has_tried = true
     if @amount is none { Window.focus("amount") }
-    if @amount is some(amount) and @interval is some(interval) {
+    if problem is none and @amount is some(amount) and @interval is some(interval) {
       on.save(Payment { amount, interval })
     }
   }
@@ -52,6 +55,7 @@ pub view PaymentForm(
     <form on.submit={submit()}>
       <h2>"{name}’s {flow.name}"</h2>
       children()
+      if @has_tried and problem is some(sentence) { <p class="danger" role="alert">{sentence}</p> }
       <label>
         {amount_label}
         <input id="amount" inputmode="decimal" autocomplete="off" value={edit @typed}/>

@@ -1,0 +1,118 @@
+import widgets/toasts
+import ../parts { Heading, Note, OnceAnswered, PersonCard, why_outside }
+import ../rules/costs { Cost, care_ends_at, cost_lines }
+import ../rules/pay { dollars }
+import ../rules/person { Id, Person, adult_age }
+import ../state
+import ./cost_form { CostForm }
+import ./payment { AddButton, PaymentRow, Total }
+
+// Whose cost the form is for, and which one if it isn't new.
+data Entry { payer: Id, edited: Cost? }
+
+pub view CostsStep() {
+  var entry: Entry? = none
+  live payers = state.household.filter(member => member.is_adult())
+
+  <Heading title="What do you pay for?">
+    "Rent or a mortgage, utilities and child care can raise your award. This step is optional. If people split a bill, enter only each one’s own share."
+  </Heading>
+  <OnceAnswered before={:costs}>
+    for payer in @payers {
+      <PersonCard person={payer}>
+        <Costs payer={payer} on.open={@entry = Entry { payer: payer.id, edited: value }}/>
+      </PersonCard>
+    }
+    <Total
+      label="Costs that count each month"
+      monthly={costs.total(cost_lines(state.answers.costs, state.household))}
+    />
+    <PaidByOthers payers={@payers}/>
+  </OnceAnswered>
+
+  // The form is outside the cards, since an answer in another tab can take those away.
+  if @entry is some(entry) and state.answers.find(entry.payer) is some(payer) {
+    <CostForm
+      key={(payer.id, entry.edited?.id)}
+      payer={payer}
+      edited={entry.edited}
+      on.save={
+        state.change(:save_cost(value))
+        @entry = none
+      }
+      on.close={@entry = none}
+    />
+  }
+}
+
+view Costs(payer: Person, on.open: Cost?) {
+  for cost in state.answers.costs if cost.payer == payer.id {
+    <PaymentRow
+      flow={:cost}
+      title={title_of(cost)}
+      amount={cost.amount}
+      interval={cost.interval}
+      on.correct={on.open(cost)}
+      on.remove={remove(cost)}
+    />
+    if why_not_counted(cost) is some(reason) {
+      <Note>"{title_of(cost)} doesn’t count, because {reason}. It stays in your draft."</Note>
+    }
+  }
+  <div class="row">
+    <AddButton flow={:cost} name={state.name_of(payer)} on.add={on.open(none)}/>
+  </div>
+}
+
+action remove(cost: Cost) {
+  overlap if running
+
+  state.change(:remove_cost(cost.id))
+  if await toasts.show_with_button("Removed: {title_of(cost)}", "Undo") {
+    state.change(:save_cost(cost))
+  }
+}
+
+// An Undo that outlasted Start over would bring back an erased answer.
+task withdraw_undo {
+  run while state.people.is_empty()
+
+  remove.stop()
+}
+
+// The costs of those who have no card.
+view PaidByOthers(payers: [Person]) {
+  sentences =
+    state.people.filter(person => not payers.has(person)).flat_map(payer => sentences_on(payer))
+
+  if sentences.is_empty() { return }
+
+  <section class="footnote" aria-label="Kept in your draft">
+    <h2>"Kept in your draft"</h2>
+    <ul>
+      for at, sentence in sentences key at { <li>{sentence}</li> }
+    </ul>
+  </section>
+}
+
+fn sentences_on(payer: Person) -> List<Text> {
+  state.answers.costs.filter(cost => cost.payer == payer.id).filter_map(cost => {
+    paid = "{dollars(cost.monthly())} a month paid by {state.name_of(payer)}"
+    "{title_of(cost)}, {paid}, doesn’t count, because {try why_not_counted(cost)}."
+  })
+}
+
+fn title_of(cost: Cost) -> Text {
+  costs.title(cost.kind, child_of(cost).map(child => state.name_of(child)))
+}
+
+fn child_of(cost: Cost) -> Person? { state.answers.find(try cost.child) }
+
+fn why_not_counted(cost: Cost) -> Text? {
+  if cost.counts_for(state.household) { return none }
+  payer = try state.answers.find(cost.payer)
+  if why_outside(payer) is some(reason) { return "{state.name_of(payer)} {reason}" }
+  if not payer.is_adult() { return "{state.name_of(payer)} is under {adult_age}" }
+  child = try child_of(cost)
+  "{state.name_of(child)} {why_outside(child) else "is {care_ends_at} or older"}"
+}
