@@ -64,7 +64,7 @@ test "an outsider who shares a member's first name changes nothing" {
 }
 
 // Gives an answer to each question that a generated draft has left open.
-fn completed(take draft: Draft) -> Draft {
+pub fn completed(take draft: Draft) -> Draft {
   draft.update(0, applicant => applicant.age = max(applicant.age, 18))
   for misfit in misfits(draft) { draft.unrelate(misfit.person.id, misfit.other.id) }
   for id in draft.people.map(person => person.id) {
