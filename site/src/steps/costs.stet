@@ -1,5 +1,7 @@
 import widgets/toasts
+import ../award { Award }
 import ../parts { Heading, Note, OnceAnswered, PersonCard, why_outside }
+import ../rules/application { prepare }
 import ../rules/costs { Cost, care_ends_at, cost_lines }
 import ../rules/pay { dollars }
 import ../rules/person { Id, Person, adult_age }
@@ -12,6 +14,7 @@ data Entry { payer: Id, edited: Cost? }
 
 pub view CostsStep() {
   var entry: Entry? = none
+  live prepared = prepare(state.answers)
   live payers = state.household.filter(member => member.is_adult())
 
   <Heading title="What do you pay for?">
@@ -28,6 +31,7 @@ pub view CostsStep() {
       monthly={costs.total(cost_lines(state.answers.costs, state.household))}
     />
     <PaidByOthers payers={@payers}/>
+    if @prepared is some(ready) { <Award application={ready}/> }
   </OnceAnswered>
 
   // The form is outside the cards, since an answer in another tab can take those away.

@@ -1,4 +1,5 @@
 import icons { Icon }
+import ../award { Award }
 import ../paper { ApplicationSheet, ProofsSheet }
 import ../parts { Heading, OnceAnswered }
 import ../rules/application { prepare }
@@ -13,6 +14,7 @@ pub view ApplicationStep() {
   </Heading>
   <OnceAnswered before={:application}>
     if @prepared is some(ready) {
+      <Award application={ready}/>
       <Contact/>
       <ApplicationSheet application={ready}/>
       <ProofsSheet documents={ready.documents}/>
