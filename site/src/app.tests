@@ -45,6 +45,12 @@ test "the first screen's switches regroup the example, and save nothing" {
   expect tab.stored(:local, "draft") is none
 }
 
+test "the first screen has all nine rules, which end with costs and the estimate" {
+  tab = open_tab("/")
+  expect tab.is_visible("All nine rules, in plain words")
+  expect tab.texts(css(".rulebook h3"))[6..] == ["7. Costs", "8. Deductions", "9. Estimate"]
+}
+
 test "a draft continues at its first open question" {
   tab = open_tab("/?step=people")
   add_yourself(tab, "Ann", "35")

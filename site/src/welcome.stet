@@ -12,7 +12,7 @@ pub view Welcome() {
       <div class="pitch">
         <h1>"One roof isn’t always one household."</h1>
         <p>
-          "Tell us who lives with you and who buys food together. We’ll work out who counts, explain why, and ask only for the income that matters. You’ll leave with an application and a short list of proofs to bring."
+          "Tell us who lives with you and who buys food together. We’ll work out who counts, explain why, and ask only for the income that matters. You’ll leave with an estimate of your award, an application and a short list of proofs to bring."
         </p>
         <div class="row"><WaysIn/></div>
         <small>
@@ -22,7 +22,7 @@ pub view Welcome() {
       <Demonstration/>
     </div>
     <section>
-      <h2>"All six rules, in plain words"</h2>
+      <h2>"All nine rules, in plain words"</h2>
       <Rulebook/>
     </section>
   </main>
