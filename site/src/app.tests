@@ -160,6 +160,20 @@ test "every step fits a small phone, even with a long name" {
   }
 }
 
+test "all eight steps' markers are on one row, apart and inside the window" {
+  set_time_limit(120s)
+  tab = open_with(example.draft(), :application)
+  for width in [320, 340, 959, 960, 1024] {
+    tab.resize(width, 700)
+    links = tab.bounding_boxes(css(".progress a"))
+    expect links.size == 8 and links[7].x + links[7].width <= F64(width - 16)
+    for at in 1..8 {
+      (before, link) = (links[at - 1], links[at])
+      expect (width, link.y) == (width, before.y) and link.x > before.x + before.width
+    }
+  }
+}
+
 test "random clicking and typing never breaks the page" {
   set_time_limit(240s)
   open_with(example.draft(), each(Step.family, Step.income, Step.costs)).run_random_steps(60)

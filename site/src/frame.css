@@ -1,6 +1,6 @@
 .progress, .workspace { max-width: var(--page-width); margin-inline: auto; padding-inline: var(--gutter) }
 
-.progress ol { display: flex; margin: 0; padding: 1.25rem 0; list-style: none }
+.progress ol { display: flex; flex-wrap: nowrap; gap: 0; margin: 0; padding: 1.25rem 0; list-style: none }
 .progress li { display: flex; flex: auto; align-items: center; margin: 0 }
 .progress li::before { content: none }
 .progress li:last-child { flex: none }
@@ -26,7 +26,7 @@ aside p { margin: .5rem 2rem; font-size: .875rem; text-align: center; text-wrap:
 @media (width < 60rem) {
   .workspace { grid-template-columns: minmax(0, 1fr); gap: 2.5rem; padding-top: 0 }
   .progress .name { display: none }
-  .progress li:not(:last-child)::after { margin-inline: .15rem }
+  .progress li:not(:last-child)::after { margin-inline: .1rem }
 }
 
 @media print {
