@@ -153,7 +153,7 @@ test "every step fits a small phone, even with a long name" {
   var draft = example.draft()
   draft.update(2, luis => luis.name = "Wolfeschlegelsteinhausenbergerdorff-Featherstonehaugh")
   tab = open_with(draft, :people)
-  tab.resize(340, 700)
+  tab.resize(320, 700)
   for step in Step.all {
     tab.click(step.label)
     expect (step, tab.overflows_horizontally(css("html"))) == (step, false)

@@ -29,6 +29,14 @@ aside p { margin: .5rem 2rem; font-size: .875rem; text-align: center; text-wrap:
   .progress li:not(:last-child)::after { margin-inline: .1rem }
 }
 
+/* On the Households step the house is the answer, so it goes between the heading and the cards. */
+@media screen and (width < 60rem) {
+  .house-first { gap: 1rem }
+  .house-first main { display: contents }
+  .house-first :global(.heading) { order: -2 }
+  .house-first aside { position: static; order: -1 }
+}
+
 @media print {
   .progress, .way-on, aside { display: none }
   .workspace, main { display: block; padding: 0 }

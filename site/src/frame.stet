@@ -7,7 +7,7 @@ import ./state
 pub view StepFrame(step: Step, children: view()) {
   <title>"{step.label} · Common Table"</title>
   <Progress current={step}/>
-  <div class="workspace">
+  <div class="workspace" class.house-first={step == :households}>
     <main>
       children()
       <WayOn step={step}/>

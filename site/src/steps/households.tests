@@ -54,3 +54,14 @@ test "nothing is decided while questions are open, and each links to its step" {
   tab.click("Who does Bo buy food with?")
   expect tab.is_focused(css("h1", text: "Who buys food together?"))
 }
+
+test "on a phone the house comes between this step's heading and its cards, and last elsewhere" {
+  set_time_limit(120s)
+  tab = open_with(example.draft(), :households)
+  tab.resize(320, 700)
+  (heading, house) = (tab.bounding_box(css(".heading")), tab.bounding_box(css("aside")))
+  expect heading.y + heading.height <= house.y
+  expect house.y + house.height <= tab.bounding_box(css(".own")).y
+  tab.click("Meals")
+  expect tab.bounding_box(css(".way-on")).y < tab.bounding_box(css("aside")).y
+}
