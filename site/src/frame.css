@@ -4,12 +4,12 @@
 .progress li { display: flex; flex: auto; align-items: center; margin: 0 }
 .progress li::before { content: none }
 .progress li:last-child { flex: none }
-.progress li:not(:last-child)::after { content: ""; flex: 1; height: 2px; margin-inline: .6rem; background: var(--border) }
+.progress li:not(:last-child)::after { content: ""; flex: 1; height: 2px; margin-inline: .4rem; background: var(--border) }
 .progress li.done::after { background: var(--primary) }
 .progress a { display: flex; align-items: center; gap: .5rem; color: var(--muted-foreground); font-size: .92rem; text-decoration: none }
 .progress a:hover, .progress a[aria-current] { color: var(--foreground) }
 .progress a[aria-current] { font-weight: 700 }
-.marker { display: grid; place-items: center; width: 2rem; height: 2rem; border: 2px solid var(--border); border-radius: 50%; background: var(--card); font-size: .85rem; font-weight: 700 }
+.marker { display: grid; place-items: center; width: min(2rem, 10vw); aspect-ratio: 1; border: 2px solid var(--border); border-radius: 50%; background: var(--card); font-size: .85rem; font-weight: 700 }
 .done .marker { border-color: var(--primary); color: var(--primary-text) }
 .progress [aria-current] .marker { border-color: var(--primary); background: var(--primary); color: var(--primary-foreground) }
 
@@ -26,7 +26,7 @@ aside p { margin: .5rem 2rem; font-size: .875rem; text-align: center; text-wrap:
 @media (width < 60rem) {
   .workspace { grid-template-columns: minmax(0, 1fr); gap: 2.5rem; padding-top: 0 }
   .progress .name { display: none }
-  .progress li:not(:last-child)::after { margin-inline: .1rem }
+  .progress li:not(:last-child)::after { margin-inline: 0 }
 }
 
 /* On the Households step the house is the answer, so it goes between the heading and the cards. */
