@@ -32,5 +32,8 @@ dd { margin: 0; font-weight: 600 }
 
 @media print {
   .sheet { padding: 0; border: 0; box-shadow: none }
+  /* A data table has an empty box above it, after which a sheet could otherwise end. */
+  .sheet :global(:is(h3, div:has(+ table), thead)) { break-after: avoid }
+  .sheet :global(tr) { break-inside: avoid }
   .proofs { break-before: page }
 }
