@@ -28,7 +28,9 @@ pub view ApplicationSheet(application: Application) {
       <p class="no-costs">"No costs claimed"</p>
     } else {
       <Costs lines={application.costs}/>
-      <p class="sum">"Total each month" <strong>{dollars(costs.total(application.costs))}</strong></p>
+      <p class="sum">
+        "Total each month" <strong>{dollars(costs.total(application.costs))}</strong>
+      </p>
     }
     <p class="oath">
       "This lists everyone in my household and all of the income that counts. It is true, as far as I know."

@@ -8,7 +8,10 @@ pub data Document { person_id: Id, subject: Subject, title: Text, hint: Text }
 
 pub fn to_bring(applicant: Person, household: [Person], claimed: [CostLine]) -> List<Document> {
   proved require household.has(applicant)
-  proved require every line in claimed { any member in household { member.id == line.cost.payer } }
+  proved require every line in claimed {
+    any member in household { member.id == line.cost.payer }
+  }
+
   claim every document in result {
     any member in household { member.id == document.person_id }
   }
@@ -21,7 +24,12 @@ pub fn to_bring(applicant: Person, household: [Person], claimed: [CostLine]) -> 
 }
 
 // The list has each proof that's needed, once, and no other.
-pub spec fn are_the_proofs(documents: [Document], applicant: Person, household: [Person], claimed: [CostLine]) -> Bool {
+pub spec fn are_the_proofs(
+  documents: [Document],
+  applicant: Person,
+  household: [Person],
+  claimed: [CostLine],
+) -> Bool {
   documents.map(document => (document.person_id, document.subject))
     == [(applicant.id, Subject.identity), (applicant.id, Subject.address)]
       + household.flat_map(needed_from)

@@ -44,11 +44,18 @@ pub view CostForm(payer: Person, edited: read Cost?, on.save: Cost, on.close) {
     if @kind == :child_care {
       <Question asks="Who is the care for?">
         for each in @offered {
-          <Choice type="radio" name="child" checked={@child == each.id} on.change={@child = each.id}>
+          <Choice
+            type="radio"
+            name="child"
+            checked={@child == each.id}
+            on.change={@child = each.id}
+          >
             {state.name_of(each)}
           </Choice>
         }
-        if @offered.is_empty() { <p>"Nobody in your household is under {costs.care_ends_at}."</p> }
+        if @offered.is_empty() {
+          <p>"Nobody in your household is under {costs.care_ends_at}."</p>
+        }
       </Question>
     }
   </PaymentForm>

@@ -1,4 +1,5 @@
-// An amount that's paid at an interval: the dialog in which it's entered, and the row that shows it.
+// An amount that's paid at an interval: the dialog in which it's entered, and the row that shows
+// it.
 import icons { Icon }
 import widgets/dialog
 import ../parts { Choice, HoldOn, Question }
@@ -23,8 +24,8 @@ pub table Flow | each_one: Str {
 
 pub data Payment { amount: Amount, interval: Interval }
 
-// Its children are the fields that come before the amount, and `has_changes` and `problem` are about
-// those.
+// Its children are the fields that come before the amount, and `has_changes` and `problem` are
+// about those.
 pub view PaymentForm(
   flow: Flow,
   name: Str,
@@ -115,7 +116,14 @@ view Paydays(flow: Flow, interval: Interval, amount: Amount?) {
   </div>
 }
 
-pub view PaymentRow(flow: Flow, title: Str, amount: Amount, interval: Interval, on.correct, on.remove) {
+pub view PaymentRow(
+  flow: Flow,
+  title: Str,
+  amount: Amount,
+  interval: Interval,
+  on.correct,
+  on.remove,
+) {
   paid = working(flow, amount, interval) else dollars(amount)
 
   <div class="payment">
@@ -123,7 +131,9 @@ pub view PaymentRow(flow: Flow, title: Str, amount: Amount, interval: Interval, 
       <strong>{title}</strong>
       <small>"{interval.label}: {paid}"</small>
     </div>
-    <div class="monthly"><strong>{dollars(pay.per_month(amount, interval))}</strong><small>"a month"</small></div>
+    <div class="monthly">
+      <strong>{dollars(pay.per_month(amount, interval))}</strong><small>"a month"</small>
+    </div>
     <button class="ghost icon" aria-label="Edit {title}" on.click={on.correct()}>
       <Icon name={icons.pencil}/>
     </button>
