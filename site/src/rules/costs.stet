@@ -28,6 +28,12 @@ pub fn Cost.monthly(self) -> Usd { pay.per_month(@amount, @interval) }
 
 pub fn Cost.names(self, person: Id) -> Bool { @payer == person or @child == person }
 
+pub spec fn have_distinct_ids(entered: [Cost]) -> Bool {
+  every later in 0..entered.size {
+    every earlier in 0..later { entered[later].id != entered[earlier].id }
+  }
+}
+
 // The payer is an adult member, and any child is a member under 13.
 pub spec fn is_claimable(cost: Cost, household: [Person]) -> Bool {
   (any payer in household { payer.id == cost.payer and payer.age >= 18 })
@@ -79,8 +85,33 @@ pub spec fn are_the_costs(lines: [CostLine], entered: [Cost], household: [Person
     }
 }
 
+pub spec fn have_same_claimable(entered: [Cost], other: [Cost], household: [Person]) -> Bool {
+  every cost: Cost {
+    if is_claimable(cost, household) { entered.has(cost) == other.has(cost) }
+  }
+}
+
+// Neither the order of the costs nor those that don't count make any difference.
+pub proof fn same_costs_give_same_lines(entered: [Cost], other: [Cost], household: [Person]) {
+  require have_distinct_ids(entered) and have_distinct_ids(other)
+  require have_same_claimable(entered, other, household)
+  require cost_lines(entered, household) returns _ and cost_lines(other, household) returns _
+  claim cost_lines(entered, household) == cost_lines(other, household)
+
+  same_members_sorted(
+    counted_in_order(entered, household),
+    counted_in_order(other, household),
+    (a, b) => place_of(a, household) < place_of(b, household),
+  )
+}
+
 // The id only decides between costs that read the same, so the order of entry never shows.
 fn counted_in_order(entered: [Cost], household: [Person]) -> List<Cost> {
+  claim is_permutation(result, entered.filter(cost => is_claimable(cost, household)))
+  claim if have_distinct_ids(entered) {
+    result.strictly_sorted((a, b) => place_of(a, household) < place_of(b, household))
+  }
+
   entered.filter(cost => cost.counts_for(household)).sorted_by(cost => place_of(cost, household))
 }
 

@@ -31,9 +31,7 @@ pub type Draft {
   }
   // No cost is listed twice.
   // allow(slow-guard): a home has few costs.
-  claim every later in 0..@costs.size {
-    every earlier in 0..later { @costs[later].id != @costs[earlier].id }
-  }
+  claim costs.have_distinct_ids(@costs)
   // No cost outlasts its payer or its child.
   // allow(slow-guard): a home has few costs.
   claim every cost in @costs { are_listed_for(cost, @people) }

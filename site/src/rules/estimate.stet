@@ -171,3 +171,65 @@ fn deduct(edit left: Usd, wanted: Usd) -> Usd {
 fn percent_of(amount: Usd, percent: Int) -> Usd { Usd.units((amount.units * percent + 50) / 100) }
 
 fn by_size(size: Size, first: Usd, each_other: Usd) -> Usd { first + each_other * (size - 1) }
+
+// Reporting a cost never does harm. `now` is added to the others, or takes the place of `was`,
+// which is of the same kind and comes to no more in a year.
+pub proof fn a_cost_never_lowers_the_estimate(
+  before: Application,
+  after: Application,
+  others: [CostLine],
+  was: CostLine?,
+  now: CostLine,
+) {
+  require after.members == before.members and after.incomes == before.incomes
+  require is_permutation(after.costs, others + [now])
+  require if was is some(line) {
+    is_permutation(before.costs, others + [line])
+      and line.cost.kind == now.cost.kind
+      and pay.per_year(line.cost.amount, line.cost.interval)
+        <= pay.per_year(now.cost.amount, now.cost.interval)
+  } else {
+    is_permutation(before.costs, others)
+  }
+
+  claim estimate(after).award() >= estimate(before).award()
+
+  the_poorer_get_no_less(figures_of(after), figures_of(before))
+}
+
+// More income never brings a larger award. `now` is added to the others, or takes the place of
+// `was`, which is a row of no income, or from the same source and no more in a year.
+pub proof fn an_income_never_raises_the_estimate(
+  before: Application,
+  after: Application,
+  others: [IncomeLine],
+  was: IncomeLine?,
+  now: IncomeLine,
+) {
+  require after.members == before.members and after.costs == before.costs
+  require is_permutation(after.incomes, others + [now])
+  require if was is some(line) {
+    is_permutation(before.incomes, others + [line])
+      and if line.income is some(less) {
+        now.income is some(more)
+          and less.source == more.source
+          and pay.per_year(less.amount, less.interval) <= pay.per_year(more.amount, more.interval)
+      }
+  } else {
+    is_permutation(before.incomes, others)
+  }
+
+  claim estimate(after).award() <= estimate(before).award()
+
+  the_poorer_get_no_less(figures_of(before), figures_of(after))
+}
+
+// With no more income of either sort, and costs that are no lower, the award is no smaller.
+proof fn the_poorer_get_no_less(poorer: Figures, richer: Figures) {
+  require poorer.are_possible() and richer.are_possible()
+  require poorer.size == richer.size and poorer.has_senior == richer.has_senior
+  require poorer.earnings <= richer.earnings
+  require poorer.income - poorer.earnings <= richer.income - richer.earnings
+  require poorer.child_care >= richer.child_care and poorer.housing >= richer.housing
+  claim estimate_from(poorer).award() >= estimate_from(richer).award()
+}

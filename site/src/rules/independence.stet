@@ -12,22 +12,25 @@ spec fn agree_about(people: [Person], draft: Draft, other: Draft) -> Bool {
     }
 }
 
-// Outsiders may be added, removed or given any answers. As long as no rule ties one to a member,
-// not a word of the application changes, so nothing about them can be read from it.
+// Outsiders may be added, removed or given any answers or costs. As long as no rule ties one to a
+// member, not a word of the application changes, so nothing about them can be read from it.
 pub proof fn outsiders_change_nothing(draft: Draft, other: Draft) {
   require prepare(draft) is not none and prepare(other) is not none
   require agree_about(own_household(draft), draft, other)
+  require costs.have_same_claimable(draft.costs, other.costs, own_household(draft))
   require households.no_tie_leaves(own_household(draft), other.people, other)
   claim prepare(draft) == prepare(other)
 
   household = own_household(draft)
   same_household(draft, other)
   reasons.same_ties_give_same_reasons(draft, other, household)
+  costs.same_costs_give_same_lines(draft.costs, other.costs, household)
   same_form(draft, other, household)
 }
 
 pub proof fn order_changes_nothing(draft: Draft, shuffled: Draft) {
   require is_permutation(shuffled.people, draft.people)
+  require is_permutation(shuffled.costs, draft.costs)
   require shuffled.relationships == draft.relationships
   require (draft.applicant_id, draft.address, draft.phone)
     == (shuffled.applicant_id, shuffled.address, shuffled.phone)
@@ -97,5 +100,6 @@ proof fn same_form(draft: Draft, other: Draft, household: Household) {
   require own_household(draft) == household and own_household(other) == household
   require agree_about(household, draft, other)
   require reasons.why_together(draft, household) == reasons.why_together(other, household)
+  require cost_lines(draft.costs, household) == cost_lines(other.costs, household)
   claim prepare(draft) == prepare(other)
 }
