@@ -1,7 +1,9 @@
 import test_tabs { BrowserTab, css, open_tab }
 import ./helpers { add_cost, add_person, choose, open_with, remove_person }
+import ./rules/costs { Cost }
 import ./rules/example
 import ./rules/gaps { Step }
+import ./rules/pay { Amount, Income, Interval }
 import ./rules/samples { home, nights }
 
 with test_tabs
@@ -210,4 +212,20 @@ test "a household with no income gets the full award, and is told why nothing co
   tab.click("Ann has no income")
   expect announced(tab) == about(300)
   expect notes(tab)[1] == "That’s $200.00, but only $0.00 is left to take it from."
+}
+
+test "the largest payments are worked out to the cent, and fit a small phone" {
+  set_time_limit(120s)
+  var draft = home([("Ann", 60)])
+  (amount, interval) = (Amount(9_999_999.99), Interval.weekly)
+  for id in 0..3 {
+    draft.record(0, :income(Income { id, source: :job, payer: "", amount, interval }))
+    draft.save_cost(Cost { id, payer: 0, kind: :rent, amount, interval })
+  }
+
+  tab = open_with(draft, each(Step.costs, Step.application))
+  tab.resize(320, 700)
+  expect not tab.overflows_horizontally(css("html"))
+  expect working(tab).join(" ")
+    == "$129,999,999.87 $25,999,999.97 $200.00 $0.00 $78,000,099.92 $25,999,699.98 $300.00 $7,799,909.99 $0.00"
 }

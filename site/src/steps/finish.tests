@@ -1,5 +1,6 @@
 import test_tabs { BrowserTab, css, open_blank_tab, open_tab }
 import ../helpers { choose, open_with }
+import ../rules/costs { Cost }
 import ../rules/example
 import ../rules/pay { Income }
 import ../rules/person { Person }
@@ -163,6 +164,8 @@ test "a very large household is on the sheet in full" {
       amount: 1,
       interval: :monthly,
     }))
+
+    draft.save_cost(Cost { id, payer: id, kind: :utilities, amount: 1, interval: :monthly })
   }
 
   for child in [4, 5] {
@@ -171,6 +174,7 @@ test "a very large household is on the sheet in full" {
 
   tab = open_with(draft, :application)
   expect cells(tab, "Members", 1).size == 45 and cells(tab, "Income", 1).size == 44
+  expect cells(tab, "Costs", 1).size == 42
 }
 
 test "a housemate's row of no income comes and goes with them, and isn't asked for again" {
