@@ -19,7 +19,8 @@ fn ann_alone() -> Draft {
 
 test "each adult member is asked, and the step says why any cost doesn't count" {
   tab = open_with(example.draft(), :costs)
-  expect tab.texts(css(".card h2")) == ["Dana Okafor", "Ruth Okafor", "Luis Ortega", "Nia Okafor"]
+  expect tab.texts(css(".name-tag h2"))
+    == ["Dana Okafor", "Ruth Okafor", "Luis Ortega", "Nia Okafor"]
   expect tab.texts(css(".what strong"))
     == ["Rent or mortgage", "Child care for Leo", "Child care for Sofia"]
   expect tab.texts(css(".what small"))[..2]
