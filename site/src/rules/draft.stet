@@ -45,6 +45,12 @@ pub spec fn have_distinct_ids(people: [Person]) -> Bool {
 }
 
 pub fn are_listed_for(cost: Cost, people: [Person]) -> Bool {
+  claim result == every id: Id {
+    if cost.payer == id or cost.child == id {
+      any person in people { person.id == id }
+    }
+  }
+
   people.any(person => person.id == cost.payer)
     and (cost.child is none or people.any(person => person.id == cost.child))
 }
