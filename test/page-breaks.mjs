@@ -13,7 +13,7 @@ const server = createServer((request, response) => {
   if (!types[extname(path)]) return response.writeHead(404).end();
   response.writeHead(200, { "content-type": types[extname(path)] });
   response.end(readFileSync(join(process.env.SITE, path)));
-}).listen(Number(process.env.PORT), "127.0.0.1");
+}).listen(0, "127.0.0.1");
 
 // Chromium's sandbox doesn't start in every container, and this opens only our own page.
 const profile = mkdtempSync(join(tmpdir(), "page-breaks-"));
@@ -75,7 +75,7 @@ function sheetsByTable(pdf) {
 try {
   const { targetId } = await send("Target.createTarget", { url: "about:blank" });
   ({ sessionId } = await send("Target.attachToTarget", { targetId, flatten: true }));
-  await send("Page.navigate", { url: `http://127.0.0.1:${process.env.PORT}/` });
+  await send("Page.navigate", { url: `http://127.0.0.1:${server.address().port}/` });
   await onElements(".pitch button", (button) => button.click());
   await onElements(".progress a[aria-label=Application]", (link) => link.click());
   await onElements(".sheet h3", linkToFirstRow);
