@@ -1,5 +1,6 @@
 // Every change that the page can make to a draft, short of starting over. They're values, so that
 // claims and generated tests cover just what the screens can do.
+import ./bills { Bill, parts_of }
 import ./costs { Cost }
 import ./draft { Draft, are_listed_for }
 import ./example
@@ -17,8 +18,8 @@ pub type Change =
   | make_single(Id)
   | shop_alone(Id)
   | shop_with(Id, Id)
-  | save_cost(Cost)
-  | remove_cost(Int)
+  | save_bill(Bill)
+  | remove_bill(Int)
   | address(Text)
   | phone(Text)
   | open_example
@@ -85,8 +86,8 @@ pub fn apply(edit draft: Draft, change: Change) {
     :make_single(id) => draft.make_single(id)
     :shop_alone(id) => draft.shop_alone(id)
     :shop_with(id, other) => draft.shop_with(id, other)
-    :save_cost(cost) => draft.save_cost(cost)
-    :remove_cost(id) => draft.remove_cost(id)
+    :save_bill(bill) => draft.save_bill(bill)
+    :remove_bill(id) => draft.remove_bill(id)
     :address(address) => draft.address = address
     :phone(phone) => draft.phone = phone
     :open_example => if draft.people.is_empty() { draft = example.draft() }
@@ -130,8 +131,10 @@ spec fn takes_effect(change: Change, before: Draft, after: Draft) -> Bool {
         and mover.basket == joined.basket
         and not mover.shops_alone
     }
-    :save_cost(cost) => if are_listed_for(cost, before.people) { after.costs.has(cost) }
-    :remove_cost(id) => every cost in after.costs { cost.id != id }
+    :save_bill(bill) => if before.accepts(bill) {
+      parts_of(after.costs, bill.id) == bill.parts.filter(it => are_listed_for(it, before.people))
+    }
+    :remove_bill(id) => every cost in after.costs { cost.bill_id() != id }
     :address(address) => after.address == address
     :phone(phone) => after.phone == phone
     :open_example => if before.people.is_empty() { after == example.draft() }
@@ -169,12 +172,12 @@ spec fn ruled_out_after(change: Change, child: Person, before: Draft, after: Dra
   }
 }
 
-// A cost stays as it was saved until it's replaced or removed, or its payer or child is.
+// A cost stays as it was saved until its bill is replaced or removed, or its payer or child is.
 spec fn has_cost_after(change: Change, cost: Cost, before: Draft) -> Bool {
   match change {
-    :save_cost(saved) if saved.id == cost.id and are_listed_for(saved, before.people) =>
-      cost == saved
-    :remove_cost(id) if id == cost.id => false
+    :save_bill(bill) if bill.id == cost.bill_id() and before.accepts(bill) =>
+      bill.parts.has(cost) and are_listed_for(cost, before.people)
+    :remove_bill(id) if id == cost.bill_id() => false
     :remove(id) if before.applicant_id != id and (cost.payer == id or cost.child == id) => false
     :open_example if before.people.is_empty() => example.draft().costs.has(cost)
     else => before.costs.has(cost)

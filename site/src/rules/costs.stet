@@ -11,8 +11,12 @@ pub table Kind | label: Str {
   child_care   | "Child care"
 }
 
+// The bill that a share was split from, and one payment of all of it.
+pub data Whole { bill_id: Int, amount: Amount }
+pub Whole is Json
+
 // The amount is the payer's own share of one payment. Child care names a child, and nothing else
-// does.
+// does. It's never split.
 pub data Cost {
   key id: Int,
   payer: Id,
@@ -20,11 +24,16 @@ pub data Cost {
   child: Id? = none,
   amount: Amount,
   interval: Interval,
-} where (kind == :child_care) == (child is not none)
+  share_of: Whole? = none,
+} where (kind == :child_care) == (child is not none) and (kind != :child_care or share_of is none)
 
 pub Cost is Json
 
 pub fn Cost.monthly(self) -> Usd { pay.per_month(@amount, @interval) }
+
+// A cost that isn't a share is a bill by itself. A bill keeps its id when it's split or made whole
+// again, so a form that was opened before that still replaces it.
+pub fn Cost.bill_id(self) -> Int { @share_of?.bill_id else @id }
 
 pub fn Cost.names(self, person: Id) -> Bool { @payer == person or @child == person }
 

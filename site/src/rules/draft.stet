@@ -1,5 +1,6 @@
 // The draft holds every answer that has been given, whether or not it turns out to matter.
 import json { Json }
+import ./bills { Bill, other_costs, parts_of }
 import ./costs { Cost }
 import ./kin { Kin }
 import ./person { Answer, Id, Person, differs_only_by }
@@ -293,14 +294,39 @@ fn Draft.unused_basket(self) -> Int {
   unused
 }
 
-// Adds a cost, or replaces the one that has its id. It does nothing if the payer or the child has
-// gone, as when Undo is pressed after they were removed.
-pub fn Draft.save_cost(edit self, cost: Cost) {
-  if not are_listed_for(cost, @people) { return }
-  match @costs.find_where(other => other.id == cost.id) {
-    some(at) => @costs[at] = cost
-    none => @costs.push(cost)
+// Adds a bill, or replaces all that's saved under its id. It leaves out any part whose payer or
+// child has gone, as when Undo is pressed after they were removed.
+pub fn Draft.save_bill(edit self, bill: Bill) {
+  claim other_costs(@costs, bill.id) == other_costs(old @costs, bill.id)
+  claim if (old self).accepts(bill) {
+    parts_of(@costs, bill.id) == bill.parts.filter(part => are_listed_for(part, @people))
+  } else {
+    identical(self, old self)
   }
+
+  if not @accepts(bill) { return }
+  listed = bill.parts.filter(part => are_listed_for(part, @people))
+  at = @costs.find_where(cost => cost.bill_id() == bill.id) else @costs.size
+  @costs = @costs[..at] + listed + @costs[at..].filter(cost => cost.bill_id() != bill.id)
 }
 
-pub fn Draft.remove_cost(edit self, id: Int) { @costs.retain(cost => cost.id != id) }
+// Ids are random, so only a fluke could give a part the id of another bill's cost.
+pub fn Draft.accepts(self, bill: Bill) -> Bool {
+  claim result
+    == ((any part in bill.parts { are_listed_for(part, @people) }) and every cost in @costs {
+      every part in bill.parts { cost.id != part.id or cost.bill_id() == bill.id }
+    })
+
+  bill.parts.any(part => are_listed_for(part, @people))
+    and not @costs.any(cost => cost.bill_id() != bill.id and bill.parts.any(it => it.id == cost.id))
+}
+
+pub fn Draft.save_cost(edit self, cost: Cost) { @save_bill(bills.paid_alone(cost)) }
+
+pub fn Draft.remove_bill(edit self, id: Int) {
+  claim @costs == other_costs(old @costs, id)
+
+  @costs.retain(cost => cost.bill_id() != id)
+}
+
+pub fn Draft.bill(self, id: Int) -> Bill { bills.find(@costs, id) }

@@ -1,6 +1,7 @@
 import random
+import ./costs { Whole }
 import ./gaps { gaps }
-import ./samples { Stage, care, generated, home, rent }
+import ./samples { Stage, care, generated, home, rent, share }
 
 // The same answers, with the people and the costs in another order.
 pub fn shuffled(take draft: Draft, seed: u32) -> Draft {
@@ -87,7 +88,7 @@ test "saving a cost again replaces it, and removing one leaves the rest" {
   var draft = home([("Ann", 30)])
   for cost in [rent(1, 0, 500), rent(2, 0, 600), rent(1, 0, 700)] { draft.save_cost(cost) }
   expect draft.costs == [rent(1, 0, 700), rent(2, 0, 600)]
-  draft.remove_cost(1)
+  draft.remove_bill(1)
   expect draft.costs == [rent(2, 0, 600)]
 }
 
@@ -100,6 +101,48 @@ test "removing the payer or the child erases a cost, which can't then be saved a
   expect draft.costs == [rent(1, 0, 500)]
   draft.save_cost(care(2, 1, 2, 100))
   expect draft.costs == [rent(1, 0, 500)]
+}
+
+const lease = Whole { bill_id: 2, amount: 900 }
+const halves = bills.find([share(10, 0, 450, lease), share(11, 1, 450, lease)], 2)
+
+test "a bill's shares take its place, give way to it again, and are removed together" {
+  var draft = home([("Ann", 30), ("Bo", 30)])
+  for cost in [rent(1, 0, 500), rent(2, 0, 900), rent(3, 1, 700)] { draft.save_cost(cost) }
+  before = copy draft
+  draft.save_bill(halves)
+  expect draft.costs == [rent(1, 0, 500)] + halves.parts + [rent(3, 1, 700)]
+  expect draft.bill(2) == halves and json.try_decode<Draft>(json.encode(draft)) == draft
+  draft.save_cost(rent(2, 0, 900))
+  expect draft == before
+  draft.save_bill(halves)
+  draft.remove_bill(2)
+  expect draft.costs == [rent(1, 0, 500), rent(3, 1, 700)]
+}
+
+test "removing a person erases just their share, which can't then be saved again" {
+  var draft = home([("Ann", 30), ("Bo", 30)])
+  draft.save_bill(halves)
+  draft.remove(1)
+  expect draft.costs == halves.parts[..1]
+  draft.remove_bill(2)
+  draft.save_bill(halves)
+  expect draft.costs == halves.parts[..1]
+}
+
+test "a share never takes the place of another bill's cost that has its id" {
+  var draft = home([("Ann", 30), ("Bo", 30)])
+  draft.save_cost(rent(11, 0, 500))
+  draft.save_bill(halves)
+  expect draft.costs == [rent(11, 0, 500)]
+}
+
+test "a cost that was saved before bills were split is read as nobody's share" {
+  draft = json.decode<Draft>("""
+    \{"applicant_id":0,"people":[\{"id":0,"name":"Ann","age":50}],"costs":[
+    \{"id":7,"payer":0,"kind":"rent","amount":500.00,"interval":"monthly"}]}
+    """)
+  expect draft.costs == [rent(7, 0, 500)]
 }
 
 test "a draft in the first saved layout is still read" {

@@ -1,5 +1,6 @@
+import ./bills { paid_alone }
 import ./changes { Change, apply }
-import ./costs { Cost, Kind }
+import ./costs { Cost, Kind, Whole }
 import ./draft { Draft }
 import ./kin { Kin }
 import ./pay { Amount, Income, Interval }
@@ -22,6 +23,10 @@ pub fn home(people: [(Str, Age)]) -> Draft {
 
 pub fn rent(id: Int, payer: Who, amount: Amount) -> Cost {
   Cost { id, payer, kind: :rent, amount, interval: :monthly }
+}
+
+pub fn share(id: Int, payer: Who, amount: Amount, of: Whole) -> Cost {
+  Cost { ..rent(id, payer, amount), share_of: of }
 }
 
 pub fn care(id: Int, payer: Who, child: Who, amount: Amount) -> Cost {
@@ -106,9 +111,9 @@ fn changes_for(answer: Answer, draft: Draft) -> List<Change> {
     :loses_income(a) => [:answer(a, :income_removed(draft.find(a)?.incomes.first()?.id else 0))]
     :pays(id, payer, kind, cared_for, amount, interval) => {
       child = if kind == :child_care { some(cared_for) } else { none }
-      [:save_cost(Cost { id, payer, kind, child, amount, interval })]
+      [:save_bill(paid_alone(Cost { id, payer, kind, child, amount, interval }))]
     }
-    :stops_paying(id) => [:remove_cost(id)]
+    :stops_paying(id) => [:remove_bill(id)]
     :aged(a, stage) => [:answer(a, :name_and_age("Person{a}", stage.age))]
     :leaves(a) => [:remove(a)]
     :arrives(stage) => {

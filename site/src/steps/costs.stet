@@ -2,6 +2,7 @@ import widgets/toasts
 import ../award { Award }
 import ../parts { Heading, Note, OnceAnswered, PersonCard, why_outside }
 import ../rules/application { prepare }
+import ../rules/bills
 import ../rules/costs { Cost, care_ends_at, cost_lines }
 import ../rules/pay { dollars }
 import ../rules/person { Id, Person, adult_age }
@@ -41,7 +42,7 @@ pub view CostsStep() {
       payer={payer}
       edited={entry.edited}
       on.save={
-        state.change(:save_cost(value))
+        state.change(:save_bill(bills.paid_alone(value)))
         @entry = none
       }
       on.close={@entry = none}
@@ -71,9 +72,10 @@ view Costs(payer: Person, on.open: Cost?) {
 action remove(cost: Cost) {
   overlap if running
 
-  state.change(:remove_cost(cost.id))
+  bill = state.answers.bill(cost.bill_id())
+  state.change(:remove_bill(bill.id))
   if await toasts.show_with_button("Removed: {title_of(cost)}", "Undo") {
-    state.change(:save_cost(cost))
+    state.change(:save_bill(bill))
   }
 }
 
