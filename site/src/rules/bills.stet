@@ -1,11 +1,91 @@
 // A bill is what one form saves: a person's own cost, or a share for each adult who lives here.
-import ./costs { Cost }
+import ./costs { Cost, Whole }
+import ./pay { Amount, Usd }
+import ./person { Id, Person }
 
 pub type Bill { pub readonly id: Int, pub readonly parts: List<Cost> }
   claim costs.have_distinct_ids(@parts)
   claim every part in @parts { part.bill_id() == @id }
 
 pub fn paid_alone(cost: Cost) -> Bill { Bill { id: cost.bill_id(), parts: [cost] } }
+
+pub data Share { key payer: Id, amount: Amount }
+
+// Every adult lives here, whichever household they're in.
+pub fn adults(people: [Person]) -> List<Person> { people.filter(person => person.is_adult()) }
+
+// The payer is an adult, and isn't the only one.
+pub fn can_split(payer: Id, people: [Person]) -> Bool {
+  claim result
+    == ((any person in people { person.id == payer and person.age >= 18 })
+      and any person in people { person.id != payer and person.age >= 18 })
+
+  adults(people).any(adult => adult.id == payer) and adults(people).any(adult => adult.id != payer)
+}
+
+// The payer's share comes first. There are none unless every adult can have a cent.
+pub fn shares_of(whole: Amount, payer: Id, people: [Person]) -> List<Share>? {
+  claim (result is not none) == is_splittable(whole, payer, people)
+  claim if result is some(shares) { is_even_split(shares, whole, payer, people) }
+  claim if result is some(shares) { shares.sum(share => share.amount.units) == whole.units }
+
+  if not can_split(payer, people) { return none }
+  others = adults(people).filter(adult => adult.id != payer)
+  amount = try Amount.of(Usd.units(whole.units / (others.size + 1)))
+  own = Share { payer, amount: Amount(whole - amount * others.size) }
+  [own] + others.map(adult => Share { payer: adult.id, amount })
+}
+
+spec fn other_adults(payer: Id, people: [Person]) -> [Person] {
+  people.filter(person => person.age >= 18 and person.id != payer)
+}
+
+spec fn is_splittable(whole: Amount, payer: Id, people: [Person]) -> Bool {
+  can_split(payer, people) and whole.units > other_adults(payer, people).size
+}
+
+// Each adult has one share. They're equal, but for the odd cents, which are the payer's.
+spec fn is_even_split(shares: [Share], whole: Amount, payer: Id, people: [Person]) -> Bool {
+  shares.map(share => share.payer) == [payer] + other_adults(payer, people).map(adult => adult.id)
+    and every share in shares {
+      share.amount.units
+        == whole.units / shares.size
+          + if share.payer == payer { whole.units % shares.size } else { 0 }
+    }
+}
+
+// Splits a cost whose amount is the whole bill. The shares' ids count up from `first_id`.
+pub fn split(whole: Cost, people: [Person], first_id: Int) -> Bill? {
+  claim (result is not none)
+    == (whole.kind != :child_care and is_splittable(whole.amount, whole.payer, people))
+  claim if result is some(bill) {
+    is_split_of(bill.parts, whole, people) and bill.id == whole.id
+  }
+
+  if whole.kind == :child_care { return none }
+  shares = try shares_of(whole.amount, whole.payer, people)
+  parts = List.filled_by(shares.size, at => Cost {
+    ..whole,
+    id: first_id + at,
+    payer: shares[at].payer,
+    amount: shares[at].amount,
+    share_of: Whole { bill_id: whole.id, amount: whole.amount },
+  })
+
+  Bill { id: whole.id, parts }
+}
+
+// The parts are the shares that the form shows, at the bill's interval, and no cent is lost or
+// invented.
+pub spec fn is_split_of(parts: [Cost], whole: Cost, people: [Person]) -> Bool {
+  shares_of(whole.amount, whole.payer, people)
+      == parts.map(part => Share { payer: part.payer, amount: part.amount })
+    and parts.sum(part => part.amount.units) == whole.amount.units
+    and every part in parts {
+      (part.kind, part.interval, part.share_of?.amount)
+        == (whole.kind, whole.interval, some(whole.amount))
+    }
+}
 
 // The parts of a bill that are among these costs.
 pub fn find(entered: [Cost], id: Int) -> Bill {
