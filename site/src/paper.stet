@@ -5,7 +5,8 @@ import extra/data_table { Column }
 import ./rules/application { Application, IncomeLine, Member }
 import ./rules/costs { CostLine }
 import ./rules/documents { Document }
-import ./rules/pay { Amount, Interval, dollars }
+import ./rules/pay { dollars }
+import ./words { as_a_share, paid_at }
 
 pub view ApplicationSheet(application: Application) {
   <article class="sheet" aria-label="Application">
@@ -84,7 +85,7 @@ view Incomes(lines: [IncomeLine]) {
     id: if line.income is some(income) { "income {income.id}" } else { "person {line.person_id}" },
     name: line.name,
     source: line.income?.title() else "No income",
-    paid: line.income.map(it => payment(it.amount, it.interval)) else "",
+    paid: line.income.map(it => paid_at(it.amount, it.interval)) else "",
     monthly: dollars(line.monthly()),
   })
 
@@ -108,7 +109,7 @@ view Costs(lines: [CostLine]) {
     payer: line.payer,
     kind: line.cost.kind.label,
     child: line.child else "",
-    paid: payment(line.cost.amount, line.cost.interval),
+    paid: paid_at(line.cost.amount, line.cost.interval) + as_a_share(line.cost),
     monthly: dollars(line.cost.monthly()),
   })
 
@@ -122,10 +123,6 @@ view Costs(lines: [CostLine]) {
   live table = data_table.table(@rows, row => "{row.id}", @columns, query: every_row)
 
   <data_table.Table table={@table} label="Costs"/>
-}
-
-fn payment(amount: Amount, interval: Interval) -> Text {
-  "{dollars(amount)} {interval.label.lower_ascii()}"
 }
 
 pub view ProofsSheet(documents: [Document]) {

@@ -124,9 +124,10 @@ fn counted_in_order(entered: [Cost], household: [Person]) -> List<Cost> {
   entered.filter(cost => cost.counts_for(household)).sorted_by(cost => place_of(cost, household))
 }
 
-fn place_of(cost: Cost, household: [Person]) -> (Int, Int, Int, Int, Int, Int) {
+fn place_of(cost: Cost, household: [Person]) -> (Int, Int, Int, Int, Int, Int, Int) {
   (payer, child) = (position(cost.payer, household), position(cost.child, household))
-  (payer, Int(cost.kind), child, cost.amount.units, Int(cost.interval), cost.id)
+  whole = cost.share_of?.amount.units else 0
+  (payer, Int(cost.kind), child, cost.amount.units, Int(cost.interval), whole, cost.id)
 }
 
 fn position(id: Id?, household: [Person]) -> Int {

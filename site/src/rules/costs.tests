@@ -1,4 +1,4 @@
-import ./samples { Who, care, home, rent }
+import ./samples { Who, care, home, rent, share }
 
 const family =
   home([("Ann Lee", 40), ("Bo Lee", 18), ("Cy Lee", 17), ("Dot Lee", 13), ("Kit Lee", 12)]).people
@@ -26,4 +26,14 @@ test "costs are listed by payer, kind and amount, and not as they were entered" 
       "Bo Lee: Rent or mortgage 50.00",
     ]
   expect total(lines) == 1360
+}
+
+test "equal payments are listed by what they're a share of, and not by their ids" {
+  [a, b, c] = each([1, 2, 3], [3, 2, 1])
+  entered = [
+    share(a, 0, 500, Whole { bill_id: 7, amount: 1500 }),
+    rent(b, 0, 500),
+    share(c, 0, 500, Whole { bill_id: 8, amount: 1000 }),
+  ]
+  expect cost_lines(entered, family).map(line => line.cost.share_of?.amount) == [none, 1000, 1500]
 }

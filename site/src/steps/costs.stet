@@ -4,9 +4,10 @@ import ../parts { Heading, Note, OnceAnswered, PersonCard, why_outside }
 import ../rules/application { prepare }
 import ../rules/bills
 import ../rules/costs { Cost, care_ends_at, cost_lines }
-import ../rules/pay { dollars }
+import ../rules/pay { Usd, dollars }
 import ../rules/person { Id, Person, adult_age }
 import ../state
+import ../words { as_a_share, paid_at }
 import ./cost_form { CostForm }
 import ./payment { AddButton, PaymentRow, Total }
 
@@ -57,16 +58,26 @@ view Costs(payer: Person, on.open: Cost?) {
       title={title_of(cost)}
       amount={cost.amount}
       interval={cost.interval}
+      remark={as_a_share(cost)}
       on.correct={on.open(cost)}
       on.remove={remove(cost)}
     />
     if why_not_counted(cost) is some(reason) {
       <Note>"{title_of(cost)} doesn’t count, because {reason}. It stays in your draft."</Note>
     }
+    if shortfall(cost) is some(sentence) { <Note>{sentence}</Note> }
   }
   <div class="row">
     <AddButton flow={:cost} name={state.name_of(payer)} on.add={on.open(none)}/>
   </div>
+}
+
+// Removing a person erases their share, and leaves the others as they were.
+fn shortfall(cost: Cost) -> Text? {
+  whole = try cost.share_of
+  shared = state.answers.bill(whole.bill_id).parts.sum(part => part.amount.units)
+  if shared >= whole.amount.units { return none }
+  "Someone who shared this bill was removed, so its shares come to {dollars(Usd.units(shared))} of {dollars(whole.amount)}. Edit it if that has changed who pays what."
 }
 
 action remove(cost: Cost) {
@@ -74,7 +85,8 @@ action remove(cost: Cost) {
 
   bill = state.answers.bill(cost.bill_id())
   state.change(:remove_bill(bill.id))
-  if await toasts.show_with_button("Removed: {title_of(cost)}", "Undo") {
+  extent = if bill.parts.size > 1 { ", with everyone’s share" } else { "" }
+  if await toasts.show_with_button("Removed: {title_of(cost)}{extent}", "Undo") {
     state.change(:save_bill(bill))
   }
 }
@@ -104,7 +116,8 @@ view PaidByOthers(payers: [Person]) {
 fn sentences_on(payer: Person) -> List<Text> {
   state.answers.costs.filter(cost => cost.payer == payer.id).filter_map(cost => {
     paid = "{dollars(cost.monthly())} a month paid by {state.name_of(payer)}"
-    "{title_of(cost)}, {paid}, doesn’t count, because {try why_not_counted(cost)}."
+    whole = cost.share_of.map(it => ", a share of {paid_at(it.amount, cost.interval)}") else ""
+    "{title_of(cost)}, {paid}{whole}, doesn’t count, because {try why_not_counted(cost)}."
   })
 }
 

@@ -121,6 +121,7 @@ pub view PaymentRow(
   title: Str,
   amount: Amount,
   interval: Interval,
+  remark: Str = "",
   on.correct,
   on.remove,
 ) {
@@ -129,7 +130,7 @@ pub view PaymentRow(
   <div class="payment">
     <div class="what">
       <strong>{title}</strong>
-      <small>"{interval.label}: {paid}"</small>
+      <small>"{interval.label}: {paid}{remark}"</small>
     </div>
     <div class="monthly">
       <strong>{dollars(pay.per_month(amount, interval))}</strong><small>"a month"</small>
