@@ -2,7 +2,6 @@ import widgets/toasts
 import ../award { Award }
 import ../parts { Heading, Note, OnceAnswered, PersonCard, why_outside }
 import ../rules/application { prepare }
-import ../rules/bills
 import ../rules/costs { Cost, care_ends_at, cost_lines }
 import ../rules/pay { Usd, dollars }
 import ../rules/person { Id, Person, adult_age }
@@ -20,7 +19,7 @@ pub view CostsStep() {
   live payers = state.household.filter(member => member.is_adult())
 
   <Heading title="What do you pay for?">
-    "Rent or a mortgage, utilities and child care can raise your award. This step is optional. If people split a bill, enter only each one’s own share."
+    "Rent or a mortgage, utilities and child care can raise your award. This step is optional. If people share a bill, split it evenly or enter only each one’s own share."
   </Heading>
   <OnceAnswered before={:costs}>
     for payer in @payers {
@@ -43,7 +42,7 @@ pub view CostsStep() {
       payer={payer}
       edited={entry.edited}
       on.save={
-        state.change(:save_bill(bills.paid_alone(value)))
+        state.change(:save_bill(value))
         @entry = none
       }
       on.close={@entry = none}

@@ -24,8 +24,10 @@ pub table Flow | each_one: Str {
 
 pub data Payment { amount: Amount, interval: Interval }
 
+pub data Minimum { amount: Usd, reason: Text }
+
 // Its children are the fields that come before the amount, and `has_changes` and `problem` are
-// about those.
+// about those. `breakdown` is drawn below an amount that can be saved.
 pub view PaymentForm(
   flow: Flow,
   name: Str,
@@ -33,6 +35,8 @@ pub view PaymentForm(
   edited: Payment?,
   has_changes: Bool,
   problem: Str? = none,
+  minimum: Minimum? = none,
+  breakdown: view(Amount) = view(_) {},
   on.save: Payment,
   on.close,
   children: view(),
@@ -41,7 +45,14 @@ pub view PaymentForm(
   var interval = edited?.interval
   var as_opened = (@typed, @interval)
   var has_tried = false
-  live amount = read_amount(@typed)
+  live as_read = read_amount(@typed)
+  live refusal = if minimum is some(least) and @as_read is some(paid) and paid < least.amount {
+    some("{least.reason} Enter at least {dollars(least.amount)}.")
+  } else {
+    none
+  }
+
+  live amount = if @refusal is none { @as_read } else { none }
 
   fn submit() {
     @has_tried = true
@@ -61,8 +72,12 @@ pub view PaymentForm(
         {amount_label}
         <input id="amount" inputmode="decimal" autocomplete="off" value={edit @typed}/>
       </label>
-      if @has_tried and @amount is none {
-        <p class="danger" role="alert">"Enter an amount such as 850 or 1,250.50."</p>
+      if @amount is some(amount) {
+        breakdown(amount)
+      } else if @has_tried {
+        <p class="danger" role="alert">
+          {@refusal else "Enter an amount such as 850 or 1,250.50."}
+        </p>
       }
       <Question asks="How often is it paid?">
         for each in Interval.all {
