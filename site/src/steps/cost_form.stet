@@ -11,7 +11,8 @@ pub view CostForm(payer: Person, edited: read Cost?, on.save: Bill, on.close) {
   var id = edited?.bill_id() else state.new_id()
   var kind = edited?.kind else Kind.rent
   var child = edited?.child else only_child()
-  var is_ticked = edited?.share_of is not none
+  live was_split = edited?.share_of is not none
+  var is_ticked = @was_split
   var as_opened = (@kind, @child, @is_ticked)
   live name = state.name_of(payer)
 
@@ -23,7 +24,7 @@ pub view CostForm(payer: Person, edited: read Cost?, on.save: Bill, on.close) {
   // A ticked box stays in view when there's nobody left to split with, so that the whole bill can't
   // become the payer's unnoticed.
   live has_sharers = can_split(payer.id, state.people)
-  live offers_split = @kind != :child_care and (@has_sharers or @is_ticked)
+  live offers_split = @kind != :child_care and (@has_sharers or @is_ticked or @was_split)
   live is_split = @offers_split and @is_ticked
   live problem = if @lacks_child {
     some("Choose who the care is for.")

@@ -1,7 +1,8 @@
-import test_tabs { BrowserTab, css }
+import test_tabs { BrowserTab, css, open_tab }
 import ../helpers { add_person, choose, in_card, open_with, remove_person }
 import ../rules/bills
 import ../rules/draft { Draft }
+import ../rules/example
 import ../rules/pay { Amount, Income }
 import ../rules/samples { home, nights, rent }
 
@@ -227,4 +228,87 @@ test "the box is offered once there's a second adult, and never for child care" 
   // The box was ticked before the kind was changed.
   tab.click("Save cost")
   expect claimed(tab) == ["Ann: $100.00 once a month"]
+}
+
+test "a cost of one's own can be split later, with adults of other households too" {
+  tab = open_with(example.draft(), :costs)
+  tab.click("Edit Rent or mortgage")
+  tab.click(box)
+  expect previewed(tab)
+    == ["Dana", "Ruth", "Luis", "Marcus", "Priya", "Nia"].map(name => "{name} $300.00")
+  tab.click("Save cost")
+  expect total(tab) == "$1,460.00" and tab.count(css(".footnote li")) == 3
+  tab.click(in_row_of("Nia Okafor", "Edit Rent or mortgage"))
+  tab.click(box)
+  tab.click("Save cost")
+  expect claimed(tab) == ["Luis Ortega: $60.00 every week", "Nia Okafor: $1,800.00 once a month"]
+}
+
+test "a bill that has lost a share is split afresh only when it's saved again" {
+  var draft = sharing_rent()
+  draft.remove(2)
+  tab = open_with(draft, :costs)
+  expect total(tab) == "$1,000.00" and tab.count(css(".note")) == 2
+  tab.click(in_row_of("Bo", "Edit Rent or mortgage"))
+  expect previewed(tab) == ["Bo $750.00", "Ann $750.00"]
+  tab.click("Save cost")
+  expect total(tab) == "$1,500.00" and tab.count(css(".note")) == 0
+}
+
+test "the last adult's share doesn't become the whole bill until the box is unticked" {
+  var draft = sharing_rent()
+  for id in [1, 2] { draft.remove(id) }
+  tab = open_with(draft, :costs)
+  tab.click("Edit Rent or mortgage")
+  tab.click("Save cost")
+  expect tab.texts(css("dialog .danger"))
+    == ["This bill can no longer be split. Untick the box, and enter only Ann’s own share."]
+  expect total(tab) == "$500.00"
+  tab.click(box)
+  expect tab.is_visible(box) and not tab.is_checked(box)
+  tab.click("Save cost")
+  expect claimed(tab) == ["Ann: $1,500.00 once a month"]
+}
+
+test "an open form follows the adults that another tab leaves" {
+  tab = open_with(housemates(), :costs)
+  enter_bill(tab, "Bo", "Utilities", "90", "Once a month")
+  other = open_tab("/?step=people")
+  remove_person(other, "Cy")
+  expect previewed(tab) == ["Bo $45.00", "Ann $45.00"]
+  other.click("Edit Bo")
+  other.type(css(".roster input[inputmode]"), "17")
+  other.click("Save")
+  before = tab.stored(:local, "draft")
+  tab.click("Save cost")
+  expect tab.has_text(css("dialog .danger"), "This bill can no longer be split.")
+  expect tab.stored(:local, "draft") == before
+}
+
+test "when two tabs edit one bill, the last to save wins, and the bill is counted once" {
+  first = open_with(sharing_rent(), :costs)
+  second = open_tab("/?step=costs")
+  first.click(in_row_of("Ann", "Edit Rent or mortgage"))
+  first.type(whole_bill, "900")
+  second.click(in_row_of("Bo", "Edit Rent or mortgage"))
+  second.click(box)
+  is_split_last = each(true, false)
+  for tab in if is_split_last { [second, first] } else { [first, second] } {
+    tab.click("Save cost")
+  }
+
+  for tab in [first, second] {
+    expect tab.texts(css(".monthly strong")).join(" ")
+      == if is_split_last { "$300.00 $300.00 $300.00" } else { "$1,500.00" }
+  }
+}
+
+test "ticking the box is a change that Back asks about" {
+  tab = open_with(housemates(), :income)
+  tab.click("Costs")
+  tab.click("Add cost for Ann")
+  tab.click(box)
+  tab.back()
+  tab.click("Stay and finish")
+  expect tab.is_checked(box)
 }
