@@ -1,4 +1,5 @@
-import ./costs { Cost }
+import ./bills
+import ./costs { Cost, Whole }
 import ./draft { shuffled }
 import ./example
 import ./gaps { misfits }
@@ -127,15 +128,15 @@ fn entered_again(draft: Draft, seed: u32) -> Draft {
     }
   }
 
-  for cost in shuffled(draft, seed).costs {
-    again.save_cost(Cost {
-      ..cost,
-      id: 9 - cost.id,
-      payer: 9 - cost.payer,
-      child: cost.child.map(id => 9 - id),
-    })
-  }
+  renamed = shuffled(draft, seed).costs.map(cost => Cost {
+    ..cost,
+    id: 9 - cost.id,
+    payer: 9 - cost.payer,
+    child: cost.child.map(id => 9 - id),
+    share_of: cost.share_of.map(whole => Whole { ..whole, bill_id: 9 - whole.bill_id }),
+  })
 
+  for cost in renamed { again.save_bill(bills.find(renamed, cost.bill_id())) }
   again
 }
 
@@ -145,6 +146,7 @@ fn words(application: Application) -> List<Text> {
     + application.costs.map(
       it => "{it.payer} {costs.title(it.cost.kind, it.child)} {it.cost.amount} {it.cost.interval.label}"
     )
+    + application.costs.map(it => "{it.cost.share_of?.amount.units else 0}")
     + application.documents.map(it => "{it.title} {it.hint}")
 }
 

@@ -1,7 +1,8 @@
 import random
 import ./costs { Whole }
 import ./gaps { gaps }
-import ./samples { Stage, care, generated, home, rent, share }
+import ./pay { Amount }
+import ./samples { CostId, Stage, Who, care, first_share_id, generated, home, rent, share }
 
 // The same answers, with the people and the costs in another order.
 pub fn shuffled(take draft: Draft, seed: u32) -> Draft {
@@ -128,6 +129,25 @@ test "removing a person erases just their share, which can't then be saved again
   draft.remove_bill(2)
   draft.save_bill(halves)
   expect draft.costs == halves.parts[..1]
+}
+
+test "splitting, restoring or removing a bill leaves every other cost as it was" (
+  stages: [Stage; 6],
+  answers: List<samples.Answer>,
+  id: CostId,
+  payer: Who,
+  amount: Amount,
+) {
+  var draft = generated(stages, answers)
+  others = copy draft.costs.filter(cost => cost.bill_id() != id)
+  bill = bills.split(rent(id, payer, amount), draft.people, first_share_id(id)) else return
+  for _ in 0..2 {
+    draft.save_bill(bill)
+    expect draft.costs.filter(cost => cost.bill_id() != id) == others
+    expect draft.bill(id).parts.sum(part => part.amount.units) == amount.units
+    draft.remove_bill(id)
+    expect draft.costs == others
+  }
 }
 
 test "a share never takes the place of another bill's cost that has its id" {

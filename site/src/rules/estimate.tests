@@ -134,7 +134,8 @@ test "adding or raising a cost never lowers the estimate, nor does an income rai
   raise: Cents,
 ) {
   var draft = home_with(stages, answers, sharing, entries)
-  used = draft.costs.map(it => it.id) + draft.people.flat_map(it => it.incomes).map(it => it.id)
+  used =
+    draft.costs.map(it => it.bill_id()) + draft.people.flat_map(it => it.incomes).map(it => it.id)
   var id = 0
   while used.has(id) { id += 1 }
   for extra in [0, 1, 1 + raise] {

@@ -1,4 +1,4 @@
-import ./bills { paid_alone }
+import ./bills { paid_alone, split }
 import ./changes { Change, apply }
 import ./costs { Cost, Kind, Whole }
 import ./draft { Draft }
@@ -68,6 +68,7 @@ pub type Answer =
   | earns_nothing(Who, Bool)
   | loses_income(Who)
   | pays(CostId, Who, Kind, Who, Amount, Interval)
+  | splits(CostId, Who, Kind, Amount, Interval)
   | stops_paying(CostId)
   | aged(Who, Stage)
   | leaves(Who)
@@ -84,6 +85,9 @@ pub fn generated(stages: [Stage; 6], answers: [Answer]) -> Draft {
 
   draft
 }
+
+// This is far from the ids of other costs, as the page's random ones are.
+pub fn first_share_id(bill_id: Int) -> Int { 1000 + bill_id * 10 }
 
 fn newcomer(id: Int, stage: Stage) -> Person { Person { id, name: "Person{id}", age: stage.age } }
 
@@ -112,6 +116,11 @@ fn changes_for(answer: Answer, draft: Draft) -> List<Change> {
     :pays(id, payer, kind, cared_for, amount, interval) => {
       child = if kind == :child_care { some(cared_for) } else { none }
       [:save_bill(paid_alone(Cost { id, payer, kind, child, amount, interval }))]
+    }
+    :splits(id, payer, kind, amount, interval) => {
+      if kind == :child_care { return [] }
+      bill = split(Cost { id, payer, kind, amount, interval }, draft.people, first_share_id(id))
+      [:save_bill(bill else return [])]
     }
     :stops_paying(id) => [:remove_bill(id)]
     :aged(a, stage) => [:answer(a, :name_and_age("Person{a}", stage.age))]
