@@ -79,10 +79,7 @@ pub fn cost_lines(entered: [Cost], household: [Person]) -> List<CostLine> {
 
 // The lines have each cost that counts, once, and no other, with the right names.
 pub spec fn are_the_costs(lines: [CostLine], entered: [Cost], household: [Person]) -> Bool {
-  is_permutation(
-    lines.map(line => line.cost),
-    entered.filter(cost => is_claimable(cost, household)),
-  )
+  is_permutation(lines.map(line => line.cost), claimed_of(entered, household))
     and every line in lines {
       (any payer in household { payer.id == line.cost.payer and payer.name == line.payer })
         and match line.child {
@@ -92,6 +89,17 @@ pub spec fn are_the_costs(lines: [CostLine], entered: [Cost], household: [Person
           none => line.cost.child is none
         }
     }
+}
+
+// Each cost that counts is claimed as it was saved, but that a share only gives its whole bill if
+// the shares that count add up to it.
+spec fn claimed_of(entered: [Cost], household: [Person]) -> [Cost] {
+  claimable = entered.filter(cost => is_claimable(cost, household))
+  claimable.map(cost => if cost.share_of?.amount.units == paid_toward(cost.bill_id(), claimable) {
+    cost
+  } else {
+    Cost { ..cost, share_of: none }
+  })
 }
 
 pub spec fn have_same_claimable(entered: [Cost], other: [Cost], household: [Person]) -> Bool {
@@ -116,12 +124,28 @@ pub proof fn same_costs_give_same_lines(entered: [Cost], other: [Cost], househol
 
 // The id only decides between costs that read the same, so the order of entry never shows.
 fn counted_in_order(entered: [Cost], household: [Person]) -> List<Cost> {
-  claim is_permutation(result, entered.filter(cost => is_claimable(cost, household)))
+  claim is_permutation(result, claimed_of(entered, household))
   claim if have_distinct_ids(entered) {
     result.strictly_sorted((a, b) => place_of(a, household) < place_of(b, household))
   }
 
-  entered.filter(cost => cost.counts_for(household)).sorted_by(cost => place_of(cost, household))
+  counted = entered.filter(cost => cost.counts_for(household))
+  counted.map(cost => as_claimed(cost, counted)).sorted_by(cost => place_of(cost, household))
+}
+
+// A whole bill that's more than its shares on the application would give away what an outsider
+// pays. Such a share reads as if it had been entered by hand.
+fn as_claimed(cost: Cost, counted: [Cost]) -> Cost {
+  whole = cost.share_of else return cost
+  if paid_toward(whole.bill_id, counted) == whole.amount.units { return cost }
+  Cost { ..cost, share_of: none }
+}
+
+// The cents that these costs put toward one payment of a bill.
+pub fn paid_toward(bill_id: Int, entered: [Cost]) -> Int {
+  claim result == entered.filter(cost => cost.bill_id() == bill_id).sum(cost => cost.amount.units)
+
+  entered.sum(cost => if cost.bill_id() == bill_id { cost.amount.units } else { 0 })
 }
 
 fn place_of(cost: Cost, household: [Person]) -> (Int, Int, Int, Int, Int, Int, Int) {

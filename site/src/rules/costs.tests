@@ -34,6 +34,15 @@ test "equal payments are listed by what they're a share of, and not by their ids
     share(a, 0, 500, Whole { bill_id: 7, amount: 1500 }),
     rent(b, 0, 500),
     share(c, 0, 500, Whole { bill_id: 8, amount: 1000 }),
+    share(4, 1, 1000, Whole { bill_id: 7, amount: 1500 }),
+    share(5, 1, 500, Whole { bill_id: 8, amount: 1000 }),
   ]
-  expect cost_lines(entered, family).map(line => line.cost.share_of?.amount) == [none, 1000, 1500]
+  expect cost_lines(entered, family)[..3].map(line => line.cost.share_of?.amount)
+    == [none, 1000, 1500]
+}
+
+test "a share reads as a cost of one's own unless all of its bill counts" {
+  whole = Whole { bill_id: 7, amount: 1000 }
+  entered = [share(1, 0, 500, whole), share(2, each(Who(2), Who(5)), 500, whole)]
+  expect cost_lines(entered[..each(1, 2)], family) == cost_lines([rent(1, 0, 500)], family)
 }

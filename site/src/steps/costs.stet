@@ -74,7 +74,7 @@ view Costs(payer: Person, on.open: Cost?) {
 // Removing a person erases their share, and leaves the others as they were.
 fn shortfall(cost: Cost) -> Text? {
   whole = try cost.share_of
-  shared = state.answers.bill(whole.bill_id).parts.sum(part => part.amount.units)
+  shared = costs.paid_toward(whole.bill_id, state.answers.costs)
   if shared >= whole.amount.units { return none }
   "Someone who shared this bill was removed, so its shares come to {dollars(Usd.units(shared))} of {dollars(whole.amount)}. Edit it if that has changed who pays what."
 }

@@ -74,7 +74,7 @@ test "the step and the application say what a share is a share of" {
   expect claimed(tab) == ["Ann: {third_of_rent}", "Cy: {third_of_rent}", "Bo: {third_of_rent}"]
 }
 
-test "an outsider's share stays in the draft, and removing them changes no word of the sheets" {
+test "an outsider's share stays in the draft, and can't be worked out from the sheets" {
   tab = open_with(sharing_rent(), :meals)
   choose(tab, "Cy", "On their own")
   tab.click("Costs")
@@ -82,9 +82,13 @@ test "an outsider's share stays in the draft, and removing them changes no word 
   expect tab.texts(css(".footnote li")) == [
     "Rent or mortgage, $500.00 a month paid by Cy, a share of $1,500.00 once a month, doesn’t count, because Cy is in a separate household.",
   ]
-  expect claimed(tab) == ["Ann: {third_of_rent}", "Bo: {third_of_rent}"]
+  expect tab.texts(in_card("Ann", ".what small")) == ["Once a month: $500.00, a share of $1,500.00"]
+  expect claimed(tab) == ["Ann: $500.00 once a month", "Bo: $500.00 once a month"]
   sheets = tab.texts(css(".sheet"))
   expect not sheets.join("").contains("Cy")
+  tab.click("Meals")
+  choose(tab, "Cy", "With you and Bo")
+  expect claimed(tab) == ["Ann: {third_of_rent}", "Cy: {third_of_rent}", "Bo: {third_of_rent}"]
   remove_person(tab, "Cy")
   tab.click("Application")
   expect tab.texts(css(".sheet")) == sheets
