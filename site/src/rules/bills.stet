@@ -30,7 +30,8 @@ pub fn shares_of(whole: Amount, payer: Id, people: [Person]) -> List<Share>? {
   claim if result is some(shares) { shares.sum(share => share.amount.units) == whole.units }
 
   if not can_split(payer, people) { return none }
-  others = adults(people).filter(adult => adult.id != payer)
+  others = people.filter(person => person.is_adult() and person.id != payer)
+  prove others == other_adults(payer, people)
   amount = try Amount.of(Usd.units(whole.units / (others.size + 1)))
   own = Share { payer, amount: Amount(whole - amount * others.size) }
   [own] + others.map(adult => Share { payer: adult.id, amount })
@@ -60,6 +61,13 @@ pub fn split(whole: Cost, people: [Person], first_id: Int) -> Bill? {
     == (whole.kind != :child_care and is_splittable(whole.amount, whole.payer, people))
   claim if result is some(bill) {
     is_split_of(bill.parts, whole, people) and bill.id == whole.id
+  }
+
+  // Everyone who has a share is listed, so saving the bill leaves none of them out.
+  claim if result is some(bill) {
+    every part in bill.parts {
+      part.child is none and any person in people { person.id == part.payer }
+    }
   }
 
   if whole.kind == :child_care { return none }

@@ -70,6 +70,14 @@ pub data CostLine { cost: Cost, payer: Text, child: Text? }
 pub fn cost_lines(entered: [Cost], household: [Person]) -> List<CostLine> {
   claim are_the_costs(result, entered, household)
 
+  // No cent of a whole bill that's printed is paid by anyone who's left off.
+  claim every line in result {
+    if line.cost.share_of is some(whole) {
+      whole.amount.units
+        == sum_of_parts(whole.bill_id, entered.filter(cost => is_claimable(cost, household)))
+    }
+  }
+
   counted_in_order(entered, household).map(cost => CostLine {
     cost,
     payer: member_of(household, cost.payer).name,
@@ -95,11 +103,16 @@ pub spec fn are_the_costs(lines: [CostLine], entered: [Cost], household: [Person
 // the shares that count add up to it.
 spec fn claimed_of(entered: [Cost], household: [Person]) -> [Cost] {
   claimable = entered.filter(cost => is_claimable(cost, household))
-  claimable.map(cost => if cost.share_of?.amount.units == paid_toward(cost.bill_id(), claimable) {
-    cost
-  } else {
-    Cost { ..cost, share_of: none }
-  })
+  claimable.map(cost => as_printed(cost, claimable))
+}
+
+spec fn as_printed(cost: Cost, claimable: [Cost]) -> Cost {
+  is_all_there = cost.share_of?.amount.units == sum_of_parts(cost.bill_id(), claimable)
+  if is_all_there { cost } else { Cost { ..cost, share_of: none } }
+}
+
+spec fn sum_of_parts(bill_id: Int, entered: [Cost]) -> Int {
+  entered.filter(cost => cost.bill_id() == bill_id).sum(cost => cost.amount.units)
 }
 
 pub spec fn have_same_claimable(entered: [Cost], other: [Cost], household: [Person]) -> Bool {
@@ -115,11 +128,31 @@ pub proof fn same_costs_give_same_lines(entered: [Cost], other: [Cost], househol
   require cost_lines(entered, household) returns _ and cost_lines(other, household) returns _
   claim cost_lines(entered, household) == cost_lines(other, household)
 
+  same_costs_are_claimed(entered, other, household)
   same_members_sorted(
     counted_in_order(entered, household),
     counted_in_order(other, household),
     (a, b) => place_of(a, household) < place_of(b, household),
   )
+}
+
+proof fn same_costs_are_claimed(entered: [Cost], other: [Cost], household: [Person]) {
+  require have_distinct_ids(entered) and have_distinct_ids(other)
+  require have_same_claimable(entered, other, household)
+  claim is_permutation(claimed_of(entered, household), claimed_of(other, household))
+
+  // Sorting by id shows that the same costs count in both, so each bill's shares add up alike.
+  ours = entered.filter(cost => is_claimable(cost, household))
+  theirs = other.filter(cost => is_claimable(cost, household))
+  same_members_sorted(
+    ours.sorted_by(cost => cost.id),
+    theirs.sorted_by(cost => cost.id),
+    (a, b) => a.id < b.id,
+  )
+  prove is_permutation(ours, theirs)
+  prove every id: Int { sum_of_parts(id, ours) == sum_of_parts(id, theirs) }
+  prove ours.map(cost => as_printed(cost, ours)) == ours.map(cost => as_printed(cost, theirs))
+  permutation_map(ours, theirs, cost => as_printed(cost, theirs))
 }
 
 // The id only decides between costs that read the same, so the order of entry never shows.
@@ -136,6 +169,8 @@ fn counted_in_order(entered: [Cost], household: [Person]) -> List<Cost> {
 // A whole bill that's more than its shares on the application would give away what an outsider
 // pays. Such a share reads as if it had been entered by hand.
 fn as_claimed(cost: Cost, counted: [Cost]) -> Cost {
+  claim result == as_printed(cost, counted)
+
   whole = cost.share_of else return cost
   if paid_toward(whole.bill_id, counted) == whole.amount.units { return cost }
   Cost { ..cost, share_of: none }
@@ -143,7 +178,7 @@ fn as_claimed(cost: Cost, counted: [Cost]) -> Cost {
 
 // The cents that these costs put toward one payment of a bill.
 pub fn paid_toward(bill_id: Int, entered: [Cost]) -> Int {
-  claim result == entered.filter(cost => cost.bill_id() == bill_id).sum(cost => cost.amount.units)
+  claim result == sum_of_parts(bill_id, entered)
 
   entered.sum(cost => if cost.bill_id() == bill_id { cost.amount.units } else { 0 })
 }

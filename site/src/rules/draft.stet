@@ -307,7 +307,10 @@ pub fn Draft.save_bill(edit self, bill: Bill) {
   if not @accepts(bill) { return }
   listed = bill.parts.filter(part => are_listed_for(part, @people))
   at = @costs.find_where(cost => cost.bill_id() == bill.id) else @costs.size
-  @costs = @costs[..at] + listed + @costs[at..].filter(cost => cost.bill_id() != bill.id)
+  rest = @costs[at..].filter(cost => cost.bill_id() != bill.id)
+  prove parts_of(@costs[..at], bill.id).is_empty() and parts_of(rest, bill.id).is_empty()
+  prove parts_of(listed, bill.id) == listed
+  @costs = @costs[..at] + listed + rest
 }
 
 // Ids are random, so only a fluke could give a part the id of another bill's cost.
