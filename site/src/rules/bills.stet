@@ -31,7 +31,6 @@ pub fn shares_of(whole: Amount, payer: Id, people: [Person]) -> List<Share>? {
 
   if not can_split(payer, people) { return none }
   others = people.filter(person => person.is_adult() and person.id != payer)
-  prove others == other_adults(payer, people)
   amount = try Amount.of(Usd.units(whole.units / (others.size + 1)))
   own = Share { payer, amount: Amount(whole - amount * others.size) }
   [own] + others.map(adult => Share { payer: adult.id, amount })
