@@ -4,6 +4,7 @@ import ../rules/bills
 import ../rules/draft { Draft }
 import ../rules/example
 import ../rules/pay { Amount, Income }
+import ../rules/person { Person }
 import ../rules/samples { home, nights, rent }
 
 with test_tabs
@@ -315,4 +316,30 @@ test "ticking the box is a change that Back asks about" {
   tab.back()
   tab.click("Stay and finish")
   expect tab.is_checked(box)
+}
+
+test "the largest bill is split among forty adults to the cent, and fits a small phone" {
+  set_time_limit(120s)
+  var draft = housemates()
+  for id in 3..40 {
+    name = if id == 3 {
+      "Wolfeschlegelsteinhausenbergerdorff-Featherstonehaugh"
+    } else {
+      "Lodger{id}"
+    }
+
+    draft.add(Person { id, name, age: 30, basket: 0, has_no_income: true })
+    draft.relate(id, :housemate, 0)
+  }
+
+  tab = open_with(draft, :costs)
+  tab.resize(320, 700)
+  enter_bill(tab, "Ann", "Rent or mortgage", "9,999,999.99", "Once a month")
+  expect previewed(tab)[..2] == ["Ann $250,000.38", "Cy $249,999.99"]
+  expect not tab.overflows_horizontally(css("dialog"))
+  tab.click("Save cost")
+  expect total(tab) == "$9,999,999.99" and not tab.overflows_horizontally(css("html"))
+  rows = claimed(tab)
+  expect rows.size == 40 and rows[0] == "Ann: $250,000.38 once a month, a share of $9,999,999.99"
+  expect not tab.overflows_horizontally(css("html"))
 }
