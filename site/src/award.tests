@@ -1,5 +1,5 @@
 import test_tabs { BrowserTab, css, open_tab }
-import ./helpers { add_cost, add_person, choose, open_with, remove_person }
+import ./helpers { add_cost, add_person, choose, correct_age, open_with, remove_person }
 import ./rules/costs { Cost }
 import ./rules/example
 import ./rules/gaps { Step }
@@ -47,13 +47,6 @@ fn correct(tab: BrowserTab, step: Step, title: Str, amount: Str, interval: Str) 
   tab.type(css("#amount"), amount)
   tab.click(interval)
   tab.press_in(css("#amount"), "enter")
-}
-
-fn correct_age(tab: BrowserTab, name: Str, age: Str) {
-  tab.click("People")
-  tab.click("Edit {name}")
-  tab.type(css(".roster input[inputmode]"), age)
-  tab.click("Save")
 }
 
 test "the example may get $289, and each line of the working is shown" {

@@ -36,6 +36,13 @@ pub fn choose(tab: BrowserTab, name: Str, answer: Str) {
   tab.click(in_card(name, ":is(label, button)", text: answer))
 }
 
+pub fn correct_age(tab: BrowserTab, name: Str, age: Str) {
+  tab.click("People")
+  tab.click("Edit {name}")
+  tab.type(css(".roster input[inputmode]"), age)
+  tab.click("Save")
+}
+
 pub fn remove_person(tab: BrowserTab, name: Str) {
   tab.click("People")
   tab.click("Remove {name}")

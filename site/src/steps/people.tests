@@ -1,5 +1,6 @@
 import test_tabs { css, open_tab }
-import ../helpers { add_person, add_yourself, open_with }
+import ../helpers { add_person, add_yourself, choose, correct_age, open_with, remove_person }
+import ../rules/pay { Income }
 import ../rules/samples { home }
 
 with test_tabs
@@ -99,4 +100,45 @@ test "two unfinished forms each ask once, and then let you go on" {
   tab.click("Go on anyway")
   tab.click("Go on anyway")
   expect tab.is_visible("How is everyone related?")
+}
+
+test "the step says whom to list among those who stay only some nights" {
+  expect open_tab("/?step=people").texts(css(".heading p")) == [
+    "List everyone who lives here, even housemates. List children who stay only some nights if they’re under 18, and anyone older only if they sleep here most nights. We’ll work out who counts.",
+  ]
+}
+
+const kit_counts =
+  "Kit is 18 or older, and so now counts as living here. Remove Kit if they mostly sleep elsewhere."
+
+test "a weekend visitor who's corrected to 18 is said to count as living here" {
+  var draft = home([("Ann", 40), ("Kit", 17)])
+  draft.relate(1, :child, 0)
+  job = Income { id: 1, source: :job, payer: "", amount: 1000, interval: :monthly }
+  draft.record(0, :income(job))
+  tab = open_with(draft, :nights)
+  choose(tab, "Kit", "Weekends")
+  tab.click("Costs")
+  expect tab.is_visible("You may get about $120 a month.")
+  correct_age(tab, "Kit", "18")
+  for _ in 0..2 {
+    expect tab.texts(css(".roster .note")) == [kit_counts]
+    tab.reload()
+  }
+
+  correct_age(tab, "Kit", "17")
+  expect tab.count(css(".note")) == 0
+  correct_age(tab, "Kit", "18")
+  remove_person(tab, "Kit")
+  tab.click("Costs")
+  expect tab.is_visible("You may get about $120 a month.")
+}
+
+test "there's no note for a child who was here every night, or someone who's added as an adult" {
+  tab = open_with(home([("Ann", 40), ("Kit", 17)]), :nights)
+  choose(tab, "Kit", "Every night")
+  correct_age(tab, "Kit", "18")
+  add_person(tab, "Bo", "18")
+  expect tab.texts(css(".roster small")) == ["You, age 40", "Age 18", "Age 18"]
+  expect tab.count(css(".note")) == 0
 }
