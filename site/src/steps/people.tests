@@ -1,7 +1,7 @@
 import test_tabs { css, open_tab }
 import ../helpers { add_person, add_yourself, choose, correct_age, open_with, remove_person }
 import ../rules/pay { Income }
-import ../rules/samples { home }
+import ../rules/samples { NightCount, Stage, home }
 
 with test_tabs
 
@@ -141,4 +141,29 @@ test "there's no note for a child who was here every night, or someone who's add
   add_person(tab, "Bo", "18")
   expect tab.texts(css(".roster small")) == ["You, age 40", "Age 18", "Age 18"]
   expect tab.count(css(".note")) == 0
+}
+
+// Someone's age, and any answers on their nights, which may be from before that was corrected.
+data Sleeper { stage: Stage, nights: NightCount?, is_registered_here: Bool? }
+
+test "a row has a note exactly when nights that aren't a majority are no longer asked about" (
+  sleepers: [Sleeper; 4],
+) {
+  set_time_limit(120s)
+  var draft = home([("Ann", 70)])
+  for at, Sleeper { stage, nights, is_registered_here } in sleepers {
+    marked = nights.map(count => samples.nights(count))
+    id = at + 1
+    draft.add(Person { id, name: "Person{id}", age: stage.age, nights: marked, is_registered_here })
+  }
+
+  tab = open_with(draft, :nights)
+  asked = tab.texts(css(".name-tag h2"))
+  tab.click("People")
+  for row, name in tab.texts(css(".roster h2")) {
+    is_overruled = not asked.has(name)
+      and draft.people.any(it => it.name == name and it.nights_here() is some(0..=7))
+    expect (name, tab.count(css(".roster li:nth-child({row + 1}) .note")))
+      == (name, if is_overruled { 1 } else { 0 })
+  }
 }
