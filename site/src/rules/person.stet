@@ -66,6 +66,14 @@ pub fn Person.lives_here(self) -> Bool {
   if here == away { @is_registered_here else true } else { here > away }
 }
 
+// An adult counts as living here, even if the nights that were marked for them as a child say that
+// they're away half the time or more.
+pub fn Person.may_sleep_elsewhere(self) -> Bool {
+  claim result == (@age >= 18 and @nights_here() is some(marked) and marked <= 7)
+
+  @is_adult() and @nights_here() is some(here) and here <= nights_in_fortnight / 2
+}
+
 // If both of a child's homes apply, exactly one of them counts the child.
 pub proof fn a_child_counts_in_one_home(here: Person, there: Person) {
   require here.age < 18 and there.age < 18

@@ -1,7 +1,7 @@
 import icons { Icon }
 import unicode
 import widgets/dialog
-import ../parts { Heading, HoldOn, NameTag }
+import ../parts { Heading, HoldOn, NameTag, Note }
 import ../rules/person { Age, Person, adult_age }
 import ../state
 
@@ -9,7 +9,7 @@ pub view PeopleStep() {
   live is_first = state.answers.applicant() is none
 
   <Heading title="Who lives at home?">
-    "List everyone who sleeps here, even housemates and children who stay only some nights. We’ll work out who counts."
+    "List everyone who lives here, even housemates. List children who stay only some nights if they’re under {adult_age}, and anyone older only if they sleep here most nights. We’ll work out who counts."
   </Heading>
   if not state.people.is_empty() {
     <ul class="card roster" tabindex="-1" aria-label="People at home">
@@ -49,17 +49,19 @@ view Row(person: Person) {
       </PersonForm>
     } else {
       <NameTag person={person}/>
-      <button
-        class="ghost icon first"
-        aria-label="Edit {person.name}"
-        on.click={@is_editing = true}
-      >
+      <button class="ghost icon" aria-label="Edit {person.name}" on.click={@is_editing = true}>
         <Icon name={icons.pencil}/>
       </button>
       if not @is_you {
         <button class="ghost icon" aria-label="Remove {person.name}" on.click={remove(person)}>
           <Icon name={icons.trash}/>
         </button>
+      }
+      if person.may_sleep_elsewhere() {
+        name = state.name_of(person)
+        <Note>
+          "{name} is {adult_age} or older, and so now counts as living here. Remove {name} if they mostly sleep elsewhere."
+        </Note>
       }
     }
   </li>
