@@ -1,5 +1,5 @@
 import test_tabs { BrowserTab, css, open_tab }
-import ../helpers { add_person, choose, in_card, open_with, remove_person }
+import ../helpers { add_person, choose, correct_age, in_card, open_with, remove_person }
 import ../rules/bills
 import ../rules/draft { Draft }
 import ../rules/example
@@ -258,6 +258,79 @@ test "a bill that has lost a share is split afresh only when it's saved again" {
   expect previewed(tab) == ["Bo $750.00", "Ann $750.00"]
   tab.click("Save cost")
   expect total(tab) == "$1,500.00" and tab.count(css(".note")) == 0
+}
+
+fn add_di(tab: BrowserTab) {
+  tab.click("People")
+  add_person(tab, "Di", "50")
+  tab.click("Family")
+  tab.type("Di is your…", "Friend or housemate")
+  tab.click("Meals")
+  choose(tab, "Di", "On their own")
+}
+
+// The notes on the Costs step, and then those on the Application step, where this leaves the tab.
+fn notes(tab: BrowserTab) -> (List<Text>, List<Text>) {
+  tab.click("Costs")
+  on_costs = tab.texts(css(".note"))
+  tab.click("Application")
+  (on_costs, tab.texts(css(".note")))
+}
+
+// The notes that both steps have while this adult has no share of the housemates' rent.
+fn has_no_rent(name: Str) -> (List<Text>, List<Text>) {
+  note = "{name} has no share of the bill for rent or mortgage, $1,500.00 once a month. Saving it again splits it among everyone."
+  (List.filled(3, note), ["{note} You can edit it on the Costs step."])
+}
+
+test "a new housemate is said to have no share, on screen only, until the bill is saved again" {
+  set_time_limit(120s)
+  tab = open_with(sharing_rent(), :application)
+  sheets = tab.texts(css(".sheet"))
+  add_di(tab)
+  expect notes(tab) == has_no_rent("Di")
+  expect tab.texts(css(".sheet")) == sheets and outcome(tab).1 == "$380.00"
+  tab.set_printing(true)
+  expect tab.is_visible("Household of 3") and not tab.screen().contains("Di")
+  tab.set_printing(false)
+  tab.click("Costs")
+  tab.click(in_row_of("Bo", "Edit Rent or mortgage"))
+  tab.click("Save cost")
+  expect notes(tab) == ([], [])
+  expect claimed(tab) == ["Ann", "Cy", "Bo"].map(name => "{name}: $375.00 once a month")
+  expect outcome(tab).1 == "$267.00"
+}
+
+test "the notes go with the new housemate, and name a child who's corrected to 18" {
+  set_time_limit(120s)
+  tab = open_with(sharing_rent(), :people)
+  add_di(tab)
+  remove_person(tab, "Di")
+  expect notes(tab) == ([], []) and outcome(tab).1 == "$380.00"
+  tab.click("People")
+  add_person(tab, "Kit", "17")
+  tab.click("Nights")
+  choose(tab, "Kit", "Every night")
+  tab.click("Family")
+  tab.type("Kit is your…", "Child or stepchild")
+  choose(tab, "Kit", "Nobody else")
+  tab.click("Income")
+  choose(tab, "Kit", "Yes")
+  expect notes(tab) == ([], []) and tab.is_visible("Household of 4")
+  correct_age(tab, "Kit", "18")
+  tab.click("Meals")
+  choose(tab, "Kit", "On their own")
+  tab.click("Income")
+  tab.click("Kit has no income")
+  expect notes(tab) == has_no_rent("Kit")
+}
+
+test "a rent that isn't split gets no note" {
+  var draft = housemates()
+  draft.save_cost(rent(1, 0, 1500))
+  tab = open_with(draft, :people)
+  add_di(tab)
+  expect notes(tab) == ([], []) and outcome(tab).1 == "$380.00"
 }
 
 test "the last adult's share doesn't become the whole bill until the box is unticked" {
