@@ -1,11 +1,13 @@
 import test_tabs { BrowserTab, css, open_tab }
 import ../helpers { add_person, choose, correct_age, in_card, open_with, remove_person }
+import ../rules/application { completed }
 import ../rules/bills
 import ../rules/draft { Draft }
 import ../rules/example
+import ../rules/households { own_household }
 import ../rules/pay { Amount, Income }
 import ../rules/person { Person }
-import ../rules/samples { home, nights, rent }
+import ../rules/samples { Answer, Stage, generated, home, nights, rent }
 
 with test_tabs
 
@@ -331,6 +333,38 @@ test "a rent that isn't split gets no note" {
   tab = open_with(draft, :people)
   add_di(tab)
   expect notes(tab) == ([], []) and outcome(tab).1 == "$380.00"
+}
+
+// Who is named in each of the notes that are about a missing share.
+fn named_in(sentences: [Text], draft: Draft) -> List<List<Text>> {
+  names = draft.people.map(person => person.name)
+  sentences.filter(it => it.contains("no share")).map(it => names.filter(name => it.contains(name)))
+}
+
+test "whoever has come, gone or aged, both steps name each adult who's missing from a claimed bill" (
+  stages: [Stage; 6],
+  corrected: [Stage; 3],
+  answers: List<Answer>,
+) {
+  set_time_limit(240s)
+  var history: List<Answer> = [
+    :splits(0, 0, :rent, 1500, :monthly), :splits(1, 1, :utilities, 90, :weekly),
+  ]
+  for id, stage in corrected { history.push(:aged(id + 1, stage)) }
+  draft = completed(generated(stages, history + answers))
+  var on_costs = List<List<Text>>(), missing_by_bill = Map<Int, List<Text>>()
+  for share in draft.costs {
+    if share.share_of is none or not share.counts_for(own_household(draft)) { continue }
+    payers = draft.bill(share.bill_id()).parts.map(part => part.payer)
+    missing = draft.people.filter(it => it.age > 17 and not payers.has(it.id)).map(it => it.name)
+    if missing.is_empty() { continue }
+    on_costs.push(missing)
+    missing_by_bill[share.bill_id()] = missing
+  }
+
+  shown = notes(open_with(draft, :costs))
+  expect named_in(shown.0, draft).sorted() == on_costs.sorted()
+  expect named_in(shown.1, draft).sorted() == missing_by_bill.values().sorted()
 }
 
 test "the last adult's share doesn't become the whole bill until the box is unticked" {
