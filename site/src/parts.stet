@@ -5,6 +5,7 @@ import ./house/figure { Portrait }
 import ./rules/gaps { Step }
 import ./rules/person { Person }
 import ./state
+import ./words { and_list, paid_at }
 
 // The heading takes the focus as a step appears, so that a screen reader starts from there.
 pub view Heading(title: Str, children: view()) {
@@ -84,6 +85,16 @@ pub view Note(children: view()) {
 pub fn why_outside(person: Person) -> Text? {
   if not person.lives_here() { return "counts at another home" }
   if state.household.has(person) { none } else { "is in a separate household" }
+}
+
+// Who has no share of a split bill, as after an adult is added or an age is corrected.
+pub fn missing_shares(bill_id: Int) -> Text? {
+  bill = state.answers.bill(bill_id)
+  names = bill.leaves_out(state.people, state.household).map(adult => state.name_of(adult))
+  if names.is_empty() { return none }
+  share = try bill.parts.first()
+  whole = "{share.kind.label.lower_ascii()}, {paid_at(try share.share_of?.amount, share.interval)}"
+  "{and_list(names)} {if names.size == 1 { "has" } else { "have" }} no share of the bill for {whole}. Saving it again splits it among everyone."
 }
 
 // Draws its children once the earlier steps are finished, and until then links to what's missing.

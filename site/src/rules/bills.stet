@@ -94,6 +94,22 @@ pub spec fn is_split_of(parts: [Cost], whole: Cost, people: [Person]) -> Bool {
     }
 }
 
+// The adults who have no share of a split bill, while the household claims a share of it.
+pub fn Bill.leaves_out(self, people: [Person], household: [Person]) -> List<Person> {
+  claim every person: Person {
+    result.has(person)
+      == (people.has(person)
+        and person.age >= 18
+        and (every part in @parts { part.payer != person.id })
+        and any part in @parts {
+          part.share_of is not none and costs.is_claimable(part, household)
+        })
+  }
+
+  if not @parts.any(part => part.share_of is not none and part.counts_for(household)) { return [] }
+  adults(people).filter(adult => not @parts.any(part => part.payer == adult.id))
+}
+
 // The parts of a bill that are among these costs.
 pub fn find(entered: [Cost], id: Int) -> Bill {
   proved require costs.have_distinct_ids(entered)

@@ -1,6 +1,6 @@
 import widgets/toasts
 import ../award { Award }
-import ../parts { Heading, Note, OnceAnswered, PersonCard, why_outside }
+import ../parts { Heading, Note, OnceAnswered, PersonCard, missing_shares, why_outside }
 import ../rules/application { prepare }
 import ../rules/costs { Cost, care_ends_at, cost_lines }
 import ../rules/pay { Usd, dollars }
@@ -65,6 +65,7 @@ view Costs(payer: Person, on.open: Cost?) {
       <Note>"{title_of(cost)} doesn’t count, because {reason}. It stays in your draft."</Note>
     }
     if shortfall(cost) is some(sentence) { <Note>{sentence}</Note> }
+    if missing_shares(cost.bill_id()) is some(sentence) { <Note>{sentence}</Note> }
   }
   <div class="row">
     <AddButton flow={:cost} name={state.name_of(payer)} on.add={on.open(none)}/>

@@ -1,7 +1,7 @@
 import icons { Icon }
 import ../award { Award }
 import ../paper { ApplicationSheet, ProofsSheet }
-import ../parts { Heading, OnceAnswered }
+import ../parts { Heading, Note, OnceAnswered, missing_shares }
 import ../rules/application { prepare }
 import ../state
 import ../words { and_list }
@@ -14,6 +14,7 @@ pub view ApplicationStep() {
   </Heading>
   <OnceAnswered before={:application}>
     if @prepared is some(ready) {
+      <MissingShares/>
       <Award application={ready}/>
       <Contact/>
       <ApplicationSheet application={ready}/>
@@ -21,6 +22,13 @@ pub view ApplicationStep() {
       <LeftOut/>
     }
   </OnceAnswered>
+}
+
+view MissingShares() {
+  for id in Set.of(state.answers.costs.map(cost => cost.bill_id())) {
+    sentence = missing_shares(id) else continue
+    <div class="screen-only"><Note>"{sentence} You can edit it on the Costs step."</Note></div>
+  }
 }
 
 view Contact() {

@@ -327,6 +327,26 @@ test "the notes go with the new housemate, and name a child who's corrected to 1
   expect notes(tab) == has_no_rent("Kit")
 }
 
+test "each bill's note names all who are missing from it, and outlasts an Undo" {
+  var draft = sharing_rent()
+  draft.add(Person { id: 3, name: "Di", age: 50, shops_alone: true })
+  tab = open_with(completed(draft), :costs)
+  enter_bill(tab, "Ann", "Utilities", "80", "Every week")
+  tab.click("Save cost")
+  tab.click(in_row_of("Ann", "Remove Rent or mortgage"))
+  tab.click("Undo")
+  tab.click("People")
+  add_person(tab, "Ed", "25")
+  tab.click("Family")
+  tab.type("Ed is your…", "Friend or housemate")
+  tab.click("Meals")
+  choose(tab, "Ed", "On their own")
+  expect notes(tab).1.map(note => note.cut_text(" Saving").0.text()) == [
+    "Ed has no share of the bill for utilities, $80.00 every week.",
+    "Di and Ed have no share of the bill for rent or mortgage, $1,500.00 once a month.",
+  ]
+}
+
 test "a rent that isn't split gets no note" {
   var draft = housemates()
   draft.save_cost(rent(1, 0, 1500))
@@ -351,7 +371,9 @@ test "whoever has come, gone or aged, both steps name each adult who's missing f
     :splits(0, 0, :rent, 1500, :monthly), :splits(1, 1, :utilities, 90, :weekly),
   ]
   for id, stage in corrected { history.push(:aged(id + 1, stage)) }
-  draft = completed(generated(stages, history + answers))
+
+  // Generated incomes often share an id, which the page's random ones don't.
+  draft = completed(generated(stages, history + answers.filter(it => it is not :earns(_, _))))
   var on_costs = List<List<Text>>(), missing_by_bill = Map<Int, List<Text>>()
   for share in draft.costs {
     if share.share_of is none or not share.counts_for(own_household(draft)) { continue }
