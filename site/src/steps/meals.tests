@@ -1,11 +1,15 @@
 import json
-import test_tabs { css }
+import test_tabs { BrowserTab, css }
 import ../helpers { choose, in_card, open_with, pictured }
 import ../rules/draft { Draft }
 import ../rules/example
 import ../rules/samples { home }
 
 with test_tabs
+
+fn shown_for(tab: BrowserTab, name: Str) -> Text {
+  tab.texts(in_card(name, "label:has(:checked)")).join("")
+}
 
 test "someone who joins your groceries brings their partner into your household" {
   tab = open_with(example.draft(), :meals)
@@ -62,6 +66,23 @@ test "three housemates who all buy food together aren't offered a true choice th
   expect tab.texts(in_card("Cy", "label")) == ["With you and Bo", "On their own"]
   choose(tab, "Cy", "With you and Bo")
   expect pictured(tab) == "Your household: Ann, Cy, Bo."
+}
+
+test "clicking an answer that's already shown makes it that person's own, and moves nobody" {
+  is_confirmed = each(true, false)
+  var draft = home([("Ann", 30), ("Bo", 41), ("Cy", 32)])
+  for id in [1, 2] { draft.relate(id, :housemate, 0) }
+  for id in [0, 1, 2] { draft.record(id, :no_income(true)) }
+  tab = open_with(draft, :meals)
+  choose(tab, "Bo", "On their own")
+  choose(tab, "Cy", "With Bo, but not you")
+  if is_confirmed { choose(tab, "Bo", "With Cy, but not you") }
+  expect pictured(tab) == "Your household: Ann. Separate household: Bo, Cy."
+  choose(tab, "Cy", "With you")
+  expect shown_for(tab, "Bo") == if is_confirmed { "" } else { "On their own" }
+  expect tab.is_visible("1 question left") == is_confirmed
+  tab.click("Application")
+  expect tab.is_visible("Household of 2") != is_confirmed
 }
 
 type Basket = Int where 0 <= it <= 1
