@@ -3,9 +3,14 @@ import test_tabs { BrowserTab, css }
 import ../helpers { choose, in_card, open_with, pictured }
 import ../rules/draft { Draft }
 import ../rules/example
+import ../rules/person { Age }
 import ../rules/samples { home }
 
 with test_tabs
+
+fn saved_people(tab: BrowserTab) -> List<Person> {
+  json.decode<Draft>(tab.stored(:local, "draft") else "").people
+}
 
 fn shown_for(tab: BrowserTab, name: Str) -> Text {
   tab.texts(in_card(name, "label:has(:checked)")).join("")
@@ -96,12 +101,52 @@ test "every choice says who it puts someone with, and whether the applicant is a
   tab = open_with(draft, :meals)
   for label in tab.texts(in_card("Bo", "label")) {
     choose(tab, "Bo", label)
-    people = json.decode<Draft>(tab.stored(:local, "draft") else "").people
+    people = saved_people(tab)
     expect (label, label.starts_with("With you")) == (label, share_food(people[1], people[0]))
     expect (label, label == "On their own" or label.ends_with(", but not you"))
       == (label, not share_food(people[1], people[0]))
     for other in people[2..] {
       expect label.contains(other.name) == share_food(people[1], other)
+    }
+  }
+}
+
+type Adult = Int where 0 <= it <= 3
+
+// Someone but the applicant picks who they buy food with. Picking themselves is "On their own".
+data Pick { who: Adult, other: Adult } where who != 0
+
+test "whatever is clicked, only someone whose own last answer was that is shown as on their own" (
+  picks: [Pick; 5],
+) {
+  set_time_limit(240s)
+  names = ["Ann", "Bo", "Cy", "Dot"]
+  tab = open_with(home(names.map(name => (name, Age(30)))), :meals)
+  var group_of = [0, 1, 2, 3], said_alone = [false; 4]
+  for turn, Pick { who, other } in picks {
+    words = if other == who {
+      "On their own"
+    } else if other == 0 {
+      "With you"
+    } else {
+      names[other]
+    }
+
+    label = tab.texts(in_card(names[who], "label")).first_where(it => it.contains(words))
+    choose(tab, names[who], label else panic("everyone is in some choice"))
+    group_of[who] = if other == who { names.size + turn } else { group_of[other] }
+    said_alone[who] = other == who
+    expect saved_people(tab).map(person => person.shops_alone) == said_alone
+    for id in 1..4 {
+      shown = shown_for(tab, names[id])
+      if group_of.count(group => group == group_of[id]) == 1 {
+        expect (id, shown) == (id, if said_alone[id] { "On their own" } else { "" })
+      }
+
+      for mate in 0..4 {
+        is_named = shown.contains(if mate == 0 { "With you" } else { names[mate] })
+        expect is_named == (mate != id and group_of[mate] == group_of[id])
+      }
     }
   }
 }
