@@ -25,24 +25,36 @@ view Baskets(adult: Person) {
 
   <Question asks="Who does {state.name_of(adult)} buy food with?">
     for basket in baskets(rest) key basket[0].id {
-      <Choice
-        type="radio"
-        name="basket-{adult.id}"
-        checked={share_food(adult, basket[0])}
-        on.change={state.change(:shop_with(adult.id, basket[0].id))}
+      <MealsChoice
+        adult={adult}
+        is_shown={share_food(adult, basket[0])}
+        on.pick={state.change(:shop_with(adult.id, basket[0].id))}
       >
         {label_for(basket)}
-      </Choice>
+      </MealsChoice>
     }
-    <Choice
-      type="radio"
-      name="basket-{adult.id}"
-      checked={adult.shops_alone and not shops_with_anyone(state.answers, adult)}
-      on.change={state.change(:shop_alone(adult.id))}
+    <MealsChoice
+      adult={adult}
+      is_shown={adult.shops_alone and not shops_with_anyone(state.answers, adult)}
+      on.pick={state.change(:shop_alone(adult.id))}
     >
       "On their own"
-    </Choice>
+    </MealsChoice>
   </Question>
+}
+
+// A choice can be shown because of someone else's answer, and picking it makes it this adult's own.
+// A radio that's already checked fires no change, and Space doesn't even click it.
+view MealsChoice(adult: Person, is_shown: Bool, on.pick, children: view()) {
+  <Choice
+    type="radio"
+    name="basket-{adult.id}"
+    checked={is_shown}
+    on.click={on.pick()}
+    on.keydown.space={on.pick()}
+  >
+    children()
+  </Choice>
 }
 
 fn baskets(people: [Person]) -> List<List<Person>> {

@@ -90,6 +90,18 @@ test "clicking an answer that's already shown makes it that person's own, and mo
   expect tab.is_visible("Household of 2") != is_confirmed
 }
 
+test "a tap or the space bar picks an answer that's already shown too" {
+  var draft = home([("Ann", 30), ("Bo", 41), ("Cy", 32)])
+  draft.shop_alone(1)
+  draft.shop_with(2, 1)
+  tab = open_with(draft, :meals)
+  shown = in_card("Bo", ":checked")
+  if each(true, false) { tab.tap(shown) } else { tab.press_in(shown, "space") }
+  expect shown_for(tab, "Bo") == "With Cy, but not you"
+  choose(tab, "Cy", "With you")
+  expect shown_for(tab, "Bo") == ""
+}
+
 type Basket = Int where 0 <= it <= 1
 
 test "every choice says who it puts someone with, and whether the applicant is among them" (
