@@ -171,6 +171,45 @@ test "removing one share removes its bill and no other, and one Undo brings it b
   expect total(tab) == "$1,566.67"
 }
 
+// Saves a bill again from this person's form, with a new amount.
+fn correct_bill(tab: BrowserTab, name: Str, title: Str, amount: Str) {
+  tab.click("Costs")
+  tab.click(in_row_of(name, "Edit {title}"))
+  tab.type(whole_bill, amount)
+  tab.click("Save cost")
+}
+
+test "raising split utilities doesn't lower the estimate, whichever form they're edited from" {
+  tab = open_with(sharing_rent(), :costs)
+  enter_bill(tab, "Bo", "Utilities", "149.96", "Every three months")
+  tab.click("Save cost")
+  for (amount, ann, cy, bo, costs, estimate) in [
+    ("149.96", "49.99", "49.99", "49.98", "$1,549.98", "$394.00"),
+    ("149.97", "49.99", "49.99", "49.99", "$1,549.98", "$394.00"),
+    ("200.00", "66.67", "66.67", "66.66", "$1,566.66", "$400.00"),
+  ] {
+    if amount != "149.96" { correct_bill(tab, "Cy", "Utilities", amount) }
+    expect outcome(tab) == (costs, estimate, 10)
+    paid = "every three months, a share of ${amount}"
+    expect claimed(tab).filter(row => row.ends_with(paid))
+      == ["Ann: ${ann} {paid}", "Cy: ${cy} {paid}", "Bo: ${bo} {paid}"]
+  }
+}
+
+test "the household's adults get the odd cents before an older housemate does" {
+  var draft = housemates()
+  draft.shop_alone(2)
+  tab = open_with(draft, :costs)
+  enter_bill(tab, "Bo", "Rent or mortgage", "560.75", "Every two weeks")
+  expect previewed(tab) == ["Ann $186.92", "Bo $186.92", "Cy $186.91"]
+  tab.click("Save cost")
+  for _ in 0..2 {
+    expect claimed(tab) == ["Ann: $186.92 every two weeks", "Bo: $186.92 every two weeks"]
+    expect outcome(tab) == ("$809.98", "$276.00", 5)
+    correct_bill(tab, "Bo", "Rent or mortgage", "560.76")
+  }
+}
+
 test "a bill that can't give everyone a cent is refused" {
   tab = open_with(housemates(), :costs)
   before = tab.stored(:local, "draft")
