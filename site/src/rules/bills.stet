@@ -54,6 +54,23 @@ spec fn is_even_split(shares: [Share], whole: Amount, payer: Id, people: [Person
     }
 }
 
+// Nobody's share goes down when the bill goes up.
+pub proof fn a_higher_bill_lowers_no_share(
+  less: Amount,
+  more: Amount,
+  payer: Id,
+  people: [Person],
+) {
+  require less <= more
+  claim if shares_of(less, payer, people) is some(before) {
+    shares_of(more, payer, people) is some(after)
+      and after.size == before.size
+      and every at, was in before {
+        after[at].payer == was.payer and after[at].amount >= was.amount
+      }
+  }
+}
+
 // Splits a cost whose amount is the whole bill. The shares' ids count up from `first_id`.
 pub fn split(whole: Cost, people: [Person], first_id: Int) -> Bill? {
   claim (result is not none)

@@ -1,10 +1,11 @@
 import ./application { completed, prepare }
+import ./bills
 import ./costs { Cost, Kind }
 import ./draft { Draft }
 import ./example
 import ./households { own_household }
 import ./pay { Amount, Income, Interval, Source }
-import ./samples { Answer, Stage, Who, generated }
+import ./samples { Answer, Stage, Who, first_share_id, generated }
 
 fn estimated(draft: Draft) -> Estimate {
   estimate(prepare(draft) else panic("every question has an answer"))
@@ -143,5 +144,33 @@ test "adding or raising a cost never lowers the estimate, nor does an income rai
     enter(edit draft, id, money, extra: extra)
     after = estimated(draft).award()
     expect if money is :pays(_, _, _, _, _) { after >= before } else { after <= before }
+  }
+}
+
+test "raising a split bill, from anyone's form, lowers no share, nor the costs, nor the estimate" (
+  stages: [Stage; 6],
+  answers: List<Answer>,
+  sharing: Who,
+  entries: List<Money>,
+  forms: [Who; 4],
+  cents: Cents,
+  raise: Cents,
+  interval: Interval,
+) {
+  var draft = home_with(stages, answers, sharing, entries)
+  var id = 0
+  while draft.costs.any(it => it.bill_id() == id) { id += 1 }
+  adults = draft.people.filter(person => person.is_adult())
+  for at, extra in [0, 1, 2, 2 + raise] {
+    (payer, amount) = (adults[forms[at] % adults.size].id, Amount(Usd.units(cents + extra)))
+    whole = Cost { id, payer, kind: :utilities, amount, interval }
+    before = copy draft
+    draft.save_bill(bills.split(whole, draft.people, first_share_id(id)) else continue)
+    for was in before.bill(id).parts {
+      expect draft.bill(id).parts.any(now => now.payer == was.payer and now.amount >= was.amount)
+    }
+
+    expect estimated(draft).figures.housing >= estimated(before).figures.housing
+    expect estimated(draft).award() >= estimated(before).award()
   }
 }
