@@ -1,5 +1,7 @@
 // A bill is what one form saves: a person's own cost, or a share for each adult who lives here.
 import ./costs { Cost, Whole }
+import ./draft { Draft }
+import ./households { own_household }
 import ./pay { Amount, Usd }
 import ./person { Id, Person }
 
@@ -23,47 +25,57 @@ pub fn can_split(payer: Id, people: [Person]) -> Bool {
   adults(people).any(adult => adult.id == payer) and adults(people).any(adult => adult.id != payer)
 }
 
-// The payer's share comes first. There are none unless every adult can have a cent.
-pub fn shares_of(whole: Amount, payer: Id, people: [Person]) -> List<Share>? {
-  claim (result is not none) == is_splittable(whole, payer, people)
-  claim if result is some(shares) { is_even_split(shares, whole, payer, people) }
-  claim if result is some(shares) { shares.sum(share => share.amount.units) == whole.units }
+// The adults, in the order in which they're given a bill's odd cents.
+pub fn sharers(draft: Draft) -> List<Person> {
+  claim is_permutation(result, draft.people.filter(person => person.age >= 18))
+  claim every later in 0..result.size {
+    every earlier in 0..later { goes_before(result[earlier], result[later], draft) }
+  }
 
-  if not can_split(payer, people) { return none }
-  others = people.filter(person => person.is_adult() and person.id != payer)
-  amount = try Amount.of(Usd.units(whole.units / (others.size + 1)))
-  own = Share { payer, amount: Amount(whole - amount * others.size) }
-  [own] + others.map(adult => Share { payer: adult.id, amount })
+  household = own_household(draft)
+  adults(household) + adults(draft.in_order()).filter(adult => not household.has(adult))
 }
 
-spec fn other_adults(payer: Id, people: [Person]) -> [Person] {
-  people.filter(person => person.age >= 18 and person.id != payer)
+// The applicant, then the household's other adults, and then the rest. Within each group, the
+// oldest comes first, and equal ages go by name.
+spec fn goes_before(a: Person, b: Person, draft: Draft) -> Bool {
+  household = own_household(draft)
+  if draft.is_applicant(a) or draft.is_applicant(b) { return not draft.is_applicant(b) }
+  if household.has(a) != household.has(b) { return household.has(a) }
+  if a.age != b.age { a.age > b.age } else { a.name <= b.name }
 }
 
-spec fn is_splittable(whole: Amount, payer: Id, people: [Person]) -> Bool {
-  can_split(payer, people) and whole.units > other_adults(payer, people).size
+// The odd cents go one each to the first of the payers. There are no shares unless every payer can
+// have a cent.
+pub fn shares_of(whole: Amount, payers: [Person]) -> List<Share>? {
+  claim (result is not none) == (2 <= payers.size <= whole.units)
+  claim if result is some(shares) { is_even_split(shares, whole, payers) }
+
+  if payers.size < 2 or whole.units < payers.size { return none }
+  (least, odd_cents) = (whole.units / payers.size, whole.units % payers.size)
+  List.filled_by(payers.size, at => Share {
+    payer: payers[at].id,
+    amount: Amount(Usd.units(if at < odd_cents { least + 1 } else { least })),
+  })
 }
 
-// Each adult has one share. They're equal, but for the odd cents, which are the payer's.
-spec fn is_even_split(shares: [Share], whole: Amount, payer: Id, people: [Person]) -> Bool {
-  shares.map(share => share.payer) == [payer] + other_adults(payer, people).map(adult => adult.id)
-    and every share in shares {
-      share.amount.units
-        == whole.units / shares.size
-          + if share.payer == payer { whole.units % shares.size } else { 0 }
+// Each payer has one share, and no cent is lost or invented. No two shares differ by more than a
+// cent, and the larger ones come first.
+spec fn is_even_split(shares: [Share], whole: Amount, payers: [Person]) -> Bool {
+  shares.map(share => share.payer) == payers.map(payer => payer.id)
+    and shares.sum(share => share.amount.units) == whole.units
+    and every later in 0..shares.size {
+      every earlier in 0..later {
+        0 <= shares[earlier].amount.units - shares[later].amount.units <= 1
+      }
     }
 }
 
 // Nobody's share goes down when the bill goes up.
-pub proof fn a_higher_bill_lowers_no_share(
-  less: Amount,
-  more: Amount,
-  payer: Id,
-  people: [Person],
-) {
+pub proof fn a_higher_bill_lowers_no_share(less: Amount, more: Amount, payers: [Person]) {
   require less <= more
-  claim if shares_of(less, payer, people) is some(before) {
-    shares_of(more, payer, people) is some(after)
+  claim if shares_of(less, payers) is some(before) {
+    shares_of(more, payers) is some(after)
       and after.size == before.size
       and every at, was in before {
         after[at].payer == was.payer and after[at].amount >= was.amount
@@ -71,23 +83,26 @@ pub proof fn a_higher_bill_lowers_no_share(
   }
 }
 
-// Splits a cost whose amount is the whole bill. The shares' ids count up from `first_id`.
-pub fn split(whole: Cost, people: [Person], first_id: Int) -> Bill? {
+// Splits a cost whose amount is the whole bill. Its payer is the adult whose form it is, which
+// makes no difference to the shares. Their ids count up from `first_id`.
+pub fn split(whole: Cost, draft: Draft, first_id: Int) -> Bill? {
   claim (result is not none)
-    == (whole.kind != :child_care and is_splittable(whole.amount, whole.payer, people))
+    == (whole.kind != :child_care
+      and can_split(whole.payer, draft.people)
+      and whole.amount.units >= draft.people.count(person => person.age >= 18))
   claim if result is some(bill) {
-    is_split_of(bill.parts, whole, people) and bill.id == whole.id
+    is_split_of(bill.parts, whole, draft) and bill.id == whole.id
   }
 
   // Everyone who has a share is listed, so saving the bill leaves none of them out.
   claim if result is some(bill) {
     every part in bill.parts {
-      part.child is none and any person in people { person.id == part.payer }
+      part.child is none and any person in draft.people { person.id == part.payer }
     }
   }
 
-  if whole.kind == :child_care { return none }
-  shares = try shares_of(whole.amount, whole.payer, people)
+  if whole.kind == :child_care or not can_split(whole.payer, draft.people) { return none }
+  shares = try shares_of(whole.amount, sharers(draft))
   parts = List.filled_by(shares.size, at => Cost {
     ..whole,
     id: first_id + at,
@@ -101,8 +116,8 @@ pub fn split(whole: Cost, people: [Person], first_id: Int) -> Bill? {
 
 // The parts are the shares that the form shows, at the bill's interval, and no cent is lost or
 // invented.
-pub spec fn is_split_of(parts: [Cost], whole: Cost, people: [Person]) -> Bool {
-  shares_of(whole.amount, whole.payer, people)
+pub spec fn is_split_of(parts: [Cost], whole: Cost, draft: Draft) -> Bool {
+  shares_of(whole.amount, sharers(draft))
       == parts.map(part => Share { payer: part.payer, amount: part.amount })
     and parts.sum(part => part.amount.units) == whole.amount.units
     and every part in parts {

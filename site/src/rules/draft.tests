@@ -140,7 +140,7 @@ test "splitting, restoring or removing a bill leaves every other cost as it was"
 ) {
   var draft = generated(stages, answers)
   others = copy draft.costs.filter(cost => cost.bill_id() != id)
-  bill = bills.split(rent(id, payer, amount), draft.people, first_share_id(id)) else return
+  bill = bills.split(rent(id, payer, amount), draft, first_share_id(id)) else return
   for _ in 0..2 {
     draft.save_bill(bill)
     expect draft.costs.filter(cost => cost.bill_id() != id) == others

@@ -165,7 +165,7 @@ test "raising a split bill, from anyone's form, lowers no share, nor the costs, 
     (payer, amount) = (adults[forms[at] % adults.size].id, Amount(Usd.units(cents + extra)))
     whole = Cost { id, payer, kind: :utilities, amount, interval }
     before = copy draft
-    draft.save_bill(bills.split(whole, draft.people, first_share_id(id)) else continue)
+    draft.save_bill(bills.split(whole, draft, first_share_id(id)) else continue)
     for was in before.bill(id).parts {
       expect draft.bill(id).parts.any(now => now.payer == was.payer and now.amount >= was.amount)
     }

@@ -119,7 +119,7 @@ fn changes_for(answer: Answer, draft: Draft) -> List<Change> {
     }
     :splits(id, payer, kind, amount, interval) => {
       if kind == :child_care { return [] }
-      bill = split(Cost { id, payer, kind, amount, interval }, draft.people, first_share_id(id))
+      bill = split(Cost { id, payer, kind, amount, interval }, draft, first_share_id(id))
       [:save_bill(bill else return [])]
     }
     :stops_paying(id) => [:remove_bill(id)]

@@ -25,6 +25,7 @@ pub view CostForm(payer: Person, edited: read Cost?, on.save: Bill, on.close) {
   // become the payer's unnoticed.
   live has_sharers = can_split(payer.id, state.people)
   live offers_split = @kind != :child_care and (@has_sharers or @is_ticked or @was_split)
+  live sharers = bills.sharers(state.answers)
   live is_split = @offers_split and @is_ticked
   live problem = if @lacks_child {
     some("Choose who the care is for.")
@@ -40,7 +41,7 @@ pub view CostForm(payer: Person, edited: read Cost?, on.save: Bill, on.close) {
     cost = Cost { id: @id, payer: payer.id, kind: @kind, child: cared_for, amount, interval }
     on.save(
       if @is_split {
-        bills.split(cost, state.people, state.new_id()) else panic("the form refuses such a bill")
+        bills.split(cost, state.answers, state.new_id()) else panic("the form refuses such a bill")
       } else {
         bills.paid_alone(cost)
       }
@@ -92,7 +93,7 @@ pub view CostForm(payer: Person, edited: read Cost?, on.save: Bill, on.close) {
       </Choice>
     }
     view breakdown(amount) {
-      if @is_split and shares_of(amount, payer.id, state.people) is some(shares) {
+      if @is_split and @has_sharers and shares_of(amount, @sharers) is some(shares) {
         <Shares shares={shares}/>
       }
     }

@@ -2,12 +2,13 @@ import test_tabs { BrowserTab, css, open_tab }
 import ../helpers { add_person, choose, correct_age, in_card, open_with, remove_person }
 import ../rules/application { completed }
 import ../rules/bills
+import ../rules/costs { Whole }
 import ../rules/draft { Draft }
 import ../rules/example
 import ../rules/households { own_household }
 import ../rules/pay { Amount, Income }
 import ../rules/person { Person }
-import ../rules/samples { Answer, Stage, generated, home, nights, rent }
+import ../rules/samples { Answer, Stage, generated, home, nights, rent, share }
 
 with test_tabs
 
@@ -34,7 +35,7 @@ fn housemates() -> Draft {
 
 fn sharing_rent() -> Draft {
   var draft = housemates()
-  draft.save_bill(bills.split(rent(1, 0, 1500), draft.people, 10) else panic("three can share"))
+  draft.save_bill(bills.split(rent(1, 0, 1500), draft, 10) else panic("three can share"))
   draft
 }
 
@@ -126,16 +127,16 @@ test "a rent that's split from Ann's form gives each of three adults a share and
   }
 }
 
-test "editing Cy's share opens the whole bill, and saving it gives Cy the odd cent" {
+test "editing Cy's share opens the whole bill, and saving it gives the applicant the odd cent" {
   tab = open_with(sharing_rent(), :costs)
   tab.click(in_row_of("Cy", "Edit Rent or mortgage"))
   expect tab.value(whole_bill) == "1500.00" and tab.is_checked(box)
   tab.type(whole_bill, "1,000")
-  expect previewed(tab) == ["Cy $333.34", "Ann $333.33", "Bo $333.33"]
+  expect previewed(tab) == ["Ann $333.34", "Cy $333.33", "Bo $333.33"]
   tab.click("Save cost")
   expect claimed(tab) == [
-    "Ann: $333.33 once a month, a share of $1,000.00",
-    "Cy: $333.34 once a month, a share of $1,000.00",
+    "Ann: $333.34 once a month, a share of $1,000.00",
+    "Cy: $333.33 once a month, a share of $1,000.00",
     "Bo: $333.33 once a month, a share of $1,000.00",
   ]
   expect outcome(tab) == ("$1,000.00", "$230.00", 7)
@@ -157,18 +158,18 @@ test "removing one share removes its bill and no other, and one Undo brings it b
   enter_bill(tab, "Bo", "Utilities", "200", "Every three months")
   tab.click("Save cost")
   for (name, paid, monthly) in [
-    ("Ann", "$66.66", "$22.22"), ("Bo", "$66.68", "$22.23"), ("Cy", "$66.66", "$22.22"),
+    ("Ann", "$66.67", "$22.22"), ("Bo", "$66.66", "$22.22"), ("Cy", "$66.67", "$22.22"),
   ] {
     expect tab.texts(in_card(name, ".what small"))[1]
       == "Every three months: {paid} × 4 payments ÷ 12, a share of $200.00"
     expect tab.texts(in_card(name, ".monthly strong")) == ["$500.00", monthly]
   }
 
-  expect total(tab) == "$1,566.67"
+  expect total(tab) == "$1,566.66"
   tab.click(in_row_of("Bo", "Remove Rent or mortgage"))
-  expect tab.texts(css(".what strong")) == List.filled(3, "Utilities") and total(tab) == "$66.67"
+  expect tab.texts(css(".what strong")) == List.filled(3, "Utilities") and total(tab) == "$66.66"
   tab.click("Undo")
-  expect total(tab) == "$1,566.67"
+  expect total(tab) == "$1,566.66"
 }
 
 // Saves a bill again from this person's form, with a new amount.
@@ -208,6 +209,28 @@ test "the household's adults get the odd cents before an older housemate does" {
     expect outcome(tab) == ("$809.98", "$276.00", 5)
     correct_bill(tab, "Bo", "Rent or mortgage", "560.76")
   }
+}
+
+test "a new rent that's split from Cy's form gives the applicant the odd cent" {
+  tab = open_with(housemates(), :costs)
+  enter_bill(tab, "Cy", "Rent or mortgage", "1,000", "Once a month")
+  tab.click("Save cost")
+  expect tab.texts(css(".monthly strong")) == ["$333.34", "$333.33", "$333.33"]
+  expect claimed(tab)[0].starts_with("Ann: $333.34") and outcome(tab).1 == "$230.00"
+}
+
+test "a bill whose odd cents all went to one payer keeps its shares until it's saved again" {
+  var draft = housemates()
+  whole = Whole { bill_id: 1, amount: 200 }
+  parts = [share(10, 1, 66.68, whole), share(11, 0, 66.66, whole), share(12, 2, 66.66, whole)]
+  draft.save_bill(bills.find(parts, 1))
+  tab = open_with(draft, :costs)
+  tab.click(in_row_of("Ann", "Remove Rent or mortgage"))
+  tab.click("Undo")
+  tab.reload()
+  expect tab.texts(css(".monthly strong")) == ["$66.66", "$66.66", "$66.68"]
+  correct_bill(tab, "Bo", "Rent or mortgage", "200")
+  expect tab.texts(css(".monthly strong")) == ["$66.67", "$66.67", "$66.66"]
 }
 
 test "a bill that can't give everyone a cent is refused" {
@@ -281,7 +304,7 @@ test "a cost of one's own can be split later, with adults of other households to
   tab.click("Edit Rent or mortgage")
   tab.click(box)
   expect previewed(tab)
-    == ["Dana", "Ruth", "Luis", "Marcus", "Priya", "Nia"].map(name => "{name} $300.00")
+    == ["Dana", "Ruth", "Luis", "Nia", "Marcus", "Priya"].map(name => "{name} $300.00")
   tab.click("Save cost")
   expect total(tab) == "$1,460.00" and tab.count(css(".footnote li")) == 3
   tab.click(in_row_of("Nia Okafor", "Edit Rent or mortgage"))
@@ -296,7 +319,7 @@ test "a bill that has lost a share is split afresh only when it's saved again" {
   tab = open_with(draft, :costs)
   expect total(tab) == "$1,000.00" and tab.count(css(".note")) == 2
   tab.click(in_row_of("Bo", "Edit Rent or mortgage"))
-  expect previewed(tab) == ["Bo $750.00", "Ann $750.00"]
+  expect previewed(tab) == ["Ann $750.00", "Bo $750.00"]
   tab.click("Save cost")
   expect total(tab) == "$1,500.00" and tab.count(css(".note")) == 0
 }
@@ -414,13 +437,13 @@ test "whoever has come, gone or aged, both steps name each adult who's missing f
   // Generated incomes often share an id, which the page's random ones don't.
   draft = completed(generated(stages, history + answers.filter(it => it is not :earns(_, _))))
   var on_costs = List<List<Text>>(), missing_by_bill = Map<Int, List<Text>>()
-  for share in draft.costs {
-    if share.share_of is none or not share.counts_for(own_household(draft)) { continue }
-    payers = draft.bill(share.bill_id()).parts.map(part => part.payer)
+  for cost in draft.costs {
+    if cost.share_of is none or not cost.counts_for(own_household(draft)) { continue }
+    payers = draft.bill(cost.bill_id()).parts.map(part => part.payer)
     missing = draft.people.filter(it => it.age > 17 and not payers.has(it.id)).map(it => it.name)
     if missing.is_empty() { continue }
     on_costs.push(missing)
-    missing_by_bill[share.bill_id()] = missing
+    missing_by_bill[cost.bill_id()] = missing
   }
 
   shown = notes(open_with(draft, :costs))
@@ -448,7 +471,7 @@ test "an open form follows the adults that another tab leaves" {
   enter_bill(tab, "Bo", "Utilities", "90", "Once a month")
   other = open_tab("/?step=people")
   remove_person(other, "Cy")
-  expect previewed(tab) == ["Bo $45.00", "Ann $45.00"]
+  expect previewed(tab) == ["Ann $45.00", "Bo $45.00"]
   other.click("Edit Bo")
   other.type(css(".roster input[inputmode]"), "17")
   other.click("Save")
@@ -488,14 +511,10 @@ test "ticking the box is a change that Back asks about" {
 
 test "the largest bill is split among forty adults to the cent, and fits a small phone" {
   set_time_limit(120s)
+  long_name: Text = "Wolfeschlegelsteinhausenbergerdorff-Featherstonehaugh"
   var draft = housemates()
   for id in 3..40 {
-    name = if id == 3 {
-      "Wolfeschlegelsteinhausenbergerdorff-Featherstonehaugh"
-    } else {
-      "Lodger{id}"
-    }
-
+    name = if id == 3 { long_name } else { "Lodger{id}" }
     draft.add(Person { id, name, age: 30, basket: 0, has_no_income: true })
     draft.relate(id, :housemate, 0)
   }
@@ -503,11 +522,12 @@ test "the largest bill is split among forty adults to the cent, and fits a small
   tab = open_with(draft, :costs)
   tab.resize(320, 700)
   enter_bill(tab, "Ann", "Rent or mortgage", "9,999,999.99", "Once a month")
-  expect previewed(tab)[..2] == ["Ann $250,000.38", "Cy $249,999.99"]
+  expect previewed(tab)[..39].all(it => it.ends_with(" $250,000.00"))
+  expect previewed(tab)[39..] == ["{long_name} $249,999.99"]
   expect not tab.overflows_horizontally(css("dialog"))
   tab.click("Save cost")
   expect total(tab) == "$9,999,999.99" and not tab.overflows_horizontally(css("html"))
   rows = claimed(tab)
-  expect rows.size == 40 and rows[0] == "Ann: $250,000.38 once a month, a share of $9,999,999.99"
+  expect rows.size == 40 and rows[0] == "Ann: $250,000.00 once a month, a share of $9,999,999.99"
   expect not tab.overflows_horizontally(css("html"))
 }
