@@ -14,6 +14,17 @@ fn cells(tab: BrowserTab, table: Str, column: Int) -> List<Text> {
   tab.texts(css("table[aria-label={table}] tbody tr > :nth-child({column}):not(:empty)"))
 }
 
+fn kept_about(names: Str) -> Text {
+  "Your answers about {names} aren’t on these sheets. They stay in this browser, in case things change."
+}
+
+const payer_field = "Who pays it (optional)"
+
+// What a screen reader says of a field after its label.
+fn hint_of(tab: BrowserTab, field: Str) -> Text? {
+  tab.texts(css("#{try tab.attribute(field, "aria-describedby")}")).join("")
+}
+
 test "the sheets have the household, its income, its costs and its proofs" {
   tab = open_with(example.draft(), :application)
   expect tab.texts(css(".facts dd")) == ["Dana Okafor", "48 Alder Street, Millbrook", "555-0142"]
@@ -67,7 +78,7 @@ test "someone's income waits in the draft, and is on the sheets only while they 
     expect not before.contains(word)
   }
 
-  expect tab.has_text(css(".footnote"), "Nothing about Marcus, Priya and Sofia is on these sheets.")
+  expect tab.texts(css(".footnote p")) == [kept_about("Marcus, Priya and Sofia")]
 
   tab.click("Meals")
   choose(tab, "Marcus Okafor", "With you, Ruth and Luis")
@@ -85,6 +96,24 @@ test "someone's income waits in the draft, and is on the sheets only while they 
   tab.click("Application")
   expect sheets(tab) == before
   expect tab.stored(:local, "draft")?.contains("Northside") == true
+}
+
+test "an outsider's name that's typed as who pays is printed, and the page doesn't deny it" {
+  var draft = home([("Ann Lee", 30), ("Bo Lee", 31)])
+  draft.relate(1, :housemate, 0)
+  draft.shop_alone(1)
+  tab = open_with(draft, :income)
+  tab.click("Add income for Ann")
+  tab.type("Kind of income", "Other income")
+  tab.type(payer_field, "Bo Lee")
+  hint = hint_of(tab, payer_field)
+  tab.type(css("#amount"), "200")
+  tab.click("Once a month")
+  tab.click("Save income")
+  tab.click("Application")
+  expect tab.texts(css(".sheet")).map(it => it.contains("Other income (Bo Lee)")) == [true, true]
+  expect tab.texts(css(".footnote p")) == [kept_about("Bo")]
+  expect hint == "This is printed as you type it."
 }
 
 test "a child's answers outlast a spell at another home, and a reload" {
