@@ -2,6 +2,7 @@ import test_tabs { BrowserTab, css, open_blank_tab, open_tab }
 import ../helpers { choose, open_with }
 import ../rules/costs { Cost }
 import ../rules/example
+import ../rules/gaps { Step }
 import ../rules/pay { Income }
 import ../rules/person { Person }
 import ../rules/samples { home, nights }
@@ -114,6 +115,28 @@ test "an outsider's name that's typed as who pays is printed, and the page doesn
   expect tab.texts(css(".sheet")).map(it => it.contains("Other income (Bo Lee)")) == [true, true]
   expect tab.texts(css(".footnote p")) == [kept_about("Bo")]
   expect hint == "This is printed as you type it."
+}
+
+// Each field whose words are printed: its step, what opens its form, and the field.
+const printed_fields: List<(Step, Text, Text)> = [
+  (:people, "Edit Dana Okafor", "Your full name"),
+  (:income, "Edit Pension", payer_field),
+  (:application, "Home address", "Home address"),
+  (:application, "Phone (optional)", "Phone (optional)"),
+]
+
+test "wherever an outsider's name is typed, it's printed, and the page speaks only of their answers" {
+  set_time_limit(120s)
+  (step, opener, field) = printed_fields[each(0..printed_fields.size)]
+  words = each("c/o Marcus Okafor", "Sofia’s aunt")
+  tab = open_with(example.draft(), step)
+  tab.click(opener)
+  tab.type(field, words)
+  tab.press("enter")
+  tab.click("Application")
+  expect sheets(tab).contains(words)
+  expect tab.texts(css(".footnote p")) == [kept_about("Marcus, Priya and Sofia")]
+  for answer in ["Priya", "Northside", "710"] { expect not sheets(tab).contains(answer) }
 }
 
 test "a child's answers outlast a spell at another home, and a reload" {
