@@ -82,7 +82,7 @@ view LeftOut() {
   <section class="footnote screen-only" aria-label="Kept in your draft">
     <h2>"Kept in your draft"</h2>
     <p>
-      "Nothing about {and_list(names)} is on these sheets. Your answers about them stay in this browser, in case things change."
+      "Your answers about {and_list(names)} aren’t on these sheets. They stay in this browser, in case things change."
     </p>
   </section>
 }

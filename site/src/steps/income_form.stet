@@ -31,7 +31,13 @@ pub view IncomeForm(name: Str, edited: read Income?, on.save: Income, on.close) 
           for each in Source.all { <option value={each.name}>{each.label}</option> }
         </select>
       </label>
-      <label>"Who pays it (optional)"<input autocomplete="off" value={edit @payer}/></label>
+      <div>
+        <label>
+          "Who pays it (optional)"
+          <input autocomplete="off" aria-describedby="payer-hint" value={edit @payer}/>
+        </label>
+        <small id="payer-hint" class="muted">"This is printed as you type it."</small>
+      </div>
     </div>
   </PaymentForm>
 }

@@ -1,0 +1,1 @@
+.field-pair { align-items: start }
