@@ -33,7 +33,9 @@ pub fn sharers(draft: Draft) -> List<Person> {
   }
 
   household = own_household(draft)
-  adults(household) + adults(draft.in_order()).filter(adult => not household.has(adult))
+  adults(draft.people).sorted_by(
+    it => (not draft.is_applicant(it), not household.has(it), -it.age, it.name[..], it.id)
+  )
 }
 
 // The applicant, then the household's other adults, and then the rest. Within each group, the

@@ -280,6 +280,12 @@ pub fn Draft.shop_with(edit self, id: Id, other: Id) {
     mover.basket is not none and mover.basket == joined.basket and not mover.shops_alone
   }
 
+  // Naming someone they already buy food with moves nobody.
+  claim if (old self).find(id)?.basket is some(shared)
+      and (old self).find(other)?.basket == shared {
+    every at, was in old @people { @people[at].basket == was.basket }
+  }
+
   if id == other or not @has(id) or not @has(other) { return }
   basket = @find(other)?.basket else @unused_basket()
   @update(other, person => person.basket = basket)
