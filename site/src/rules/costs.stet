@@ -101,7 +101,7 @@ pub spec fn are_the_costs(lines: [CostLine], entered: [Cost], household: [Person
 
 // Each cost that counts is claimed as it was saved, but that a share only gives its whole bill if
 // the shares that count add up to it.
-spec fn claimed_of(entered: [Cost], household: [Person]) -> [Cost] {
+pub spec fn claimed_of(entered: [Cost], household: [Person]) -> [Cost] {
   claimable = entered.filter(cost => is_claimable(cost, household))
   claimable.map(cost => as_printed(cost, claimable))
 }

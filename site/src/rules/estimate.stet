@@ -1,8 +1,14 @@
 // Estimates the monthly award. It's given the application and never the draft, so it can't use an
 // answer that was left out.
-import ./application { Application, IncomeLine }
-import ./costs { CostLine }
+import ./application { Application, IncomeLine, prepare }
+import ./bills { is_split_of, other_costs, parts_of }
+import ./costs { Cost, CostLine }
+import ./draft { Draft }
+import ./households { own_household }
 import ./pay { Usd }
+import ./person { Person }
+
+part raising
 
 pub const senior_age = 60  // A member of this age lifts the income limit and the housing cap.
 pub const standard_deduction: Usd = 200
