@@ -24,6 +24,8 @@ pub proof fn a_higher_split_bill_never_lowers_the_estimate(
 
   household = own_household(before)
   prove own_household(after) == household
+
+  // Costs have no say in who is in the household, so the odd cents go round in the same order.
   prove bills.sharers(after) == bills.sharers(before)
   bills.a_higher_bill_lowers_no_share(less.amount, more.amount, bills.sharers(before))
   higher_shares_count_for_no_less(
@@ -32,13 +34,10 @@ pub proof fn a_higher_split_bill_never_lowers_the_estimate(
     household,
   )
   if prepare(before) is some(was) and prepare(after) is some(now) {
-    prove now.incomes == was.incomes
     prove figures_of(now).size == figures_of(was).size
     prove figures_of(now).has_senior == figures_of(was).has_senior
     figures_add_up_by_bill(was, before.costs, household, less.id)
     figures_add_up_by_bill(now, after.costs, household, less.id)
-    prove figures_of(now).housing >= figures_of(was).housing
-    prove figures_of(now).child_care >= figures_of(was).child_care
     the_poorer_get_no_less(figures_of(now), figures_of(was))
   }
 }
