@@ -51,7 +51,8 @@ spec fn goes_before(a: Person, b: Person, draft: Draft) -> Bool {
 // have a cent.
 pub fn shares_of(whole: Amount, payers: [Person]) -> List<Share>? {
   claim (result is not none) == (2 <= payers.size <= whole.units)
-  claim if result is some(shares) { is_even_split(shares, whole, payers) }
+  claim if result is some(shares) { is_even_split(shares, payers) }
+  claim if result is some(shares) { shares.sum(share => share.amount.units) == whole.units }
 
   if payers.size < 2 or whole.units < payers.size { return none }
   (least, odd_cents) = (whole.units / payers.size, whole.units % payers.size)
@@ -61,11 +62,9 @@ pub fn shares_of(whole: Amount, payers: [Person]) -> List<Share>? {
   })
 }
 
-// Each payer has one share, and no cent is lost or invented. No two shares differ by more than a
-// cent, and the larger ones come first.
-spec fn is_even_split(shares: [Share], whole: Amount, payers: [Person]) -> Bool {
+// Each payer has one share. No two differ by more than a cent, and the larger ones come first.
+spec fn is_even_split(shares: [Share], payers: [Person]) -> Bool {
   shares.map(share => share.payer) == payers.map(payer => payer.id)
-    and shares.sum(share => share.amount.units) == whole.units
     and every later in 0..shares.size {
       every earlier in 0..later {
         0 <= shares[earlier].amount.units - shares[later].amount.units <= 1
