@@ -5,6 +5,7 @@ import ../rules/bills
 import ../rules/costs { Whole }
 import ../rules/draft { Draft }
 import ../rules/example
+import ../rules/gaps { Step }
 import ../rules/households { own_household }
 import ../rules/pay { Amount, Income }
 import ../rules/person { Person }
@@ -14,6 +15,7 @@ with test_tabs
 
 const box = "Split evenly among the adults who live here"
 const whole_bill = "Dollars in one payment, the whole bill"
+const long_name: Text = "Wolfeschlegelsteinhausenbergerdorff-Featherstonehaugh"
 const third_of_rent = "$500.00 once a month, a share of $1,500.00"
 
 fn job(id: Int, amount: Amount) -> Income {
@@ -511,7 +513,6 @@ test "ticking the box is a change that Back asks about" {
 
 test "the largest bill is split among forty adults to the cent, and fits a small phone" {
   set_time_limit(120s)
-  long_name: Text = "Wolfeschlegelsteinhausenbergerdorff-Featherstonehaugh"
   var draft = housemates()
   for id in 3..40 {
     name = if id == 3 { long_name } else { "Lodger{id}" }
@@ -529,5 +530,18 @@ test "the largest bill is split among forty adults to the cent, and fits a small
   expect total(tab) == "$9,999,999.99" and not tab.overflows_horizontally(css("html"))
   rows = claimed(tab)
   expect rows.size == 40 and rows[0] == "Ann: $250,000.00 once a month, a share of $9,999,999.99"
+  expect not tab.overflows_horizontally(css("html"))
+}
+
+test "a note that names forty newcomers fits a small phone" {
+  set_time_limit(120s)
+  var draft = sharing_rent()
+  for id in 3..43 {
+    draft.add(Person { id, name: if id == 3 { long_name } else { "Lodger{id}" }, age: 30 })
+  }
+
+  tab = open_with(completed(draft), each(Step.costs, Step.application))
+  tab.resize(320, 700)
+  expect tab.texts(css(".note"))[0].contains("Lodger9 and {long_name} have no share")
   expect not tab.overflows_horizontally(css("html"))
 }
