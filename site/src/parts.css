@@ -15,7 +15,7 @@
 .choice:has(:checked) { border-color: var(--primary); background: var(--tint) }
 .choice:has(:disabled) { border-color: var(--border); color: var(--muted-foreground); cursor: not-allowed }
 
-.note { margin: 0; padding: .7rem 1rem; border-radius: var(--radius); background: var(--tint) }
+.note { margin: 0; padding: .7rem 1rem; border-radius: var(--radius); background: var(--tint); overflow-wrap: anywhere }
 .missing { display: grid; gap: .5rem; margin: 0 }
 
 @media print {

@@ -535,13 +535,14 @@ test "the largest bill is split among forty adults to the cent, and fits a small
 
 test "a note that names forty newcomers fits a small phone" {
   set_time_limit(120s)
+  unbroken = long_name.replace("-", "")
   var draft = sharing_rent()
   for id in 3..43 {
-    draft.add(Person { id, name: if id == 3 { long_name } else { "Lodger{id}" }, age: 30 })
+    draft.add(Person { id, name: if id == 3 { unbroken } else { "Lodger{id}" }, age: 30 })
   }
 
   tab = open_with(completed(draft), each(Step.costs, Step.application))
   tab.resize(320, 700)
-  expect tab.texts(css(".note"))[0].contains("Lodger9 and {long_name} have no share")
+  expect tab.texts(css(".note"))[0].contains("Lodger9 and {unbroken} have no share")
   expect not tab.overflows_horizontally(css("html"))
 }
