@@ -124,9 +124,10 @@ test "every choice says who it puts someone with, and whether the applicant is a
 }
 
 type Adult = Int where 0 <= it <= 3
+type Asked = Int where 1 <= it <= 3
 
 // Someone but the applicant picks who they buy food with. Picking themselves is "On their own".
-data Pick { who: Adult, other: Adult } where who != 0
+data Pick { who: Asked, other: Adult }
 
 test "whatever is clicked, only someone whose own last answer was that is shown as on their own" (
   picks: [Pick; 5],

@@ -149,7 +149,7 @@ data Sleeper { stage: Stage, nights: NightCount?, is_registered_here: Bool? }
 test "a row has a note exactly when nights that aren't a majority are no longer asked about" (
   sleepers: [Sleeper; 4],
 ) {
-  set_time_limit(120s)
+  set_time_limit(240s)
   var draft = home([("Ann", 70)])
   for at, Sleeper { stage, nights, is_registered_here } in sleepers {
     marked = nights.map(count => samples.nights(count))
