@@ -20,11 +20,14 @@ const profile = mkdtempSync(join(tmpdir(), "page-breaks-"));
 const chromium = spawn(
   process.env.CHROME_PATH ?? "chromium",
   ["--headless", "--no-sandbox", "--remote-debugging-pipe", `--user-data-dir=${profile}`],
-  { stdio: ["ignore", "ignore", "ignore", "pipe", "pipe"], timeout: 240_000 },
+  { stdio: ["ignore", "ignore", "pipe", "pipe", "pipe"], timeout: 240_000 },
 );
+// Chromium's helper processes outlive it, and go on writing to the profile. They inherit its stderr,
+// so with that as a pipe, "close" waits for the last of them.
+chromium.stderr.resume();
 chromium.on("close", () => {
   server.close();
-  rmSync(profile, { recursive: true, force: true, maxRetries: 5 });
+  rmSync(profile, { recursive: true, force: true });
 });
 
 const waiting = new Map();
@@ -89,5 +92,5 @@ try {
     });
   }
 } finally {
-  chromium.kill();
+  chromium.stdio[3].end(); // Chromium quits when its commands end.
 }
