@@ -115,6 +115,27 @@ test "starting over takes away the offer to undo a removed income or cost" {
   expect not tab.is_visible("Undo")
 }
 
+test "a removed cost and a removed income each have an Undo, and starting over takes both away" {
+  tab = open_with(example.draft(), :costs)
+  tab.click("Remove Rent or mortgage")
+  tab.click("Income")
+  tab.click("Remove Pension")
+  undo = css("button", text: "Undo")
+  expect tab.count(undo) == 2
+  if each(true, false) {
+    tab.click(css("[data-kind]:first-child button", text: "Undo"))
+    tab.click("Undo")
+    tab.click("Application")
+    expect tab.texts(css(".sum strong")) == ["$4,390.00", "$2,060.00"]
+    expect tab.is_visible("You may get about $289 a month.")
+  } else {
+    tab.click("Start over")
+    tab.click("Erase my answers")
+  }
+
+  expect tab.count(undo) == 0
+}
+
 test "whatever state a draft is in, starting over leaves nothing of it in storage or in any tab" {
   set_time_limit(120s)
   whole = json.encode(example.draft())

@@ -29,6 +29,8 @@ fn notes(tab: BrowserTab) -> List<Text> { tab.texts(css(".award small")) }
 
 fn proofs(tab: BrowserTab) -> List<Text> { tab.texts(css(".proofs strong")) }
 
+fn proof_hints(tab: BrowserTab) -> List<Text> { tab.texts(css(".proofs li small")) }
+
 fn totals(tab: BrowserTab) -> List<Text> { tab.texts(css(".sum strong")) }
 
 fn add_income(tab: BrowserTab, earner: Str, kind: Str, amount: Str, interval: Str) {
@@ -188,6 +190,51 @@ test "a housemate's rent and income count only while they buy food together" {
   tab.click("Meals")
   choose(tab, "Bo", "With you")
   expect announced(tab) == about(160) and tab.has_text(css(".sheet"), "Bo")
+}
+
+test "four kinds of income at three intervals are added up, and each has its own proof" {
+  set_time_limit(120s)
+  tab = open_with(home([("Ann", 30)]), :income)
+  add_income(tab, "Ann", "Job", "200", "Every week")
+  add_income(tab, "Ann", "Child support", "150", "Once a month")
+  add_income(tab, "Ann", "Disability benefit", "300", "Once a month")
+  add_income(tab, "Ann", "Other income", "600", "Once a year")
+  expect announced(tab) == about(2) and totals(tab) == ["$1,366.67"]
+  expect proof_hints(tab)[2..] == [
+    "The last 5 pay stubs.",
+    "The support order or a record of payments.",
+    "The award letter or the latest statement.",
+    "A statement or letter that shows the amount.",
+  ]
+}
+
+test "a teenager's wages leave the estimate when they're in school, which needs a proof" {
+  set_time_limit(120s)
+  var draft = home([("Ann", 40), ("Jo", 17)])
+  draft.relate(1, :child, 0)
+  draft.record(1, :nights(nights(14)))
+  draft.record(1, :in_school(false))
+  tab = open_with(draft, :income)
+  add_income(tab, "Ann", "Job", "1,000", "Once a month")
+  add_income(tab, "Jo", "Job", "300", "Once a month")
+  expect announced(tab) == about(268)
+  tab.click("Income")
+  choose(tab, "Jo", "Yes")
+  expect tab.texts(css(".footnote li"))
+    == ["Jo is in school. The income you entered stays in your draft, and out of the application."]
+  expect announced(tab) == about(340)
+  expect proof_hints(tab)[2..] == ["The latest pay stub.", "A student card or a report card."]
+}
+
+test "child care takes just what's left, and the working says so" {
+  var draft = home([("Ann", 30), ("Kit", 5)])
+  draft.relate(1, :child, 0)
+  draft.record(1, :nights(nights(14)))
+  tab = open_with(draft, :income)
+  add_income(tab, "Ann", "Job", "300", "Once a month")
+  add_cost(tab, "Ann", "Child care", "100", "Once a month")
+  expect announced(tab) == about(520) and working(tab)[3] == "$40.00"
+  expect notes(tab)[1] == "That’s $100.00, but only $40.00 is left to take it from."
 }
 
 test "there's no estimate until the income is known, and housing takes just what's left" {

@@ -100,6 +100,28 @@ test "an outsider's share stays in the draft, and can't be worked out from the s
   expect tab.texts(css(".sheet")) == sheets
 }
 
+test "a share stops counting while its payer is under 18, and the whole bill is left off" {
+  set_time_limit(120s)
+  tab = open_with(sharing_rent(), :people)
+  correct_age(tab, "Bo", "17")
+  tab.click("Nights")
+  choose(tab, "Bo", "Every night")
+  tab.click("Family")
+  choose(tab, "Bo", "Nobody else")
+  choose(tab, "Bo", "I do")
+  tab.click("Income")
+  choose(tab, "Bo", "Yes")
+  tab.click("Costs")
+  expect tab.texts(css(".footnote li")) == [
+    "Rent or mortgage, $500.00 a month paid by Bo, a share of $1,500.00 once a month, doesn’t count, because Bo is under 18.",
+  ]
+  expect claimed(tab) == ["Ann: $500.00 once a month", "Cy: $500.00 once a month"]
+  expect outcome(tab) == ("$1,000.00", "$230.00", 7)
+  correct_age(tab, "Bo", "31")
+  expect claimed(tab) == ["Ann: {third_of_rent}", "Cy: {third_of_rent}", "Bo: {third_of_rent}"]
+  expect outcome(tab) == ("$1,500.00", "$380.00", 7)
+}
+
 test "Undo brings back every share but that of someone who has since been removed" {
   tab = open_with(sharing_rent(), :costs)
   tab.click(in_row_of("Bo", "Remove Rent or mortgage"))
@@ -219,6 +241,18 @@ test "a new rent that's split from Cy's form gives the applicant the odd cent" {
   tab.click("Save cost")
   expect tab.texts(css(".monthly strong")) == ["$333.34", "$333.33", "$333.33"]
   expect claimed(tab)[0].starts_with("Ann: $333.34") and outcome(tab).1 == "$230.00"
+}
+
+test "each share of a yearly bill is rounded to a month by itself" {
+  tab = open_with(housemates(), :costs)
+  enter_bill(tab, "Ann", "Utilities", "1,000", "Once a year")
+  tab.click("Save cost")
+  expect tab.texts(css(".monthly strong")) == List.filled(3, "$27.78") and total(tab) == "$83.34"
+  paid = "once a year, a share of $1,000.00"
+  expect claimed(tab) == ["Ann: $333.34 {paid}", "Cy: $333.33 {paid}", "Bo: $333.33 {paid}"]
+  expect tab.texts(css("table[aria-label=Costs] tbody tr > :nth-child(5)"))
+    == List.filled(3, "$27.78")
+  expect outcome(tab) == ("$83.34", "$200.00", 7)
 }
 
 test "a bill whose odd cents all went to one payer keeps its shares until it's saved again" {
@@ -409,6 +443,24 @@ test "each bill's note names all who are missing from it, and outlasts an Undo" 
     "Ed has no share of the bill for utilities, $80.00 every week.",
     "Di and Ed have no share of the bill for rent or mortgage, $1,500.00 once a month.",
   ]
+}
+
+test "a share has both notes once one housemate has gone and another has come" {
+  set_time_limit(120s)
+  tab = open_with(sharing_rent(), :people)
+  remove_person(tab, "Cy")
+  add_di(tab)
+  too_little = "Someone who shared this bill was removed, so its shares come to $1,000.00 of $1,500.00. Edit it if that has changed who pays what."
+  (on_costs, on_application) = has_no_rent("Di")
+  rows = ["Ann", "Bo"].map(name => "{name}: $500.00 once a month")
+  expect notes(tab).1 == on_application
+  expect claimed(tab) == rows and outcome(tab).1 == "$334.00"
+  tab.click("Costs")
+  expect tab.texts(in_card("Ann", ".note")) == [too_little, on_costs[0]]
+  tab.click(in_row_of("Ann", "Edit Rent or mortgage"))
+  tab.click("Save cost")
+  expect notes(tab) == ([], [])
+  expect claimed(tab) == rows and outcome(tab).1 == "$334.00"
 }
 
 test "a rent that isn't split gets no note" {
