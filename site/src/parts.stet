@@ -92,9 +92,9 @@ pub fn missing_shares(bill_id: Int) -> Text? {
   bill = state.answers.bill(bill_id)
   names = bill.leaves_out(state.people, state.household).map(adult => state.name_of(adult))
   if names.is_empty() { return none }
-  share = try bill.parts.first()
-  whole = "{share.kind.label.lower_ascii()}, {paid_at(try share.share_of?.amount, share.interval)}"
-  "{and_list(names)} {if names.size == 1 { "has" } else { "have" }} no share of the bill for {whole}. Saving it again splits it among everyone."
+  whole = try bill.whole()
+  which = "{whole.kind.label.lower_ascii()}, {paid_at(whole.amount, whole.interval)}"
+  "{and_list(names)} {if names.size == 1 { "has" } else { "have" }} no share of the bill for {which}. Saving it again splits it among everyone."
 }
 
 // Draws its children once the earlier steps are finished, and until then links to what's missing.

@@ -1,5 +1,6 @@
 // A bill is what one form saves: a person's own cost, or a share for each adult who lives here.
-import ./costs { Cost, Whole }
+// This file has the rules for splitting one, for saving it, and for what its shares then come to.
+import ./costs { Cost, Whole, are_listed_for }
 import ./draft { Draft }
 import ./households { own_household }
 import ./pay { Amount, Usd }
@@ -10,6 +11,22 @@ pub type Bill { pub readonly id: Int, pub readonly parts: List<Cost> }
   claim every part in @parts { part.bill_id() == @id }
 
 pub fn paid_alone(cost: Cost) -> Bill { Bill { id: cost.bill_id(), parts: [cost] } }
+
+// The parts of a bill that are among these costs.
+pub fn find(entered: [Cost], id: Int) -> Bill {
+  proved require costs.have_distinct_ids(entered)
+  claim result.id == id and result.parts == parts_of(entered, id)
+
+  Bill { id, parts: entered.filter(cost => cost.bill_id() == id) }
+}
+
+pub spec fn parts_of(entered: [Cost], bill_id: Int) -> [Cost] {
+  entered.filter(cost => cost.bill_id() == bill_id)
+}
+
+pub spec fn other_costs(entered: [Cost], bill_id: Int) -> [Cost] {
+  entered.filter(cost => cost.bill_id() != bill_id)
+}
 
 pub data Share { key payer: Id, amount: Amount }
 
@@ -127,6 +144,67 @@ pub spec fn is_split_of(parts: [Cost], whole: Cost, draft: Draft) -> Bool {
     }
 }
 
+// Undoes `split`, giving one cost whose amount is the whole bill. It's none unless the bill is
+// split.
+pub fn Bill.whole(self) -> Cost? {
+  share = try @parts.first()
+  Cost { ..share, id: @id, amount: try share.share_of?.amount, share_of: none }
+}
+
+// Someone in the bill is still listed, and no part has the id of another bill's cost. Ids are
+// random, so that would take a fluke.
+pub fn Bill.can_be_saved_in(self, draft: Draft) -> Bool {
+  claim result
+    == ((any part in @parts { are_listed_for(part, draft.people) }) and every cost in draft.costs {
+      every part in @parts { cost.id != part.id or cost.bill_id() == @id }
+    })
+
+  @parts.any(part => are_listed_for(part, draft.people))
+    and not draft.costs.any(cost => cost.bill_id() != @id and @parts.any(it => it.id == cost.id))
+}
+
+// The bill takes the place of all that's saved under its id, or else goes last. A part whose payer
+// or child has gone is left out, as when Undo is pressed after they were removed.
+pub fn costs_after_saving(bill: Bill, draft: Draft) -> List<Cost> {
+  claim other_costs(result, bill.id) == other_costs(draft.costs, bill.id)
+  claim parts_of(result, bill.id) == bill.parts.filter(part => are_listed_for(part, draft.people))
+
+  entered = draft.costs
+  listed = bill.parts.filter(part => are_listed_for(part, draft.people))
+  at = entered.find_where(cost => cost.bill_id() == bill.id) else entered.size
+  rest = entered[at..].filter(cost => cost.bill_id() != bill.id)
+  prove parts_of(entered[..at], bill.id).is_empty() and parts_of(rest, bill.id).is_empty()
+  prove parts_of(listed, bill.id) == listed
+  entered[..at] + listed + rest
+}
+
+// How much of one payment of a split bill these costs leave unpaid. Removing a person erases their
+// share and leaves the others as they were, so even all of a draft's costs may leave some.
+pub fn left_unpaid(whole: Whole, entered: [Cost]) -> Usd {
+  claim result.units == whole.amount.units - sum_of_parts(whole.bill_id, entered)
+
+  paid = entered.sum(cost => if cost.bill_id() == whole.bill_id { cost.amount.units } else { 0 })
+  Usd.units(whole.amount.units - paid)
+}
+
+pub spec fn sum_of_parts(bill_id: Int, entered: [Cost]) -> Int {
+  entered.filter(cost => cost.bill_id() == bill_id).sum(cost => cost.amount.units)
+}
+
+// A whole bill that's more than its shares on the application would give away what an outsider
+// pays. Such a share reads as if it had been entered by hand.
+pub fn as_claimed(cost: Cost, counted: [Cost]) -> Cost {
+  claim result == as_printed(cost, counted)
+
+  whole = cost.share_of else return cost
+  if left_unpaid(whole, counted) == 0 { cost } else { Cost { ..cost, share_of: none } }
+}
+
+pub spec fn as_printed(cost: Cost, claimable: [Cost]) -> Cost {
+  is_all_there = cost.share_of?.amount.units == sum_of_parts(cost.bill_id(), claimable)
+  if is_all_there { cost } else { Cost { ..cost, share_of: none } }
+}
+
 // The adults who have no share of a split bill, while the household claims a share of it.
 pub fn Bill.leaves_out(self, people: [Person], household: [Person]) -> List<Person> {
   claim every person: Person {
@@ -141,20 +219,4 @@ pub fn Bill.leaves_out(self, people: [Person], household: [Person]) -> List<Pers
 
   if not @parts.any(part => part.share_of is not none and part.counts_for(household)) { return [] }
   adults(people).filter(adult => not @parts.any(part => part.payer == adult.id))
-}
-
-// The parts of a bill that are among these costs.
-pub fn find(entered: [Cost], id: Int) -> Bill {
-  proved require costs.have_distinct_ids(entered)
-  claim result.id == id and result.parts == parts_of(entered, id)
-
-  Bill { id, parts: entered.filter(cost => cost.bill_id() == id) }
-}
-
-pub spec fn parts_of(entered: [Cost], bill_id: Int) -> [Cost] {
-  entered.filter(cost => cost.bill_id() == bill_id)
-}
-
-pub spec fn other_costs(entered: [Cost], bill_id: Int) -> [Cost] {
-  entered.filter(cost => cost.bill_id() != bill_id)
 }

@@ -1,7 +1,7 @@
 import ./costs { Kind }
 import ./draft { shuffled }
 import ./pay { Interval }
-import ./samples { Answer, Stage, Who, care, generated, home, rent }
+import ./samples { Answer, Stage, Who, care, generated, home, rent, share }
 
 fn housemates() -> Draft { home([("Ann", 30), ("Bo", 18), ("Cy", 40), ("Kit", 17)]) }
 
@@ -33,6 +33,18 @@ test "there's no splitting child care, or by a child, a stranger or the only adu
   expect split(care(1, 0, 3, 90), housemates(), 10) is none
   expect split(rent(1, each(Who(3), Who(4)), 90), housemates(), 10) is none
   expect split(rent(1, 0, 90), home([("Ann", 30), ("Kit", 17)]), 10) is none
+}
+
+test "a split bill gives back the whole that it was split from, and a cost of one's own has none" {
+  whole = rent(1, 0, 1000)
+  expect split(whole, housemates(), 10)?.whole() == whole
+  expect paid_alone(whole).whole() is none and find([whole], 2).whole() is none
+}
+
+test "what's left unpaid of a bill goes by its own shares alone" {
+  lease = Whole { bill_id: 1, amount: 900 }
+  entered = [rent(2, 0, 70), share(10, 0, 450, lease), share(11, 1, 450, lease)]
+  expect [1, 2, 3].map(count => left_unpaid(lease, entered[..count])) == [900, 450, 0]
 }
 
 type Cents = Int where 1 <= it <= 40

@@ -1,8 +1,8 @@
 // Every change that the page can make to a draft, short of starting over. They're values, so that
 // claims and generated tests cover just what the screens can do.
 import ./bills { Bill, parts_of }
-import ./costs { Cost }
-import ./draft { Draft, are_listed_for }
+import ./costs { Cost, are_listed_for }
+import ./draft { Draft }
 import ./example
 import ./kin { Kin }
 import ./person { Answer, Id, Person, differs_only_by }
@@ -131,7 +131,7 @@ spec fn takes_effect(change: Change, before: Draft, after: Draft) -> Bool {
         and mover.basket == joined.basket
         and not mover.shops_alone
     }
-    :save_bill(bill) => if before.accepts(bill) {
+    :save_bill(bill) => if bill.can_be_saved_in(before) {
       parts_of(after.costs, bill.id) == bill.parts.filter(it => are_listed_for(it, before.people))
     }
     :remove_bill(id) => every cost in after.costs { cost.bill_id() != id }
@@ -175,7 +175,7 @@ spec fn ruled_out_after(change: Change, child: Person, before: Draft, after: Dra
 // A cost stays as it was saved until its bill is replaced or removed, or its payer or child is.
 spec fn has_cost_after(change: Change, cost: Cost, before: Draft) -> Bool {
   match change {
-    :save_bill(bill) if bill.id == cost.bill_id() and before.accepts(bill) =>
+    :save_bill(bill) if bill.id == cost.bill_id() and bill.can_be_saved_in(before) =>
       bill.parts.has(cost) and are_listed_for(cost, before.people)
     :remove_bill(id) if id == cost.bill_id() => false
     :remove(id) if before.applicant_id != id and (cost.payer == id or cost.child == id) => false

@@ -1,5 +1,7 @@
-// What people pay for their home and for child care, and which of it counts.
+// What people pay for their home and for child care, and which of it counts. What becomes of a
+// bill that's split is in bills.stet.
 import json { Json }
+import ./bills { as_claimed, as_printed, sum_of_parts }
 import ./pay { Amount, Interval, Usd }
 import ./person { Id, Person }
 
@@ -36,6 +38,17 @@ pub fn Cost.monthly(self) -> Usd { pay.per_month(@amount, @interval) }
 pub fn Cost.bill_id(self) -> Int { @share_of?.bill_id else @id }
 
 pub fn Cost.names(self, person: Id) -> Bool { @payer == person or @child == person }
+
+pub fn are_listed_for(cost: Cost, people: [Person]) -> Bool {
+  claim result == every id: Id {
+    if cost.payer == id or cost.child == id {
+      any person in people { person.id == id }
+    }
+  }
+
+  people.any(person => person.id == cost.payer)
+    and (cost.child is none or people.any(person => person.id == cost.child))
+}
 
 pub spec fn have_distinct_ids(entered: [Cost]) -> Bool {
   every later in 0..entered.size {
@@ -106,15 +119,6 @@ pub spec fn claimed_of(entered: [Cost], household: [Person]) -> [Cost] {
   claimable.map(cost => as_printed(cost, claimable))
 }
 
-spec fn as_printed(cost: Cost, claimable: [Cost]) -> Cost {
-  is_all_there = cost.share_of?.amount.units == sum_of_parts(cost.bill_id(), claimable)
-  if is_all_there { cost } else { Cost { ..cost, share_of: none } }
-}
-
-spec fn sum_of_parts(bill_id: Int, entered: [Cost]) -> Int {
-  entered.filter(cost => cost.bill_id() == bill_id).sum(cost => cost.amount.units)
-}
-
 pub spec fn have_same_claimable(entered: [Cost], other: [Cost], household: [Person]) -> Bool {
   every cost: Cost {
     if is_claimable(cost, household) { entered.has(cost) == other.has(cost) }
@@ -164,23 +168,6 @@ fn counted_in_order(entered: [Cost], household: [Person]) -> List<Cost> {
 
   counted = entered.filter(cost => cost.counts_for(household))
   counted.map(cost => as_claimed(cost, counted)).sorted_by(cost => place_of(cost, household))
-}
-
-// A whole bill that's more than its shares on the application would give away what an outsider
-// pays. Such a share reads as if it had been entered by hand.
-fn as_claimed(cost: Cost, counted: [Cost]) -> Cost {
-  claim result == as_printed(cost, counted)
-
-  whole = cost.share_of else return cost
-  if paid_toward(whole.bill_id, counted) == whole.amount.units { return cost }
-  Cost { ..cost, share_of: none }
-}
-
-// The cents that these costs put toward one payment of a bill.
-pub fn paid_toward(bill_id: Int, entered: [Cost]) -> Int {
-  claim result == sum_of_parts(bill_id, entered)
-
-  entered.sum(cost => if cost.bill_id() == bill_id { cost.amount.units } else { 0 })
 }
 
 fn place_of(cost: Cost, household: [Person]) -> (Int, Int, Int, Int, Int, Int, Int) {

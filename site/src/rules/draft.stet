@@ -1,7 +1,7 @@
 // The draft holds every answer that has been given, whether or not it turns out to matter.
 import json { Json }
 import ./bills { Bill, other_costs, parts_of }
-import ./costs { Cost }
+import ./costs { Cost, are_listed_for }
 import ./kin { Kin }
 import ./person { Answer, Id, Person, differs_only_by }
 
@@ -43,17 +43,6 @@ pub spec fn have_distinct_ids(people: [Person]) -> Bool {
   every later in 0..people.size {
     every earlier in 0..later { people[later].id != people[earlier].id }
   }
-}
-
-pub fn are_listed_for(cost: Cost, people: [Person]) -> Bool {
-  claim result == every id: Id {
-    if cost.payer == id or cost.child == id {
-      any person in people { person.id == id }
-    }
-  }
-
-  people.any(person => person.id == cost.payer)
-    and (cost.child is none or people.any(person => person.id == cost.child))
 }
 
 pub fn Draft.new() -> Draft { Draft {} }
@@ -300,34 +289,15 @@ fn Draft.unused_basket(self) -> Int {
   unused
 }
 
-// Adds a bill, or replaces all that's saved under its id. It leaves out any part whose payer or
-// child has gone, as when Undo is pressed after they were removed.
 pub fn Draft.save_bill(edit self, bill: Bill) {
   claim other_costs(@costs, bill.id) == other_costs(old @costs, bill.id)
-  claim if (old self).accepts(bill) {
+  claim if bill.can_be_saved_in(old self) {
     parts_of(@costs, bill.id) == bill.parts.filter(part => are_listed_for(part, @people))
   } else {
     identical(self, old self)
   }
 
-  if not @accepts(bill) { return }
-  listed = bill.parts.filter(part => are_listed_for(part, @people))
-  at = @costs.find_where(cost => cost.bill_id() == bill.id) else @costs.size
-  rest = @costs[at..].filter(cost => cost.bill_id() != bill.id)
-  prove parts_of(@costs[..at], bill.id).is_empty() and parts_of(rest, bill.id).is_empty()
-  prove parts_of(listed, bill.id) == listed
-  @costs = @costs[..at] + listed + rest
-}
-
-// Ids are random, so only a fluke could give a part the id of another bill's cost.
-pub fn Draft.accepts(self, bill: Bill) -> Bool {
-  claim result
-    == ((any part in bill.parts { are_listed_for(part, @people) }) and every cost in @costs {
-      every part in bill.parts { cost.id != part.id or cost.bill_id() == bill.id }
-    })
-
-  bill.parts.any(part => are_listed_for(part, @people))
-    and not @costs.any(cost => cost.bill_id() != bill.id and bill.parts.any(it => it.id == cost.id))
+  if bill.can_be_saved_in(self) { @costs = bills.costs_after_saving(bill, self) }
 }
 
 pub fn Draft.save_cost(edit self, cost: Cost) { @save_bill(bills.paid_alone(cost)) }

@@ -2,8 +2,9 @@ import widgets/toasts
 import ../award { Award }
 import ../parts { Heading, Note, OnceAnswered, PersonCard, missing_shares, why_outside }
 import ../rules/application { prepare }
+import ../rules/bills
 import ../rules/costs { Cost, care_ends_at, cost_lines }
-import ../rules/pay { Usd, dollars }
+import ../rules/pay { dollars }
 import ../rules/person { Id, Person, adult_age }
 import ../state
 import ../words { as_a_share, paid_at }
@@ -75,9 +76,9 @@ view Costs(payer: Person, on.open: Cost?) {
 // Removing a person erases their share, and leaves the others as they were.
 fn shortfall(cost: Cost) -> Text? {
   whole = try cost.share_of
-  shared = costs.paid_toward(whole.bill_id, state.answers.costs)
-  if shared >= whole.amount.units { return none }
-  "Someone who shared this bill was removed, so its shares come to {dollars(Usd.units(shared))} of {dollars(whole.amount)}. Edit it if that has changed who pays what."
+  unpaid = bills.left_unpaid(whole, state.answers.costs)
+  if unpaid <= 0 { return none }
+  "Someone who shared this bill was removed, so its shares come to {dollars(whole.amount - unpaid)} of {dollars(whole.amount)}. Edit it if that has changed who pays what."
 }
 
 action remove(cost: Cost) {
