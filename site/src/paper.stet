@@ -6,7 +6,8 @@ import ./rules/application { Application, IncomeLine, Member }
 import ./rules/costs { CostLine }
 import ./rules/documents { Document }
 import ./rules/pay { dollars }
-import ./words { as_a_share, paid_at }
+import ./shares { as_a_share }
+import ./words { paid_at }
 
 pub view ApplicationSheet(application: Application) {
   <article class="sheet" aria-label="Application">

@@ -5,7 +5,6 @@ import ./house/figure { Portrait }
 import ./rules/gaps { Step }
 import ./rules/person { Person }
 import ./state
-import ./words { and_list, paid_at }
 
 // The heading takes the focus as a step appears, so that a screen reader starts from there.
 pub view Heading(title: Str, children: view()) {
@@ -79,22 +78,6 @@ pub view YesOrNo(asks: Str, answer: Bool?, on.answer: Bool) {
 // What follows from the answers, or why there's nothing to ask.
 pub view Note(children: view()) {
   <p class="note" role="status">children()</p>
-}
-
-// Why someone isn't a member, as words to follow their name.
-pub fn why_outside(person: Person) -> Text? {
-  if not person.lives_here() { return "counts at another home" }
-  if state.household.has(person) { none } else { "is in a separate household" }
-}
-
-// Who has no share of a split bill, as after an adult is added or an age is corrected.
-pub fn missing_shares(bill_id: Int) -> Text? {
-  bill = state.answers.bill(bill_id)
-  names = bill.leaves_out(state.people, state.household).map(adult => state.name_of(adult))
-  if names.is_empty() { return none }
-  whole = try bill.whole()
-  which = "{whole.kind.label.lower_ascii()}, {paid_at(whole.amount, whole.interval)}"
-  "{and_list(names)} {if names.size == 1 { "has" } else { "have" }} no share of the bill for {which}. Saving it again splits it among everyone."
 }
 
 // Draws its children once the earlier steps are finished, and until then links to what's missing.

@@ -149,6 +149,12 @@ fn Reason.overrides_meals(self) -> Bool {
   @person.is_adult() and @other.is_adult() and not ties.share_food(@person, @other)
 }
 
+// Why someone isn't a member, as words to follow their name.
+pub fn why_outside(person: Person, household: [Person]) -> Text? {
+  if not person.lives_here() { return "counts at another home" }
+  if household.has(person) { none } else { "is in a separate household" }
+}
+
 // Why `others` aren't part of `household`. It names each relationship that could be mistaken for a
 // tie between the two.
 pub fn why_apart(draft: Draft, others: [Person], household: [Person]) -> List<Text> {

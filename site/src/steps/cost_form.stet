@@ -1,18 +1,17 @@
 // The dialog in which one cost, or one bill that's split, is entered or corrected.
 import ../parts { Choice, Question }
-import ../rules/bills { Bill, Share, can_split, shares_of }
+import ../rules/bills { Bill, can_split, shares_of }
 import ../rules/costs { Cost, Kind, children_in_care }
-import ../rules/pay { Usd, dollars }
 import ../rules/person { Id, Person }
+import ../shares { ShareList, SplitChoice, a_cent_each, cannot_split, split_box }
 import ../state
-import ./payment { Minimum, Payment, PaymentForm }
+import ./payment { Payment, PaymentForm }
 
 pub view CostForm(payer: Person, edited: read Cost?, on.save: Bill, on.close) {
   var id = edited?.bill_id() else state.new_id()
   var kind = edited?.kind else Kind.rent
   var child = edited?.child else only_child()
-  live was_split = edited?.share_of is not none
-  var is_ticked = @was_split
+  var is_ticked = edited?.share_of is not none
   var as_opened = (@kind, @child, @is_ticked)
   live name = state.name_of(payer)
 
@@ -21,16 +20,17 @@ pub view CostForm(payer: Person, edited: read Cost?, on.save: Bill, on.close) {
   live offered = state.people.filter(it => @in_care.has(it) or it.id == edited?.child)
   live lacks_child = @kind == :child_care and not @offered.any(it => it.id == @child)
 
-  // A ticked box stays in view when there's nobody left to split with, so that the whole bill can't
-  // become the payer's unnoticed.
-  live has_sharers = can_split(payer.id, state.people)
-  live offers_split = @kind != :child_care and (@has_sharers or @is_ticked or @was_split)
+  live box = split_box(
+    @kind,
+    is_ticked: @is_ticked,
+    can_split: can_split(payer.id, state.people),
+    is_share: edited?.share_of is not none,
+  )
   live sharers = bills.sharers(state.answers)
-  live is_split = @offers_split and @is_ticked
   live problem = if @lacks_child {
     some("Choose who the care is for.")
-  } else if @is_split and not @has_sharers {
-    some("This bill can no longer be split. Untick the box, and enter only {@name}’s own share.")
+  } else if @box == :stuck {
+    some(cannot_split(@name))
   } else {
     none
   }
@@ -40,7 +40,7 @@ pub view CostForm(payer: Person, edited: read Cost?, on.save: Bill, on.close) {
     cared_for = if @kind == :child_care { @child } else { none }
     cost = Cost { id: @id, payer: payer.id, kind: @kind, child: cared_for, amount, interval }
     on.save(
-      if @is_split {
+      if @box.is_checked() {
         bills.split(cost, state.answers, state.new_id()) else panic("the form refuses such a bill")
       } else {
         bills.paid_alone(cost)
@@ -51,14 +51,14 @@ pub view CostForm(payer: Person, edited: read Cost?, on.save: Bill, on.close) {
   <PaymentForm
     flow={:cost}
     name={@name}
-    amount_label="Dollars in one payment, {if @is_split { "the whole bill" } else { "only {@name}’s own share" }}"
+    amount_label="Dollars in one payment, {if @box.is_checked() { "the whole bill" } else { "only {@name}’s own share" }}"
     edited={edited.map(it => Payment {
       amount: it.share_of?.amount else it.amount,
       interval: it.interval,
     })}
     has_changes={(@kind, @child, @is_ticked) != @as_opened}
     problem={@problem}
-    minimum={if @is_split { a_cent_each() } else { none }}
+    minimum={if @box.is_checked() { a_cent_each() } else { none }}
     on.save={save(value)}
     on.close={on.close()}
   >
@@ -87,34 +87,13 @@ pub view CostForm(payer: Person, edited: read Cost?, on.save: Bill, on.close) {
         }
       </Question>
     }
-    if @offers_split {
-      <Choice type="checkbox" checked={@is_ticked} on.change={@is_ticked = checked}>
-        "Split evenly among the adults who live here"
-      </Choice>
-    }
+    <SplitChoice box={@box} on.tick={@is_ticked = value}/>
     view breakdown(amount) {
-      if @is_split and @has_sharers and shares_of(amount, @sharers) is some(shares) {
-        <Shares shares={shares}/>
+      if @box == :ticked and shares_of(amount, @sharers) is some(shares) {
+        <ShareList shares={shares}/>
       }
     }
   </PaymentForm>
-}
-
-fn a_cent_each() -> Minimum {
-  count = bills.adults(state.people).size
-  Minimum {
-    amount: Usd.units(count),
-    reason: "That’s too small to give each of the {count} adults a cent.",
-  }
-}
-
-view Shares(shares: [Share]) {
-  <ul class="shares" aria-label="Each adult’s share">
-    for share in shares {
-      person = state.answers.find(share.payer) else continue
-      <li><span>{state.name_of(person)}</span>" "<strong>{dollars(share.amount)}</strong></li>
-    }
-  </ul>
 }
 
 // Where there are several, none is chosen for the payer.

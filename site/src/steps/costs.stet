@@ -1,13 +1,13 @@
 import widgets/toasts
 import ../award { Award }
-import ../parts { Heading, Note, OnceAnswered, PersonCard, missing_shares, why_outside }
+import ../parts { Heading, Note, OnceAnswered, PersonCard }
 import ../rules/application { prepare }
-import ../rules/bills
 import ../rules/costs { Cost, care_ends_at, cost_lines }
 import ../rules/pay { dollars }
 import ../rules/person { Id, Person, adult_age }
+import ../rules/reasons { why_outside }
+import ../shares { NotesOnShare, as_a_share, as_a_share_with_interval, with_every_share }
 import ../state
-import ../words { as_a_share, paid_at }
 import ./cost_form { CostForm }
 import ./payment { AddButton, PaymentRow, Total }
 
@@ -65,20 +65,11 @@ view Costs(payer: Person, on.open: Cost?) {
     if why_not_counted(cost) is some(reason) {
       <Note>"{title_of(cost)} doesn’t count, because {reason}. It stays in your draft."</Note>
     }
-    if shortfall(cost) is some(sentence) { <Note>{sentence}</Note> }
-    if missing_shares(cost.bill_id()) is some(sentence) { <Note>{sentence}</Note> }
+    <NotesOnShare cost={cost}/>
   }
   <div class="row">
     <AddButton flow={:cost} name={state.name_of(payer)} on.add={on.open(none)}/>
   </div>
-}
-
-// Removing a person erases their share, and leaves the others as they were.
-fn shortfall(cost: Cost) -> Text? {
-  whole = try cost.share_of
-  unpaid = bills.left_unpaid(whole, state.answers.costs)
-  if unpaid <= 0 { return none }
-  "Someone who shared this bill was removed, so its shares come to {dollars(whole.amount - unpaid)} of {dollars(whole.amount)}. Edit it if that has changed who pays what."
 }
 
 action remove(cost: Cost) {
@@ -86,8 +77,7 @@ action remove(cost: Cost) {
 
   bill = state.answers.bill(cost.bill_id())
   state.change(:remove_bill(bill.id))
-  extent = if bill.parts.size > 1 { ", with everyone’s share" } else { "" }
-  if await toasts.show_with_button("Removed: {title_of(cost)}{extent}", "Undo") {
+  if await toasts.show_with_button("Removed: {title_of(cost)}{with_every_share(bill)}", "Undo") {
     state.change(:save_bill(bill))
   }
 }
@@ -117,7 +107,7 @@ view PaidByOthers(payers: [Person]) {
 fn sentences_on(payer: Person) -> List<Text> {
   state.answers.costs.filter(cost => cost.payer == payer.id).filter_map(cost => {
     paid = "{dollars(cost.monthly())} a month paid by {state.name_of(payer)}"
-    whole = cost.share_of.map(it => ", a share of {paid_at(it.amount, cost.interval)}") else ""
+    whole = as_a_share_with_interval(cost)
     "{title_of(cost)}, {paid}{whole}, doesn’t count, because {try why_not_counted(cost)}."
   })
 }
@@ -131,8 +121,11 @@ fn child_of(cost: Cost) -> Person? { state.answers.find(try cost.child) }
 fn why_not_counted(cost: Cost) -> Text? {
   if cost.counts_for(state.household) { return none }
   payer = try state.answers.find(cost.payer)
-  if why_outside(payer) is some(reason) { return "{state.name_of(payer)} {reason}" }
+  if why_outside(payer, state.household) is some(reason) {
+    return "{state.name_of(payer)} {reason}"
+  }
+
   if not payer.is_adult() { return "{state.name_of(payer)} is under {adult_age}" }
   child = try child_of(cost)
-  "{state.name_of(child)} {why_outside(child) else "is {care_ends_at} or older"}"
+  "{state.name_of(child)} {why_outside(child, state.household) else "is {care_ends_at} or older"}"
 }

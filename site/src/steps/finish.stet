@@ -1,8 +1,9 @@
 import icons { Icon }
 import ../award { Award }
 import ../paper { ApplicationSheet, ProofsSheet }
-import ../parts { Heading, Note, OnceAnswered, missing_shares }
+import ../parts { Heading, OnceAnswered }
 import ../rules/application { prepare }
+import ../shares { NotesOnBills }
 import ../state
 import ../words { and_list }
 
@@ -14,7 +15,7 @@ pub view ApplicationStep() {
   </Heading>
   <OnceAnswered before={:application}>
     if @prepared is some(ready) {
-      <MissingShares/>
+      <NotesOnBills/>
       <Award application={ready}/>
       <Contact/>
       <ApplicationSheet application={ready}/>
@@ -22,13 +23,6 @@ pub view ApplicationStep() {
       <LeftOut/>
     }
   </OnceAnswered>
-}
-
-view MissingShares() {
-  for id in Set.of(state.answers.costs.map(cost => cost.bill_id())) {
-    sentence = missing_shares(id) else continue
-    <div class="screen-only"><Note>"{sentence} You can edit it on the Costs step."</Note></div>
-  }
 }
 
 view Contact() {

@@ -1,8 +1,9 @@
 import widgets/toasts
-import ../parts { Choice, Heading, Note, OnceAnswered, PersonCard, YesOrNo, why_outside }
+import ../parts { Choice, Heading, Note, OnceAnswered, PersonCard, YesOrNo }
 import ../rules/application { income_lines, monthly_total }
 import ../rules/pay { Income }
 import ../rules/person { Id, Person, working_age }
+import ../rules/reasons { why_outside }
 import ../state
 import ./income_form { IncomeForm }
 import ./payment { AddButton, PaymentRow, Total }
@@ -115,7 +116,7 @@ view NotAsked() {
 }
 
 fn why_not_asked(person: Person) -> Text? {
-  reason = if why_outside(person) is some(outside) {
+  reason = if why_outside(person, state.household) is some(outside) {
     outside
   } else if person.age < working_age {
     "is under {working_age}"

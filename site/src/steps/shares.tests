@@ -553,6 +553,15 @@ test "when two tabs edit one bill, the last to save wins, and the bill is counte
   }
 }
 
+test "the box keeps the focus as it's ticked and unticked" {
+  tab = open_with(housemates(), :costs)
+  tab.click("Add cost for Ann")
+  for is_ticked in [true, false] {
+    tab.press_in(box, "space")
+    expect tab.is_checked(box) == is_ticked and tab.is_focused(box)
+  }
+}
+
 test "ticking the box is a change that Back asks about" {
   tab = open_with(housemates(), :income)
   tab.click("Costs")
