@@ -3,8 +3,8 @@ import ./helpers { add_cost, add_person, choose, correct_age, open_with, remove_
 import ./rules/costs { Cost }
 import ./rules/example
 import ./rules/gaps { Step }
-import ./rules/pay { Amount, Income, Interval }
-import ./rules/samples { home, nights }
+import ./rules/pay { Amount, Interval }
+import ./rules/samples { home, job, nights }
 
 with test_tabs
 
@@ -259,7 +259,7 @@ test "the largest payments are worked out to the cent, and fit a small phone" {
   var draft = home([("Ann", 60)])
   (amount, interval) = (Amount(9_999_999.99), Interval.weekly)
   for id in 0..3 {
-    draft.record(0, :income(Income { id, source: :job, payer: "", amount, interval }))
+    draft.record(0, :income(job(id, amount, interval: interval)))
     draft.save_cost(Cost { id, payer: 0, kind: :rent, amount, interval })
   }
 

@@ -1,5 +1,5 @@
 import ../rules/draft { Draft }
-import ../rules/samples { Answer, Stage, generated, home, nights }
+import ../rules/samples { Event, Stage, generated, home, nights }
 
 fn is_inside(seat: Seat, room: Room) -> Bool {
   room.x <= seat.x - seat_width / 2
@@ -23,11 +23,8 @@ fn expect_everyone_seated(draft: Draft) {
   }
 }
 
-test "everyone has one seat, in their own group's room" (
-  stages: [Stage; 6],
-  answers: List<Answer>,
-) {
-  expect_everyone_seated(generated(stages, answers))
+test "everyone has one seat, in their own group's room" (stages: [Stage; 6], events: List<Event>) {
+  expect_everyone_seated(generated(stages, events))
 }
 
 test "a house where nobody lives has an empty room above its visitors" {

@@ -2,8 +2,7 @@ import ./bills
 import ./costs { Cost, Whole }
 import ./draft { shuffled }
 import ./example
-import ./gaps { misfits }
-import ./samples { Answer, Stage, generated, home, nights }
+import ./samples { Event, Stage, completed, generated, home, job, nights }
 
 fn prepared(draft: Draft) -> Application {
   prepare(draft) else panic("every question has an answer")
@@ -45,7 +44,7 @@ test "a student's wages stay in the draft, and school is proved instead" {
   draft.update(1, cy => {
     cy.nights = nights(14)
     cy.is_in_school = true
-    cy.save_income(Income { id: 1, source: :job, payer: "", amount: 80, interval: :weekly })
+    cy.save_income(job(1, 80, interval: :weekly))
   })
 
   expect prepared(draft).incomes == [IncomeLine { person_id: 0, name: "Ann", income: none }]
@@ -64,35 +63,12 @@ test "an outsider who shares a member's first name changes nothing" {
   expect prepared(draft) == prepared(example.draft())
 }
 
-// Gives an answer to each question that a generated draft has left open.
-pub fn completed(take draft: Draft) -> Draft {
-  draft.update(0, applicant => applicant.age = max(applicant.age, 18))
-  for misfit in misfits(draft) { draft.unrelate(misfit.person.id, misfit.other.id) }
-  for id in draft.people.map(person => person.id) {
-    if draft.kin(id, 0) is none { draft.relate(id, :housemate, 0) }
-    if draft.people.any(it => it.id == id and not ties.shops_with_anyone(draft, it)) {
-      draft.update(id, person => person.shops_alone = true)
-    }
-
-    draft.rule_out_parents(id, draft.people.map(person => person.id))
-    has_adult = draft.people.any(it => it.is_adult() and draft.find(id)?.caregiver == it.id)
-    draft.update(id, person => {
-      if not has_adult { person.caregiver = 0 }
-      person.nights = person.nights else nights(14)
-      person.is_in_school = person.is_in_school else true
-      person.has_no_income = person.incomes.is_empty()
-    })
-  }
-
-  draft
-}
-
 test "the application reads the same as if nobody else had been entered" (
   stages: [Stage; 6],
-  answers: List<Answer>,
+  events: List<Event>,
   seed: u32,
 ) {
-  draft = completed(generated(stages, answers))
+  draft = completed(generated(stages, events))
   var without_others = copy draft
   for person in draft.people {
     if not own_household(draft).has(person) { without_others.remove(person.id) }
@@ -152,18 +128,18 @@ fn words(application: Application) -> List<Text> {
 
 test "a home that's entered again, in another order and with other ids, reads the same" (
   stages: [Stage; 6],
-  answers: List<Answer>,
+  events: List<Event>,
   seed: u32,
 ) {
-  draft = completed(generated(stages, answers))
+  draft = completed(generated(stages, events))
   expect words(prepared(entered_again(draft, seed))) == words(prepared(draft))
 }
 
 test "once every question is answered, no child is in a household without an adult" (
   stages: [Stage; 6],
-  answers: List<Answer>,
+  events: List<Event>,
 ) {
-  draft = completed(generated(stages, answers))
+  draft = completed(generated(stages, events))
   expect prepare(draft) is not none
   for household in households(draft) { expect household.any(person => person.age >= 18) }
 }

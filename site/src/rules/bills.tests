@@ -1,9 +1,10 @@
 import ./costs { Kind }
 import ./draft { shuffled }
 import ./pay { Interval }
-import ./samples { Answer, Stage, Who, care, generated, home, rent, share }
+import ./samples { Event, Stage, Who, care, generated, home, rent, share }
 
-fn housemates() -> Draft { home([("Ann", 30), ("Bo", 18), ("Cy", 40), ("Kit", 17)]) }
+// Kit lives with them, and is too young for a share.
+fn three_adults() -> Draft { home([("Ann", 30), ("Bo", 18), ("Cy", 40), ("Kit", 17)]) }
 
 fn shown(whole: Amount, payer: Who, draft: Draft) -> Text? {
   bill = try split(rent(1, payer, whole), draft, 10)
@@ -12,10 +13,11 @@ fn shown(whole: Amount, payer: Who, draft: Draft) -> Text? {
 
 test "each adult gets a share, and the odd cents go one each, whoever's form it is" {
   payer = each(Who(0), Who(1), Who(2))
-  expect shown(1500, payer, housemates()) == "Ann 500.00, Cy 500.00, Bo 500.00"
-  expect shown(1000, payer, housemates()) == "Ann 333.34, Cy 333.33, Bo 333.33"
-  expect shown(200, payer, housemates()) == "Ann 66.67, Cy 66.67, Bo 66.66"
-  expect shown(9_999_999.98, payer, housemates()) == "Ann 3333333.33, Cy 3333333.33, Bo 3333333.32"
+  expect shown(1500, payer, three_adults()) == "Ann 500.00, Cy 500.00, Bo 500.00"
+  expect shown(1000, payer, three_adults()) == "Ann 333.34, Cy 333.33, Bo 333.33"
+  expect shown(200, payer, three_adults()) == "Ann 66.67, Cy 66.67, Bo 66.66"
+  expect shown(9_999_999.98, payer, three_adults())
+    == "Ann 3333333.33, Cy 3333333.33, Bo 3333333.32"
 }
 
 test "the applicant goes first, then the household and then the rest, each by age and name" {
@@ -25,19 +27,19 @@ test "the applicant goes first, then the household and then the rest, each by ag
 }
 
 test "a bill has to give everyone a cent" {
-  expect shown(0.02, 0, housemates()) is none
-  expect shown(0.03, 0, housemates()) == "Ann 0.01, Cy 0.01, Bo 0.01"
+  expect shown(0.02, 0, three_adults()) is none
+  expect shown(0.03, 0, three_adults()) == "Ann 0.01, Cy 0.01, Bo 0.01"
 }
 
 test "there's no splitting child care, or by a child, a stranger or the only adult" {
-  expect split(care(1, 0, 3, 90), housemates(), 10) is none
-  expect split(rent(1, each(Who(3), Who(4)), 90), housemates(), 10) is none
+  expect split(care(1, 0, 3, 90), three_adults(), 10) is none
+  expect split(rent(1, each(Who(3), Who(4)), 90), three_adults(), 10) is none
   expect split(rent(1, 0, 90), home([("Ann", 30), ("Kit", 17)]), 10) is none
 }
 
 test "a split bill gives back the whole that it was split from, and a cost of one's own has none" {
   whole = rent(1, 0, 1000)
-  expect split(whole, housemates(), 10)?.whole() == whole
+  expect split(whole, three_adults(), 10)?.whole() == whole
   expect paid_alone(whole).whole() is none and find([whole], 2).whole() is none
 }
 
@@ -64,13 +66,13 @@ fn dealt(cents: Int, payer: Id, draft: Draft) -> List<(Id, Int)>? {
 
 test "a split agrees with dealing out the cents, in any order of entry" (
   stages: [Stage; 6],
-  answers: List<Answer>,
+  events: List<Event>,
   seed: u32,
   payer: Who,
   cents: Cents,
   interval: Interval,
 ) {
-  draft = generated(stages, answers)
+  draft = generated(stages, events)
   amount = Amount(Usd.units(cents))
   whole = Cost { id: 1, payer, kind: each(Kind.rent, Kind.utilities), amount, interval }
   parts = split(whole, shuffled(draft, seed), 10)?.parts

@@ -2,7 +2,7 @@ import random
 import ./costs { Whole }
 import ./gaps { gaps }
 import ./pay { Amount }
-import ./samples { CostId, Stage, Who, care, first_share_id, generated, home, rent, share }
+import ./samples { CostId, Event, Stage, Who, care, first_share_id, generated, home, rent, share }
 
 // The same answers, with the people and the costs in another order.
 pub fn shuffled(take draft: Draft, seed: u32) -> Draft {
@@ -133,12 +133,12 @@ test "removing a person erases just their share, which can't then be saved again
 
 test "splitting, restoring or removing a bill leaves every other cost as it was" (
   stages: [Stage; 6],
-  answers: List<samples.Answer>,
+  events: List<Event>,
   id: CostId,
   payer: Who,
   amount: Amount,
 ) {
-  var draft = generated(stages, answers)
+  var draft = generated(stages, events)
   others = copy draft.costs.filter(cost => cost.bill_id() != id)
   bill = bills.split(rent(id, payer, amount), draft, first_share_id(id)) else return
   for _ in 0..2 {
@@ -215,10 +215,7 @@ test "a draft reads back as it was saved" (people: List<Person>, address: Text, 
   expect json.try_decode<Draft>(json.encode(draft)) == draft
 }
 
-test "a draft with relationships reads back too" (
-  stages: [Stage; 6],
-  answers: List<samples.Answer>,
-) {
-  draft = generated(stages, answers)
+test "a draft with relationships reads back too" (stages: [Stage; 6], events: List<Event>) {
+  draft = generated(stages, events)
   expect json.try_decode<Draft>(json.encode(draft)) == draft
 }

@@ -1,11 +1,11 @@
-import ./application { completed, prepare }
+import ./application { prepare }
 import ./bills
 import ./costs { Cost, Kind }
 import ./draft { Draft }
 import ./example
 import ./households { own_household }
 import ./pay { Amount, Income, Interval, Source }
-import ./samples { Answer, Stage, Who, first_share_id, generated }
+import ./samples { Event, Stage, Who, completed, first_share_id, generated }
 
 fn estimated(draft: Draft) -> Estimate {
   estimate(prepare(draft) else panic("every question has an answer"))
@@ -69,8 +69,8 @@ fn enter(edit draft: Draft, id: Int, money: Money, extra: Int = 0) {
 }
 
 // The first `sharing` people are joined to the applicant, so that households are often large.
-fn home_with(stages: [Stage; 6], answers: [Answer], sharing: Who, entries: [Money]) -> Draft {
-  var draft = generated(stages, answers)
+fn home_with(stages: [Stage; 6], events: [Event], sharing: Who, entries: [Money]) -> Draft {
+  var draft = generated(stages, events)
   for id in 1..=sharing { draft.shop_with(id, 0) }
   for id, money in entries { enter(edit draft, id, money) }
   completed(draft)
@@ -117,24 +117,24 @@ fn model_award(draft: Draft) -> Int? {
 
 test "the estimate agrees with a plain model that starts from the draft" (
   stages: [Stage; 6],
-  answers: List<Answer>,
+  events: List<Event>,
   sharing: Who,
   entries: List<Money>,
 ) {
-  draft = home_with(stages, answers, sharing, entries)
+  draft = home_with(stages, events, sharing, entries)
   expect estimated(draft).working.map(it => it.award.units)
     == model_award(draft).map(it => it * 100)
 }
 
 test "adding or raising a cost never lowers the estimate, nor does an income raise it" (
   stages: [Stage; 6],
-  answers: List<Answer>,
+  events: List<Event>,
   sharing: Who,
   entries: List<Money>,
   money: Money,
   raise: Cents,
 ) {
-  var draft = home_with(stages, answers, sharing, entries)
+  var draft = home_with(stages, events, sharing, entries)
   used =
     draft.costs.map(it => it.bill_id()) + draft.people.flat_map(it => it.incomes).map(it => it.id)
   var id = 0
@@ -149,7 +149,7 @@ test "adding or raising a cost never lowers the estimate, nor does an income rai
 
 test "raising a split bill, from anyone's form, lowers no share, nor the costs, nor the estimate" (
   stages: [Stage; 6],
-  answers: List<Answer>,
+  events: List<Event>,
   sharing: Who,
   entries: List<Money>,
   forms: [Who; 4],
@@ -157,7 +157,7 @@ test "raising a split bill, from anyone's form, lowers no share, nor the costs, 
   raise: Cents,
   interval: Interval,
 ) {
-  var draft = home_with(stages, answers, sharing, entries)
+  var draft = home_with(stages, events, sharing, entries)
   var id = 0
   while draft.costs.any(it => it.bill_id() == id) { id += 1 }
   adults = draft.people.filter(person => person.is_adult())

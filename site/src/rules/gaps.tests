@@ -1,5 +1,5 @@
 import ./example
-import ./samples { Answer, Stage, generated, home, nights }
+import ./samples { Event, Stage, generated, home, nights }
 
 fn asked(take draft: Draft) -> List<Text> {
   draft.address = "1 Elm Road"
@@ -63,12 +63,12 @@ test "a relationship given the wrong way round is asked about once" {
 
 test "an adult with nobody to buy food with is asked, unless they last said that they shop alone" (
   stages: [Stage; 6],
-  answers: List<Answer>,
+  events: List<Event>,
 ) {
   var said_alone = [false; 6]
-  for at, answer in answers {
-    draft = generated(stages, answers[..at + 1])
-    match answer {
+  for at, event in events {
+    draft = generated(stages, events[..at + 1])
+    match event {
       :shops_alone(who) => said_alone[who] = draft.has(who)
       :shops_with(who, other) if who != other and draft.has(other) => said_alone[who] = false
       :leaves(who) => said_alone[who] = false

@@ -1,5 +1,5 @@
 import ./draft { shuffled }
-import ./samples { Answer, Stage, generated, home, nights }
+import ./samples { Event, Stage, generated, home, nights }
 
 fn grouped(draft: Draft) -> List<Text> {
   households(draft).map(household => household.map(person => person.name).join(" "))
@@ -62,8 +62,8 @@ fn model_joins(draft: Draft, a: Person, b: Person) -> Bool {
     or (a.age >= 18 and b.age >= 18 and a.basket is some(basket) and b.basket == basket)
 }
 
-test "households match a slow model" (stages: [Stage; 6], answers: List<Answer>) {
-  draft = generated(stages, answers)
+test "households match a slow model" (stages: [Stage; 6], events: List<Event>) {
+  draft = generated(stages, events)
   people = draft.people
   var joined =
     people.map(a => people.map(b => model_joins(draft, a, b) or model_joins(draft, b, a)))
@@ -85,9 +85,9 @@ test "households match a slow model" (stages: [Stage; 6], answers: List<Answer>)
 
 test "households are listed in the same order, however people were entered" (
   stages: [Stage; 6],
-  answers: List<Answer>,
+  events: List<Event>,
   seed: u32,
 ) {
-  draft = generated(stages, answers)
+  draft = generated(stages, events)
   expect households(shuffled(draft, seed)) == households(draft)
 }

@@ -1,4 +1,4 @@
-import ./samples { nights }
+import ./samples { job, nights }
 
 fn aged(age: Age) -> Person { Person { id: 1, name: "Kit", age } }
 
@@ -23,9 +23,9 @@ test "income counts from 18, or from 16 for someone who has left school" {
 
 test "saving an income twice keeps one, and takes back an answer of no income" {
   var person = Person { ..aged(30), has_no_income: true }
-  job = Income { id: 7, source: :job, payer: "Bakery", amount: 100, interval: :weekly }
-  person.save_income(job)
-  person.save_income(Income { ..job, amount: 120 })
-  expect person.incomes == [Income { ..job, amount: 120 }]
+  wages = job(7, 100, interval: :weekly, payer: "Bakery")
+  person.save_income(wages)
+  person.save_income(Income { ..wages, amount: 120 })
+  expect person.incomes == [Income { ..wages, amount: 120 }]
   expect not person.has_no_income
 }

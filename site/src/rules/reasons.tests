@@ -1,5 +1,5 @@
 import ./example
-import ./samples { Answer, Stage, generated, home, nights }
+import ./samples { Event, Stage, generated, home, nights }
 import ./households { households }
 
 fn sentences(draft: Draft) -> List<Text> {
@@ -51,11 +51,8 @@ test "people who share a first name are called by their whole names" {
   expect people.map(person => short_name(person, people)) == ["Ann Lee", "Ann Ray", "Bo"]
 }
 
-test "every member but the first has exactly one reason" (
-  stages: [Stage; 6],
-  answers: List<Answer>,
-) {
-  draft = generated(stages, answers)
+test "every member but the first has exactly one reason" (stages: [Stage; 6], events: List<Event>) {
+  draft = generated(stages, events)
   for household in households(draft) {
     explained = why_together(draft, household).map(reason => reason.person.id)
     expect explained.sorted() == household[1..].map(person => person.id).sorted()

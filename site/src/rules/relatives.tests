@@ -1,6 +1,6 @@
 import ./gaps { gaps_about }
 import ./person { Id }
-import ./samples { Answer, Stage, generated, home, nights }
+import ./samples { Event, Stage, generated, home, nights }
 
 fn is_open(draft: Draft, id: Id) -> Bool {
   child = draft.find(id) else panic("they're listed")
@@ -26,14 +26,14 @@ fn model_ticks(draft: Draft, id: Id) -> List<Id> {
 
 test "the question about parents is open exactly when a slow model of what was said has it open" (
   stages: [Stage; 6],
-  later: List<Answer>,
+  later: List<Event>,
 ) {
   // Everyone starts with an answer, so that there's often one for a later change to upset.
-  answers = List.filled_by(6, who => Answer.nobody_else(who)) + later
+  events = List.filled_by(6, who => Event.nobody_else(who)) + later
   var ruled_out = Set<(Id, Id)>()
-  for at, answer in answers {
-    (before, draft) = (generated(stages, answers[..at]), generated(stages, answers[..at + 1]))
-    match answer {
+  for at, event in events {
+    (before, draft) = (generated(stages, events[..at]), generated(stages, events[..at + 1]))
+    match event {
       :nobody_else(child) if model_ticks(before, child).is_empty() => {
         ruled_out.retain(pair => pair.1 != child)
         for other in model_boxes(before, child) { _ = ruled_out.add((other, child)) }

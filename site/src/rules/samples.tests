@@ -1,11 +1,15 @@
+// The drafts, incomes and costs that tests start from. Only `shuffled` is elsewhere, in
+// draft.tests, since it has to reach inside a Draft.
 import ./bills { paid_alone, split }
 import ./changes { Change, apply }
 import ./costs { Cost, Kind, Whole }
 import ./draft { Draft }
+import ./gaps { misfits }
 import ./kin { Kin }
 import ./pay { Amount, Income, Interval }
 import ./person { Age, Fortnight, Person }
 import ./relatives
+import ./ties
 
 // The first `count` nights of the two weeks.
 pub fn nights(count: Int) -> Fortnight {
@@ -19,6 +23,10 @@ pub fn home(people: [(Str, Age)]) -> Draft {
   var draft = Draft()
   for id, (name, age) in people { draft.add(Person { id, name, age }) }
   draft
+}
+
+pub fn job(id: Int, amount: Amount, interval: Interval = :monthly, payer: Str = "") -> Income {
+  Income { id, source: :job, payer, amount, interval }
 }
 
 pub fn rent(id: Int, payer: Who, amount: Amount) -> Cost {
@@ -53,7 +61,8 @@ pub table Stage | age: Age {
   sixty         | 60
 }
 
-pub type Answer =
+// Something that happens in a generated home: an answer, or someone's coming, going or aging.
+pub type Event =
   | related(Who, Kin, Who)
   | parent(Who, Who)
   | nobody_else(Who)
@@ -76,11 +85,34 @@ pub type Answer =
 
 // The answers go in as the page's do. Ages are corrected and people come and go between them, so
 // some go stale, and some name a person who has gone.
-pub fn generated(stages: [Stage; 6], answers: [Answer]) -> Draft {
+pub fn generated(stages: [Stage; 6], events: [Event]) -> Draft {
   var draft = Draft()
   for id, stage in stages { draft.add(newcomer(id, stage)) }
-  for answer in answers {
-    for change in changes_for(answer, draft) { apply(edit draft, change) }
+  for event in events {
+    for change in changes_for(event, draft) { apply(edit draft, change) }
+  }
+
+  draft
+}
+
+// Gives an answer to each question that a generated draft has left open.
+pub fn completed(take draft: Draft) -> Draft {
+  draft.update(0, applicant => applicant.age = max(applicant.age, 18))
+  for misfit in misfits(draft) { draft.unrelate(misfit.person.id, misfit.other.id) }
+  for id in draft.people.map(person => person.id) {
+    if draft.kin(id, 0) is none { draft.relate(id, :housemate, 0) }
+    if draft.people.any(it => it.id == id and not ties.shops_with_anyone(draft, it)) {
+      draft.update(id, person => person.shops_alone = true)
+    }
+
+    draft.rule_out_parents(id, draft.people.map(person => person.id))
+    has_adult = draft.people.any(it => it.is_adult() and draft.find(id)?.caregiver == it.id)
+    draft.update(id, person => {
+      if not has_adult { person.caregiver = 0 }
+      person.nights = person.nights else nights(14)
+      person.is_in_school = person.is_in_school else true
+      person.has_no_income = person.incomes.is_empty()
+    })
   }
 
   draft
@@ -91,8 +123,8 @@ pub fn first_share_id(bill_id: Int) -> Int { 1000 + bill_id * 10 }
 
 fn newcomer(id: Int, stage: Stage) -> Person { Person { id, name: "Person{id}", age: stage.age } }
 
-fn changes_for(answer: Answer, draft: Draft) -> List<Change> {
-  match answer {
+fn changes_for(event: Event, draft: Draft) -> List<Change> {
+  match event {
     :related(a, kin, b) => [:relate(a, kin, b)]
     :parent(a, b) => [:relate(a, :parent, b)]
     :nobody_else(a) => {

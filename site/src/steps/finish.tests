@@ -5,7 +5,7 @@ import ../rules/example
 import ../rules/gaps { Step }
 import ../rules/pay { Income }
 import ../rules/person { Person }
-import ../rules/samples { home, nights }
+import ../rules/samples { home, job, nights }
 
 with test_tabs
 
@@ -143,7 +143,7 @@ test "a child's answers outlast a spell at another home, and a reload" {
   var draft = example.draft()
   draft.update(5, leo => {
     (leo.age, leo.is_in_school) = (17, false)
-    leo.save_income(Income { id: 9, source: :job, payer: "Kiosk", amount: 30, interval: :weekly })
+    leo.save_income(job(9, 30, interval: :weekly, payer: "Kiosk"))
   })
 
   tab = open_with(draft, :application)
@@ -209,14 +209,7 @@ test "a very large household is on the sheet in full" {
   for id in 100..140 {
     draft.add(Person { id, name: "Cousin{id}", age: 30, basket: 0 })
     draft.relate(id, :relative, 1)
-    draft.update(id, it => it.save_income(Income {
-      id,
-      source: :job,
-      payer: "",
-      amount: 1,
-      interval: :monthly,
-    }))
-
+    draft.update(id, it => it.save_income(job(id, 1)))
     draft.save_cost(Cost { id, payer: id, kind: :utilities, amount: 1, interval: :monthly })
   }
 

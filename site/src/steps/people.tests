@@ -1,7 +1,6 @@
 import test_tabs { css, open_tab }
 import ../helpers { add_person, add_yourself, choose, correct_age, open_with, remove_person }
-import ../rules/pay { Income }
-import ../rules/samples { NightCount, Stage, home }
+import ../rules/samples { NightCount, Stage, home, job }
 
 with test_tabs
 
@@ -114,8 +113,7 @@ const kit_counts =
 test "a weekend visitor who's corrected to 18 is said to count as living here" {
   var draft = home([("Ann", 40), ("Kit", 17)])
   draft.relate(1, :child, 0)
-  job = Income { id: 1, source: :job, payer: "", amount: 1000, interval: :monthly }
-  draft.record(0, :income(job))
+  draft.record(0, :income(job(1, 1000)))
   tab = open_with(draft, :nights)
   choose(tab, "Kit", "Weekends")
   tab.click("Costs")

@@ -1,15 +1,13 @@
 import test_tabs { BrowserTab, css, open_tab }
 import ../helpers { add_person, choose, correct_age, in_card, open_with, remove_person }
-import ../rules/application { completed }
 import ../rules/bills
 import ../rules/costs { Whole }
 import ../rules/draft { Draft }
 import ../rules/example
 import ../rules/gaps { Step }
 import ../rules/households { own_household }
-import ../rules/pay { Amount, Income }
 import ../rules/person { Person }
-import ../rules/samples { Answer, Stage, generated, home, nights, rent, share }
+import ../rules/samples { Event, Stage, completed, generated, home, job, nights, rent, share }
 
 with test_tabs
 
@@ -17,10 +15,6 @@ const box = "Split evenly among the adults who live here"
 const whole_bill = "Dollars in one payment, the whole bill"
 const long_name: Text = "Wolfeschlegelsteinhausenbergerdorff-Featherstonehaugh"
 const third_of_rent = "$500.00 once a month, a share of $1,500.00"
-
-fn job(id: Int, amount: Amount) -> Income {
-  Income { id, source: :job, payer: "", amount, interval: :monthly }
-}
 
 fn housemates() -> Draft {
   var draft = home([("Ann", 30), ("Bo", 31), ("Cy", 40)])
@@ -480,16 +474,16 @@ fn named_in(sentences: [Text], draft: Draft) -> List<List<Text>> {
 test "whoever has come, gone or aged, both steps name each adult who's missing from a claimed bill" (
   stages: [Stage; 6],
   corrected: [Stage; 3],
-  answers: List<Answer>,
+  events: List<Event>,
 ) {
   set_time_limit(240s)
-  var history: List<Answer> = [
+  var history: List<Event> = [
     :splits(0, 0, :rent, 1500, :monthly), :splits(1, 1, :utilities, 90, :weekly),
   ]
   for id, stage in corrected { history.push(:aged(id + 1, stage)) }
 
   // Generated incomes often share an id, which the page's random ones don't.
-  draft = completed(generated(stages, history + answers.filter(it => it is not :earns(_, _))))
+  draft = completed(generated(stages, history + events.filter(it => it is not :earns(_, _))))
   var on_costs = List<List<Text>>(), missing_by_bill = Map<Int, List<Text>>()
   for cost in draft.costs {
     if cost.share_of is none or not cost.counts_for(own_household(draft)) { continue }
