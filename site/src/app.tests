@@ -1,6 +1,8 @@
 import json
 import test_tabs { css, open_blank_tab, open_tab }
-import ./helpers { add_person, add_yourself, choose, open_with, pictured }
+import ./helpers {
+  add_person, add_yourself, choose, open_with, pictured, printed_totals, proof_hints,
+}
 import ./rules/example
 
 with test_tabs
@@ -30,8 +32,8 @@ test "a family applies from start to finish, in either order of entry" {
   tab.click("Save income")
   tab.click("Next: Costs")
   tab.click("Next: Application")
-  expect tab.texts(css(".sum strong")) == ["$1,300.00"]
-  expect tab.texts(css(".proofs li small"))[2..]
+  expect printed_totals(tab) == ["$1,300.00"]
+  expect proof_hints(tab)[2..]
     == ["The last 3 pay stubs.", "A letter from the school or doctor that shows this address."]
 }
 
@@ -126,7 +128,7 @@ test "a removed cost and a removed income each have an Undo, and starting over t
     tab.click(css("[data-kind]:first-child button", text: "Undo"))
     tab.click("Undo")
     tab.click("Application")
-    expect tab.texts(css(".sum strong")) == ["$4,390.00", "$2,060.00"]
+    expect printed_totals(tab) == ["$4,390.00", "$2,060.00"]
     expect tab.is_visible("You may get about $289 a month.")
   } else {
     tab.click("Start over")

@@ -1,5 +1,8 @@
 import test_tabs { BrowserTab, css, open_tab }
-import ./helpers { add_cost, add_person, choose, correct_age, open_with, remove_person }
+import ./helpers {
+  add_cost, add_income, add_person, choose, correct_age, open_with, printed_totals, proof_hints,
+  proofs, remove_person, working,
+}
 import ./rules/costs { Cost }
 import ./rules/example
 import ./rules/gaps { Step }
@@ -22,26 +25,7 @@ fn announced(tab: BrowserTab) -> Text {
 
 fn about(dollars: Int) -> Text { "You may get about ${dollars} a month." }
 
-// The income, four deductions and what's left, and then the full award, the 30% and the estimate.
-fn working(tab: BrowserTab) -> List<Text> { tab.texts(css(".award dd")) }
-
-fn notes(tab: BrowserTab) -> List<Text> { tab.texts(css(".award small")) }
-
-fn proofs(tab: BrowserTab) -> List<Text> { tab.texts(css(".proofs strong")) }
-
-fn proof_hints(tab: BrowserTab) -> List<Text> { tab.texts(css(".proofs li small")) }
-
-fn totals(tab: BrowserTab) -> List<Text> { tab.texts(css(".sum strong")) }
-
-fn add_income(tab: BrowserTab, earner: Str, kind: Str, amount: Str, interval: Str) {
-  tab.click("Income")
-  tab.click("Add income for {earner}")
-  tab.type("Kind of income", kind)
-  tab.type(css("#amount"), amount)
-  tab.click(interval)
-  tab.click("Save income")
-  tab.click("Costs")
-}
+fn notes_in_working(tab: BrowserTab) -> List<Text> { tab.texts(css(".award small")) }
 
 fn correct(tab: BrowserTab, step: Step, title: Str, amount: Str, interval: Str) {
   tab.click(step.label)
@@ -68,7 +52,7 @@ test "the example may get $289, and each line of the working is shown" {
   ]
   expect working(tab).join(" ")
     == "$4,390.00 $750.00 $200.00 $260.00 $210.00 $2,970.00 $1,180.00 $891.00 $289.00"
-  expect notes(tab)[..2] == [
+  expect notes_in_working(tab)[..2] == [
     "There’s no income limit, since a member is 60 or older.",
     "Rent, mortgage and utilities come to $1,800.00, which is $210.00 more than half of the income that’s left so far ($1,590.00).",
   ]
@@ -87,7 +71,9 @@ test "Sofia's care counts once she stays every night, without being entered agai
   tab = open_with(example.draft(), :nights)
   choose(tab, "Sofia Ortega", "Every night")
   expect announced(tab) == about(587)
-  expect working(tab)[4] == "$296.66" and totals(tab)[1] == "$2,233.33" and proofs(tab).size == 9
+  expect working(tab)[4] == "$296.66"
+    and printed_totals(tab)[1] == "$2,233.33"
+    and proofs(tab).size == 9
 }
 
 test "without Ruth the example is over the limit, and can still be printed" {
@@ -105,7 +91,7 @@ test "one person's estimate follows her rent, and her pay on each side of the li
   add_income(tab, "Ann", "Job", "800", "Twice a month")
   expect announced(tab) == too_high
   expect working(tab)[5..] == ["$1,080.00", "$300.00", "$324.00", "$0.00"]
-  expect notes(tab)[..2] == [
+  expect notes_in_working(tab)[..2] == [
     "That’s within the limit of $1,700.00 for a household of 1.",
     "Rent, mortgage and utilities come to $0.00, which is no more than half of the income that’s left so far ($540.00).",
   ]
@@ -133,7 +119,8 @@ test "housing takes off at most $700 until a member is 60" {
   add_cost(tab, "Ann", "Rent or mortgage", "1,400", "Once a month")
   add_cost(tab, "Ann", "Utilities", "450", "Every three months")
   expect announced(tab) == about(150) and working(tab)[4] == "$700.00" and proofs(tab).size == 5
-  expect notes(tab)[1].ends_with("At most $700.00 comes off, since no member is 60 or older.")
+  expect notes_in_working(tab)[1]
+    .ends_with("At most $700.00 comes off, since no member is 60 or older.")
   correct_age(tab, "Ann Lee", "60")
   expect announced(tab) == about(225) and working(tab)[4] == "$950.00"
   expect proofs(tab)[3..] == ["Rent or mortgage, paid by Ann Lee", "Utilities, paid by Ann Lee"]
@@ -148,10 +135,10 @@ test "child care follows its interval and the child's age, and goes when the chi
   add_income(tab, "Ann", "Job", "350", "Every week")
   add_income(tab, "Ann", "Child support", "150", "Once a month")
   add_cost(tab, "Ann", "Child care", "150", "Every two weeks")
-  expect announced(tab) == about(268) and totals(tab)[1] == "$325.00"
+  expect announced(tab) == about(268) and printed_totals(tab)[1] == "$325.00"
   expect proofs(tab).last() == "Child care for Kit Lee, paid by Ann Lee"
   correct(tab, :costs, "Child care for Kit", "150", "Twice a month")
-  expect announced(tab) == about(261) and totals(tab)[1] == "$300.00"
+  expect announced(tab) == about(261) and printed_totals(tab)[1] == "$300.00"
   correct_age(tab, "Kit Lee", "13")
   expect announced(tab) == about(171) and tab.is_visible("No costs claimed")
   tab.reload()
@@ -186,7 +173,7 @@ test "a housemate's rent and income count only while they buy food together" {
   tab.click("Meals")
   choose(tab, "Bo", "On their own")
   expect announced(tab) == about(180) and proofs(tab).size == 4
-  expect totals(tab)[1] == "$500.00" and not tab.has_text(css(".sheet"), "Bo")
+  expect printed_totals(tab)[1] == "$500.00" and not tab.has_text(css(".sheet"), "Bo")
   tab.click("Meals")
   choose(tab, "Bo", "With you")
   expect announced(tab) == about(160) and tab.has_text(css(".sheet"), "Bo")
@@ -199,7 +186,7 @@ test "four kinds of income at three intervals are added up, and each has its own
   add_income(tab, "Ann", "Child support", "150", "Once a month")
   add_income(tab, "Ann", "Disability benefit", "300", "Once a month")
   add_income(tab, "Ann", "Other income", "600", "Once a year")
-  expect announced(tab) == about(2) and totals(tab) == ["$1,366.67"]
+  expect announced(tab) == about(2) and printed_totals(tab) == ["$1,366.67"]
   expect proof_hints(tab)[2..] == [
     "The last 5 pay stubs.",
     "The support order or a record of payments.",
@@ -234,7 +221,7 @@ test "child care takes just what's left, and the working says so" {
   add_income(tab, "Ann", "Job", "300", "Once a month")
   add_cost(tab, "Ann", "Child care", "100", "Once a month")
   expect announced(tab) == about(520) and working(tab)[3] == "$40.00"
-  expect notes(tab)[1] == "That’s $100.00, but only $40.00 is left to take it from."
+  expect notes_in_working(tab)[1] == "That’s $100.00, but only $40.00 is left to take it from."
 }
 
 test "there's no estimate until the income is known, and housing takes just what's left" {
@@ -244,14 +231,14 @@ test "there's no estimate until the income is known, and housing takes just what
   add_cost(tab, "Ann", "Rent or mortgage", "600", "Once a month")
   expect announced(tab) == about(300)
   expect working(tab)[1..6] == ["$60.00", "$200.00", "$0.00", "$40.00", "$0.00"]
-  expect notes(tab)[1].ends_with("Only $40.00 is left to take it from.")
+  expect notes_in_working(tab)[1].ends_with("Only $40.00 is left to take it from.")
 }
 
 test "a household with no income gets the full award, and is told why nothing comes off" {
   tab = open_with(home([("Ann", 40)]), :income)
   tab.click("Ann has no income")
   expect announced(tab) == about(300)
-  expect notes(tab)[1] == "That’s $200.00, but only $0.00 is left to take it from."
+  expect notes_in_working(tab)[1] == "That’s $200.00, but only $0.00 is left to take it from."
 }
 
 test "the largest payments are worked out to the cent, and fit a small phone" {

@@ -1,5 +1,5 @@
 import test_tabs { BrowserTab, css, open_tab }
-import ../helpers { add_cost, in_card, open_with, remove_person }
+import ../helpers { add_cost, in_card, open_with, remove_person, total }
 import ../rules/draft { Draft }
 import ../rules/example
 import ../rules/kin { Kin }
@@ -8,8 +8,6 @@ import ../rules/samples { care, home, nights, rent }
 with test_tabs
 
 const amount_field = css("#amount")
-
-fn total(tab: BrowserTab) -> Text { tab.texts(css(".total output")).join("") }
 
 fn ann_alone() -> Draft {
   var draft = home([("Ann", 40)])

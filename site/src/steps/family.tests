@@ -1,6 +1,6 @@
 import json
 import test_tabs { BrowserTab, css, open_blank_tab, open_tab }
-import ../helpers { add_person, choose, in_card, open_with, pictured }
+import ../helpers { add_person, choose, correct_age, in_card, open_with, pictured, remove_person }
 import ../rules/draft { Draft }
 import ../rules/example
 import ../rules/person { Age }
@@ -195,14 +195,9 @@ test "Nobody else speaks only for those who were offered when it was chosen" {
   expect left_to_answer(tab).has(parents_of("Ben"))
   tab.reload()
   expect left_to_answer(tab).has(parents_of("Ben")) and ticked(tab, "Ben") == []
-  tab.click("People")
-  tab.click("Remove May")
-  tab.click("Remove")
+  remove_person(tab, "May")
   expect not left_to_answer(tab).has(parents_of("Ben")) and ticked(tab, "Ben") == ["Nobody else"]
-  tab.click("People")
-  tab.click("Edit Dot")
-  tab.type(css(".roster input[inputmode]"), "48")
-  tab.click("Save")
+  correct_age(tab, "Dot", "48")
   expect left_to_answer(tab).has(parents_of("Ben"))
 }
 

@@ -1,5 +1,5 @@
 import test_tabs { BrowserTab, css, open_blank_tab, open_tab }
-import ../helpers { choose, open_with }
+import ../helpers { cells, choose, correct_age, open_with, printed_totals, proofs }
 import ../rules/costs { Cost }
 import ../rules/example
 import ../rules/gaps { Step }
@@ -10,10 +10,6 @@ import ../rules/samples { home, job, nights }
 with test_tabs
 
 fn sheets(tab: BrowserTab) -> Text { tab.texts(css(".sheet")).join("\n") }
-
-fn cells(tab: BrowserTab, table: Str, column: Int) -> List<Text> {
-  tab.texts(css("table[aria-label={table}] tbody tr > :nth-child({column}):not(:empty)"))
-}
 
 fn kept_about(names: Str) -> Text {
   "Your answers about {names} aren’t on these sheets. They stay in this browser, in case things change."
@@ -46,9 +42,9 @@ test "the sheets have the household, its income, its costs and its proofs" {
   expect cells(tab, "Costs", 3) == ["Leo Okafor"]
   expect cells(tab, "Costs", 4) == ["$1,800.00 once a month", "$60.00 every week"]
   expect cells(tab, "Costs", 5) == ["$1,800.00", "$260.00"]
-  expect tab.texts(css(".sum strong")) == ["$4,390.00", "$2,060.00"]
+  expect printed_totals(tab) == ["$4,390.00", "$2,060.00"]
   expect tab.is_visible("8 things to bring") and not tab.is_visible("No costs claimed")
-  expect tab.texts(css(".proofs strong")) == [
+  expect proofs(tab) == [
     "Photo ID for Dana Okafor",
     "Proof of your address",
     "Job (Millbrook Clinic) for Dana Okafor",
@@ -69,7 +65,7 @@ test "a draft that was saved before there were costs opens with none" {
   )
   tab.visit("/?step=application")
   expect tab.is_visible("No costs claimed") and tab.is_visible("2 things to bring")
-  expect tab.texts(css(".sum strong")) == ["$0.00"] and tab.count(css(".alert")) == 0
+  expect printed_totals(tab) == ["$0.00"] and tab.count(css(".alert")) == 0
 }
 
 test "someone's income waits in the draft, and is on the sheets only while they count" {
@@ -90,7 +86,7 @@ test "someone's income waits in the draft, and is on the sheets only while they 
   tab.click("Priya has no income")
   tab.click("Application")
   expect sheets(tab).contains("Northside")
-  expect tab.texts(css(".sum strong")) == ["$7,466.67", "$2,560.00"]
+  expect printed_totals(tab) == ["$7,466.67", "$2,560.00"]
 
   tab.click("Meals")
   choose(tab, "Marcus Okafor", "With Priya, but not you")
@@ -165,10 +161,7 @@ test "a grown child's answers outlast an age that was mistyped" {
   tab = open_with(example.draft(), :application)
   before = sheets(tab)
   for (age, heading) in [("29", "Household of 4"), ("19", "Household of 5")] {
-    tab.click("People")
-    tab.click("Edit Nia Okafor")
-    tab.type(css(".roster input[inputmode]"), age)
-    tab.click("Save")
+    correct_age(tab, "Nia Okafor", age)
     tab.click("Application")
     expect tab.is_visible(heading)
   }
@@ -236,7 +229,7 @@ test "a housemate's row of no income comes and goes with them, and isn't asked f
   tab.click("Application")
   expect cells(tab, "Income", 1) == ["Ann", "Bo"]
   expect cells(tab, "Income", 2) == ["Social Security", "No income"]
-  expect tab.texts(css(".sum strong")) == ["$1,000.00"] and tab.is_visible("3 things to bring")
+  expect printed_totals(tab) == ["$1,000.00"] and tab.is_visible("3 things to bring")
   for (answer, names) in [("On their own", "Ann"), ("With you", "Ann Bo")] {
     tab.click("Meals")
     choose(tab, "Bo", answer)
@@ -254,7 +247,7 @@ test "a teenager has a row of no income only while they're out of school" {
   tab.click("Application")
   expect cells(tab, "Income", 1) == ["Ann", "Jo"]
   expect cells(tab, "Income", 2) == ["No income", "No income"]
-  expect tab.texts(css(".sum strong")) == ["$0.00"] and tab.is_visible("2 things to bring")
+  expect printed_totals(tab) == ["$0.00"] and tab.is_visible("2 things to bring")
   tab.visit("/?step=income")
   choose(tab, "Jo", "Yes")
   tab.click("Application")

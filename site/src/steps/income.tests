@@ -1,13 +1,11 @@
 import test_tabs { BrowserTab, css, open_tab }
-import ../helpers { add_person, choose, in_card, open_with }
+import ../helpers { add_person, choose, in_card, open_with, proof_hints, proofs, total }
 import ../rules/example
 import ../rules/samples { home }
 
 with test_tabs
 
 const amount_field = "Dollars in one payment, before taxes"
-
-fn total(tab: BrowserTab) -> Text { tab.texts(css(".total output")).join("") }
 
 test "only the household's earners are asked, and only their income is added up" {
   tab = open_with(example.draft(), :income)
@@ -82,9 +80,8 @@ test "an income's kind and payer decide what's asked, and which proof to bring" 
   tab.click("Save income")
   expect total(tab) == "$4,490.00"
   tab.click("Application")
-  expect tab.texts(css(".proofs strong"))[3] == "Self-employment (Dog walking) for Dana Okafor"
-  expect tab.texts(css(".proofs li small"))[3]
-    == "Last year’s tax return, or three months of records."
+  expect proofs(tab)[3] == "Self-employment (Dog walking) for Dana Okafor"
+  expect proof_hints(tab)[3] == "Last year’s tax return, or three months of records."
 }
 
 test "Social Security is a kind of income, with the same proof as a pension" {
@@ -96,8 +93,8 @@ test "Social Security is a kind of income, with the same proof as a pension" {
   tab.click("Save income")
   tab.reload()
   tab.click("Application")
-  expect tab.texts(css(".proofs strong"))[2..] == ["Social Security for Ann"]
-  expect tab.texts(css(".proofs li small"))[2] == "The award letter or the latest statement."
+  expect proofs(tab)[2..] == ["Social Security for Ann"]
+  expect proof_hints(tab)[2] == "The award letter or the latest statement."
 }
 
 test "removing someone's only income asks about them again, and can be undone" {

@@ -1,6 +1,6 @@
 import json
 import test_tabs { BrowserTab, css }
-import ../helpers { choose, in_card, open_with, pictured }
+import ../helpers { choose, in_card, open_with, pictured, remove_person }
 import ../rules/draft { Draft }
 import ../rules/example
 import ../rules/person { Age }
@@ -49,9 +49,7 @@ test "children aren't asked who they buy food with" {
 test "someone who bought food only with a person who's then removed is asked again" {
   tab = open_with(home([("Ann", 40), ("Bo", 30), ("Cy", 20)]), :meals)
   choose(tab, "Bo", "With Cy, but not you")
-  tab.click("People")
-  tab.click("Remove Cy")
-  tab.click("Remove")
+  remove_person(tab, "Cy")
   tab.click("Meals")
   expect not tab.is_checked("On their own") and tab.is_visible("1 question left")
 }

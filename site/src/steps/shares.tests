@@ -1,5 +1,8 @@
 import test_tabs { BrowserTab, css, open_tab }
-import ../helpers { add_person, choose, correct_age, in_card, open_with, remove_person }
+import ../helpers {
+  add_person, cells, choose, correct_age, in_card, open_with, printed_totals, proofs, remove_person,
+  total, working,
+}
 import ../rules/bills
 import ../rules/costs { Whole }
 import ../rules/draft { Draft }
@@ -35,21 +38,18 @@ fn sharing_rent() -> Draft {
   draft
 }
 
-fn total(tab: BrowserTab) -> Text { tab.texts(css(".total output")).join("") }
-
 // Each row's payer and payment. This leaves the tab on the Application step.
 fn claimed(tab: BrowserTab) -> List<Text> {
   tab.click("Application")
-  payments = tab.texts(css("table[aria-label=Costs] tbody tr > :nth-child(4)"))
-  payers = tab.texts(css("table[aria-label=Costs] tbody tr > :first-child"))
+  (payers, payments) = (cells(tab, "Costs", 1), cells(tab, "Costs", 4))
+  expect payers.size == payments.size
   List.filled_by(payers.size, at => "{payers[at]}: {payments[at]}")
 }
 
 // The costs' total, the estimate and the number of proofs, from the Application step.
 fn outcome(tab: BrowserTab) -> (Text, Text, Int) {
   tab.click("Application")
-  costs = tab.texts(css(".sum strong"))[1..].join("")
-  (costs, tab.texts(css(".award dd"))[8], tab.count(css(".proofs li")))
+  (printed_totals(tab)[1..].join(""), working(tab)[8], proofs(tab).size)
 }
 
 fn in_row_of(name: Str, button: Str) -> Text { in_card(name, "[aria-label='{button}']") }
@@ -140,7 +140,7 @@ test "a rent that's split from Ann's form gives each of three adults a share and
   for _ in 0..2 {
     expect claimed(tab) == ["Ann: {third_of_rent}", "Cy: {third_of_rent}", "Bo: {third_of_rent}"]
     expect outcome(tab) == ("$1,500.00", "$380.00", 7)
-    expect tab.texts(css(".award dd"))[4] == "$600.00"
+    expect working(tab)[4] == "$600.00"
     tab.reload()
   }
 }
@@ -244,8 +244,7 @@ test "each share of a yearly bill is rounded to a month by itself" {
   expect tab.texts(css(".monthly strong")) == List.filled(3, "$27.78") and total(tab) == "$83.34"
   paid = "once a year, a share of $1,000.00"
   expect claimed(tab) == ["Ann: $333.34 {paid}", "Cy: $333.33 {paid}", "Bo: $333.33 {paid}"]
-  expect tab.texts(css("table[aria-label=Costs] tbody tr > :nth-child(5)"))
-    == List.filled(3, "$27.78")
+  expect cells(tab, "Costs", 5) == List.filled(3, "$27.78")
   expect outcome(tab) == ("$83.34", "$200.00", 7)
 }
 
@@ -364,7 +363,7 @@ fn add_di(tab: BrowserTab) {
 }
 
 // The notes on the Costs step, and then those on the Application step, where this leaves the tab.
-fn notes(tab: BrowserTab) -> (List<Text>, List<Text>) {
+fn notes_by_step(tab: BrowserTab) -> (List<Text>, List<Text>) {
   tab.click("Costs")
   on_costs = tab.texts(css(".note"))
   tab.click("Application")
@@ -382,7 +381,7 @@ test "a new housemate is said to have no share, on screen only, until the bill i
   tab = open_with(sharing_rent(), :application)
   sheets = tab.texts(css(".sheet"))
   add_di(tab)
-  expect notes(tab) == has_no_rent("Di")
+  expect notes_by_step(tab) == has_no_rent("Di")
   expect tab.texts(css(".sheet")) == sheets and outcome(tab).1 == "$380.00"
   tab.set_printing(true)
   expect tab.is_visible("Household of 3") and not tab.screen().contains("Di")
@@ -390,7 +389,7 @@ test "a new housemate is said to have no share, on screen only, until the bill i
   tab.click("Costs")
   tab.click(in_row_of("Bo", "Edit Rent or mortgage"))
   tab.click("Save cost")
-  expect notes(tab) == ([], [])
+  expect notes_by_step(tab) == ([], [])
   expect claimed(tab) == ["Ann", "Cy", "Bo"].map(name => "{name}: $375.00 once a month")
   expect outcome(tab).1 == "$267.00"
 }
@@ -400,7 +399,7 @@ test "the notes go with the new housemate, and name a child who's corrected to 1
   tab = open_with(sharing_rent(), :people)
   add_di(tab)
   remove_person(tab, "Di")
-  expect notes(tab) == ([], []) and outcome(tab).1 == "$380.00"
+  expect notes_by_step(tab) == ([], []) and outcome(tab).1 == "$380.00"
   tab.click("People")
   add_person(tab, "Kit", "17")
   tab.click("Nights")
@@ -410,13 +409,13 @@ test "the notes go with the new housemate, and name a child who's corrected to 1
   choose(tab, "Kit", "Nobody else")
   tab.click("Income")
   choose(tab, "Kit", "Yes")
-  expect notes(tab) == ([], []) and tab.is_visible("Household of 4")
+  expect notes_by_step(tab) == ([], []) and tab.is_visible("Household of 4")
   correct_age(tab, "Kit", "18")
   tab.click("Meals")
   choose(tab, "Kit", "On their own")
   tab.click("Income")
   tab.click("Kit has no income")
-  expect notes(tab) == has_no_rent("Kit")
+  expect notes_by_step(tab) == has_no_rent("Kit")
 }
 
 test "each bill's note names all who are missing from it, and outlasts an Undo" {
@@ -433,7 +432,7 @@ test "each bill's note names all who are missing from it, and outlasts an Undo" 
   tab.type("Ed is your…", "Friend or housemate")
   tab.click("Meals")
   choose(tab, "Ed", "On their own")
-  expect notes(tab).1.map(note => note.cut_text(" Saving").0.text()) == [
+  expect notes_by_step(tab).1.map(note => note.cut_text(" Saving").0.text()) == [
     "Ed has no share of the bill for utilities, $80.00 every week.",
     "Di and Ed have no share of the bill for rent or mortgage, $1,500.00 once a month.",
   ]
@@ -447,13 +446,13 @@ test "a share has both notes once one housemate has gone and another has come" {
   too_little = "Someone who shared this bill was removed, so its shares come to $1,000.00 of $1,500.00. Edit it if that has changed who pays what."
   (on_costs, on_application) = has_no_rent("Di")
   rows = ["Ann", "Bo"].map(name => "{name}: $500.00 once a month")
-  expect notes(tab).1 == on_application
+  expect notes_by_step(tab).1 == on_application
   expect claimed(tab) == rows and outcome(tab).1 == "$334.00"
   tab.click("Costs")
   expect tab.texts(in_card("Ann", ".note")) == [too_little, on_costs[0]]
   tab.click(in_row_of("Ann", "Edit Rent or mortgage"))
   tab.click("Save cost")
-  expect notes(tab) == ([], [])
+  expect notes_by_step(tab) == ([], [])
   expect claimed(tab) == rows and outcome(tab).1 == "$334.00"
 }
 
@@ -462,7 +461,7 @@ test "a rent that isn't split gets no note" {
   draft.save_cost(rent(1, 0, 1500))
   tab = open_with(draft, :people)
   add_di(tab)
-  expect notes(tab) == ([], []) and outcome(tab).1 == "$380.00"
+  expect notes_by_step(tab) == ([], []) and outcome(tab).1 == "$380.00"
 }
 
 // Who is named in each of the notes that are about a missing share.
@@ -494,7 +493,7 @@ test "whoever has come, gone or aged, both steps name each adult who's missing f
     missing_by_bill[cost.bill_id()] = missing
   }
 
-  shown = notes(open_with(draft, :costs))
+  shown = notes_by_step(open_with(draft, :costs))
   expect named_in(shown.0, draft).sorted() == on_costs.sorted()
   expect named_in(shown.1, draft).sorted() == missing_by_bill.values().sorted()
 }
@@ -520,9 +519,7 @@ test "an open form follows the adults that another tab leaves" {
   other = open_tab("/?step=people")
   remove_person(other, "Cy")
   expect previewed(tab) == ["Ann $45.00", "Bo $45.00"]
-  other.click("Edit Bo")
-  other.type(css(".roster input[inputmode]"), "17")
-  other.click("Save")
+  correct_age(other, "Bo", "17")
   before = tab.stored(:local, "draft")
   tab.click("Save cost")
   expect tab.has_text(css("dialog .danger"), "This bill can no longer be split.")
