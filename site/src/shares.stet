@@ -1,4 +1,5 @@
-// All that the page shows and says of a split bill. Its rules are in rules/bills.stet.
+// All that the page shows and says of a split bill. Its rules are in rules/bills.stet, and its
+// tests are in shares/.
 import ./parts { Choice, Note }
 import ./rules/bills { Bill, Share }
 import ./rules/costs { Cost, Kind }
