@@ -80,6 +80,25 @@ pub view Note(children: view()) {
   <p class="note" role="status">children()</p>
 }
 
+// A box at the foot of a step, about what the step leaves out.
+pub view Footnote(title: Str, is_screen_only: Bool = false, children: view()) {
+  <section class="footnote" class.screen-only={is_screen_only} aria-label={title}>
+    <h2>{title}</h2>
+    children()
+  </section>
+}
+
+// There's no box unless there's something to list.
+pub view FootnoteList(title: Str, sentences: [Text]) {
+  if sentences.is_empty() { return }
+
+  <Footnote title={title}>
+    <ul>
+      for at, sentence in sentences key at { <li>{sentence}</li> }
+    </ul>
+  </Footnote>
+}
+
 // Draws its children once the earlier steps are finished, and until then links to what's missing.
 pub view OnceAnswered(before: Step, children: view()) {
   missing = state.open_questions.filter(gap => gap.step.is_before(before))

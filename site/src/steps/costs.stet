@@ -1,21 +1,18 @@
-import widgets/toasts
 import ../award { Award }
-import ../parts { Heading, Note, OnceAnswered, PersonCard }
+import ../parts { FootnoteList, Heading, Note, OnceAnswered, PersonCard }
 import ../rules/application { prepare }
 import ../rules/costs { Cost, care_ends_at, cost_lines }
 import ../rules/pay { dollars }
-import ../rules/person { Id, Person, adult_age }
+import ../rules/person { Person, adult_age }
 import ../rules/reasons { why_outside }
 import ../shares { NotesOnShare, as_a_share, as_a_share_with_interval, with_every_share }
 import ../state
 import ./cost_form { CostForm }
-import ./payment { AddButton, PaymentRow, Total }
-
-// Whose cost the form is for, and which one if it isn't new.
-data Entry { payer: Id, edited: Cost? }
+import ./payment { AddButton, Entry, PaymentRow, Total }
+import ./removal
 
 pub view CostsStep() {
-  var entry: Entry? = none
+  var entry: Entry<Cost>? = none
   live prepared = prepare(state.answers)
   live payers = state.household.filter(member => member.is_adult())
 
@@ -25,7 +22,7 @@ pub view CostsStep() {
   <OnceAnswered before={:costs}>
     for payer in @payers {
       <PersonCard person={payer}>
-        <Costs payer={payer} on.open={@entry = Entry { payer: payer.id, edited: value }}/>
+        <Costs payer={payer} on.open={@entry = Entry { person: payer.id, edited: value }}/>
       </PersonCard>
     }
     <Total
@@ -37,7 +34,7 @@ pub view CostsStep() {
   </OnceAnswered>
 
   // The form is outside the cards, since an answer in another tab can take those away.
-  if @entry is some(entry) and state.answers.find(entry.payer) is some(payer) {
+  if @entry is some(entry) and state.answers.find(entry.person) is some(payer) {
     <CostForm
       key={(payer.id, entry.edited?.id)}
       payer={payer}
@@ -72,36 +69,23 @@ view Costs(payer: Person, on.open: Cost?) {
   </div>
 }
 
-action remove(cost: Cost) {
-  overlap if running
-
+fn remove(cost: Cost) {
   bill = state.answers.bill(cost.bill_id())
-  state.change(:remove_bill(bill.id))
-  if await toasts.show_with_button("Removed: {title_of(cost)}{with_every_share(bill)}", "Undo") {
-    state.change(:save_bill(bill))
-  }
-}
-
-// An Undo that outlasted Start over would bring back an erased answer.
-task withdraw_undo {
-  run while state.people.is_empty()
-
-  remove.stop()
+  removal.with_undo(
+    title_of(cost) + with_every_share(bill),
+    remove: :remove_bill(bill.id),
+    undo: :save_bill(bill),
+  )
 }
 
 // The costs of those who have no card.
 view PaidByOthers(payers: [Person]) {
-  sentences =
-    state.people.filter(person => not payers.has(person)).flat_map(payer => sentences_on(payer))
+  others = state.people.filter(person => not payers.has(person))
 
-  if sentences.is_empty() { return }
-
-  <section class="footnote" aria-label="Kept in your draft">
-    <h2>"Kept in your draft"</h2>
-    <ul>
-      for at, sentence in sentences key at { <li>{sentence}</li> }
-    </ul>
-  </section>
+  <FootnoteList
+    title="Kept in your draft"
+    sentences={others.flat_map(payer => sentences_on(payer))}
+  />
 }
 
 fn sentences_on(payer: Person) -> List<Text> {

@@ -1,7 +1,7 @@
 import icons { Icon }
 import ../award { Award }
 import ../paper { ApplicationSheet, ProofsSheet }
-import ../parts { Heading, OnceAnswered }
+import ../parts { Footnote, Heading, OnceAnswered }
 import ../rules/application { prepare }
 import ../shares { NotesOnBills }
 import ../state
@@ -73,10 +73,9 @@ view LeftOut() {
 
   if names.is_empty() { return }
 
-  <section class="footnote screen-only" aria-label="Kept in your draft">
-    <h2>"Kept in your draft"</h2>
+  <Footnote title="Kept in your draft" is_screen_only>
     <p>
       "Your answers about {and_list(names)} aren’t on these sheets. They stay in this browser, in case things change."
     </p>
-  </section>
+  </Footnote>
 }

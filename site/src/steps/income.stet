@@ -1,18 +1,15 @@
-import widgets/toasts
-import ../parts { Choice, Heading, Note, OnceAnswered, PersonCard, YesOrNo }
+import ../parts { Choice, FootnoteList, Heading, Note, OnceAnswered, PersonCard, YesOrNo }
 import ../rules/application { income_lines, monthly_total }
 import ../rules/pay { Income }
 import ../rules/person { Id, Person, working_age }
 import ../rules/reasons { why_outside }
 import ../state
 import ./income_form { IncomeForm }
-import ./payment { AddButton, PaymentRow, Total }
-
-// Whose income the form is for, and which one if it isn't new.
-data Entry { earner: Id, edited: Income? }
+import ./payment { AddButton, Entry, PaymentRow, Total }
+import ./removal
 
 pub view IncomeStep() {
-  var entry: Entry? = none
+  var entry: Entry<Income>? = none
 
   <Heading title="What money comes in?">
     "Enter each payment the way it arrives, and we’ll do the math. Put support or benefits for a child under the adult who receives them."
@@ -22,7 +19,7 @@ pub view IncomeStep() {
       <PersonCard person={member}>
         if member.is_asked_about_school() { <School teen={member}/> }
         if member.is_earner() {
-          <Incomes earner={member} on.open={@entry = Entry { earner: member.id, edited: value }}/>
+          <Incomes earner={member} on.open={@entry = Entry { person: member.id, edited: value }}/>
         }
       </PersonCard>
     }
@@ -34,13 +31,13 @@ pub view IncomeStep() {
   </OnceAnswered>
 
   // The form is outside the cards, since an answer in another tab can take those away.
-  if @entry is some(entry) and state.answers.find(entry.earner) is some(earner) {
+  if @entry is some(entry) and state.answers.find(entry.person) is some(earner) {
     <IncomeForm
       key={(earner.id, entry.edited?.id)}
       name={state.name_of(earner)}
       edited={entry.edited}
       on.save={
-        save(earner.id, value)
+        state.answer(earner.id, :income(value))
         @entry = none
       }
       on.close={@entry = none}
@@ -86,33 +83,19 @@ view Incomes(earner: Person, on.open: Income?) {
   </div>
 }
 
-fn save(earner: Id, income: Income) { state.answer(earner, :income(income)) }
-
-action remove(earner: Id, income: Income) {
-  overlap if running
-
-  state.answer(earner, :income_removed(income.id))
-  if await toasts.show_with_button("Removed: {income.title()}", "Undo") { save(earner, income) }
-}
-
-// An Undo that outlasted Start over would bring back an erased answer.
-task withdraw_undo {
-  run while state.people.is_empty()
-
-  remove.stop()
+fn remove(earner: Id, income: Income) {
+  removal.with_undo(
+    income.title(),
+    remove: :answer(earner, :income_removed(income.id)),
+    undo: :answer(earner, :income(income)),
+  )
 }
 
 view NotAsked() {
-  sentences = state.people.filter_map(person => why_not_asked(person))
-
-  if sentences.is_empty() { return }
-
-  <section class="footnote" aria-label="Income we don’t need">
-    <h2>"Income we don’t need"</h2>
-    <ul>
-      for at, sentence in sentences key at { <li>{sentence}</li> }
-    </ul>
-  </section>
+  <FootnoteList
+    title="Income we don’t need"
+    sentences={state.people.filter_map(person => why_not_asked(person))}
+  />
 }
 
 fn why_not_asked(person: Person) -> Text? {

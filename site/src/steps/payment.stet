@@ -4,6 +4,7 @@ import icons { Icon }
 import widgets/dialog
 import ../parts { Choice, HoldOn, Question }
 import ../rules/pay { Amount, Interval, Usd, dollars, read_amount }
+import ../rules/person { Id }
 
 const months: List<Text> = [
   "Jan", "Feb", "Mar", "Apr", "May", "Jun", "Jul", "Aug", "Sep", "Oct", "Nov", "Dec",
@@ -21,6 +22,9 @@ pub table Flow | each_one: Str {
   income       | "payday"
   cost         | "payment"
 }
+
+// Whose income or cost an open form is for, and which one if it isn't new.
+pub data Entry<T> { person: Id, edited: T? }
 
 pub data Payment { amount: Amount, interval: Interval }
 
