@@ -5,6 +5,8 @@ import ./costs { Cost, are_listed_for }
 import ./kin { Kin }
 import ./person { Answer, Id, Person, differs_only_by }
 
+part draft/order, draft/relationships, draft/nobody_else, draft/baskets
+
 pub type Draft {
   pub readonly people: List<Person> = [],
   pub readonly applicant_id: Id? = none,
@@ -55,9 +57,6 @@ pub fn Draft.applicant(self) -> Person? { @find(try @applicant_id) }
 
 pub fn Draft.is_applicant(self, person: Person) -> Bool { @applicant_id == person.id }
 
-// What `person` is to `other`.
-pub fn Draft.kin(self, person: Id, other: Id) -> Kin? { @relationships.get((person, other)) }
-
 // The Family step asks about each resident but the applicant. A partner who turns out to count at
 // another home stays in view too, so that the couple can be undone.
 pub fn Draft.is_asked_about_kin(self, person: Person) -> Bool {
@@ -72,40 +71,6 @@ pub fn Draft.is_ticked_parent(self, parent: Id, child: Id) -> Bool {
 
 pub fn Draft.has_ticked_parent(self, child: Id) -> Bool {
   @people.any(parent => @is_ticked_parent(parent.id, child))
-}
-
-// Everyone, with the applicant first and then from the oldest down. Every list follows this
-// order, so that none of them depends on the order of entry.
-pub fn Draft.in_order(self) -> List<Person> {
-  claim is_permutation(result, @people)
-  claim is_in_order(result, @applicant_id)
-
-  @people.sorted_by(person => (not @is_applicant(person), -person.age, person.name[..], person.id))
-}
-
-pub spec fn is_in_order(people: [Person], applicant: Id?) -> Bool {
-  opaque
-
-  claim if result { have_distinct_ids(people) }
-
-  every later in 0..people.size {
-    every earlier in 0..later { comes_before(people[earlier], people[later], applicant) }
-  }
-}
-
-spec fn comes_before(a: Person, b: Person, applicant: Id?) -> Bool {
-  if a.id == b.id { return false }
-  if a.id == applicant or b.id == applicant { return b.id != applicant }
-  if a.age != b.age { return a.age > b.age }
-  if a.name != b.name { a.name < b.name } else { a.id < b.id }
-}
-
-pub proof fn has_one_order(people: [Person], same_people: [Person], applicant: Id?) {
-  require is_in_order(people, applicant) and is_in_order(same_people, applicant)
-  require every person: Person { people.has(person) == same_people.has(person) }
-  claim people == same_people
-
-  same_members_sorted(people, same_people, (a, b) => comes_before(a, b, applicant))
 }
 
 // The first person to be added is the applicant. Adding someone twice does nothing.
@@ -184,109 +149,6 @@ pub fn Draft.remove(edit self, id: Id) {
   }
 
   @relationships.retain((pair, _) => pair.0 != id and pair.1 != id)
-}
-
-// Whether neither of two people has anyone else for a partner.
-pub fn Draft.are_free_to_pair(self, person: Id, other: Id) -> Bool {
-  claim result == every id: Id {
-    id == person or id == other or (@kin(person, id) != :partner and @kin(other, id) != :partner)
-  }
-
-  not @has_partner_besides(person, other) and not @has_partner_besides(other, person)
-}
-
-pub fn Draft.has_partner_besides(self, person: Id, other: Id) -> Bool {
-  @relationships.any((pair, kin) => kin == :partner and pair.0 == person and pair.1 != other)
-}
-
-// Records that `person` is `other`'s kin. It does nothing if that would give either a second
-// partner. Ticking a parent takes back the child's "Nobody else".
-pub fn Draft.relate(edit self, person: Id, kin: Kin, other: Id) {
-  spec is_allowed = kin != :partner or (old self).are_free_to_pair(person, other)
-  claim if person != other and @has(person) and @has(other) and is_allowed {
-    @kin(person, other) == kin
-  } else {
-    identical(self, old self)
-  }
-
-  claim @people.size == (old @people).size and every at, was in old @people {
-    is_ticked = (kin == :parent and was.id == other and @is_ticked_parent(person, other))
-      or (kin == :child and was.id == person and @is_ticked_parent(other, person))
-    @people[at] == if is_ticked { Person { ..was, not_parents: [] } } else { was }
-  }
-
-  if person == other or not @has(person) or not @has(other) { return }
-  if kin == :partner and not @are_free_to_pair(person, other) { return }
-
-  @relationships[(person, other)] = kin
-  @relationships[(other, person)] = kin.reversed()
-  (parent, child) = if kin == :child { (other, person) } else { (person, other) }
-  if @is_ticked_parent(parent, child) { @set_not_parents(child, []) }
-}
-
-// Records "Nobody else" of these people, or takes it back if there are none. It does nothing while
-// a parent is ticked.
-pub fn Draft.rule_out_parents(edit self, child: Id, offered: List<Id>) {
-  if not @has_ticked_parent(child) { @set_not_parents(child, offered) }
-}
-
-fn Draft.set_not_parents(edit self, child: Id, not_parents: List<Id>) {
-  claim @people.size == (old @people).size and every at, was in old @people {
-    @people[at] == if was.id == child { Person { ..was, not_parents } } else { was }
-  }
-
-  @update(child, person => person.not_parents = not_parents)
-}
-
-pub fn Draft.unrelate(edit self, person: Id, other: Id) {
-  claim @kin(person, other) is none
-
-  @relationships.retain((pair, _) => pair != (person, other) and pair != (other, person))
-}
-
-pub fn Draft.make_single(edit self, id: Id) {
-  claim every a: Id {
-    every b: Id {
-      was = (old self).kin(a, b)
-      @kin(a, b) == if was == :partner and (a == id or b == id) { none } else { was }
-    }
-  }
-
-  @relationships.retain((pair, kin) => kin != :partner or (pair.0 != id and pair.1 != id))
-}
-
-pub fn Draft.shop_alone(edit self, id: Id) {
-  claim every person in @people {
-    if person.id == id { person.shops_alone and person.basket is none }
-  }
-
-  @update(id, person => (person.basket, person.shops_alone) = (none, true))
-}
-
-// Moves a person to `other`'s basket, which answers the question for `other` too while they stay.
-pub fn Draft.shop_with(edit self, id: Id, other: Id) {
-  claim if id != other and @find(id) is some(mover) and @find(other) is some(joined) {
-    mover.basket is not none and mover.basket == joined.basket and not mover.shops_alone
-  }
-
-  // Naming someone they already buy food with moves nobody.
-  claim if (old self).find(id)?.basket is some(shared)
-      and (old self).find(other)?.basket == shared {
-    every at, was in old @people { @people[at].basket == was.basket }
-  }
-
-  if id == other or not @has(id) or not @has(other) { return }
-  basket = @find(other)?.basket else @unused_basket()
-  @update(other, person => person.basket = basket)
-  @update(id, person => (person.basket, person.shops_alone) = (basket, false))
-}
-
-fn Draft.unused_basket(self) -> Int {
-  claim every person in @people { person.basket != result }
-
-  var unused = 0
-  while @people.any(person => person.basket == unused) { unused += 1 }
-  unused
 }
 
 pub fn Draft.save_bill(edit self, bill: Bill) {
