@@ -76,7 +76,7 @@ test "the application reads the same as if nobody else had been entered" (
 
   // A ticked parent may count at another home, and removing them opens their child's question.
   for child in own_household(draft) {
-    if draft.has_ticked_parent(child.id) {
+    if relatives.has_ticked_parent(draft, child.id) {
       without_others.rule_out_parents(child.id, without_others.people.map(person => person.id))
     }
   }

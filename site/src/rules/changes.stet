@@ -6,6 +6,7 @@ import ./draft { Draft }
 import ./example
 import ./kin { Kin }
 import ./person { Answer, Id, Person, differs_only_by }
+import ./relatives { has_ticked_parent, is_ticked_parent }
 
 pub type Change =
   | add(Person)
@@ -115,7 +116,7 @@ spec fn takes_effect(change: Change, before: Draft, after: Draft) -> Bool {
       after.kin(id, other) == kin
     }
     :unrelate(id, other) => after.kin(id, other) is none
-    :rule_out_parents(id, offered) => if not before.has_ticked_parent(id) {
+    :rule_out_parents(id, offered) => if not has_ticked_parent(before, id) {
       every now in after.people {
         if now.id == id { now.not_parents == offered }
       }
@@ -163,10 +164,11 @@ spec fn keeps_answers(was: Person, now: Person, change: Change) -> Bool {
 // No other change touches it, except to forget someone who's removed.
 spec fn ruled_out_after(change: Change, child: Person, before: Draft, after: Draft) -> [Id] {
   match change {
-    :rule_out_parents(id, offered) if id == child.id and not before.has_ticked_parent(id) => offered
+    :rule_out_parents(id, offered) if id == child.id and not has_ticked_parent(before, id) =>
+      offered
     :relate(parent, :parent, id) | :relate(id, :child, parent)
-      if id == child.id and after.is_ticked_parent(parent, id) => []
-    :remove(id) if before.is_ticked_parent(id, child.id) => []
+      if id == child.id and is_ticked_parent(after, parent, id) => []
+    :remove(id) if is_ticked_parent(before, id, child.id) => []
     :remove(id) if before.applicant_id != id => child.not_parents.filter(other => other != id)
     else => child.not_parents
   }

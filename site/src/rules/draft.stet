@@ -1,9 +1,11 @@
 // The draft holds every answer that has been given, whether or not it turns out to matter.
+// This file has the people and the costs, and the parts in draft/ have the rest.
 import json { Json }
 import ./bills { Bill, other_costs, parts_of }
 import ./costs { Cost, are_listed_for }
 import ./kin { Kin }
-import ./person { Answer, Id, Person, differs_only_by }
+import ./person { Answer, Id, Person, differs_only_by, has_forgotten }
+import ./relatives { has_ticked_parent, is_ticked_parent }
 
 part draft/order, draft/relationships, draft/nobody_else, draft/baskets
 
@@ -57,22 +59,6 @@ pub fn Draft.applicant(self) -> Person? { @find(try @applicant_id) }
 
 pub fn Draft.is_applicant(self, person: Person) -> Bool { @applicant_id == person.id }
 
-// The Family step asks about each resident but the applicant. A partner who turns out to count at
-// another home stays in view too, so that the couple can be undone.
-pub fn Draft.is_asked_about_kin(self, person: Person) -> Bool {
-  not @is_applicant(person)
-    and (person.lives_here() or @people.any(other => @kin(person.id, other.id) == :partner))
-}
-
-// Whether `parent` shows as ticked where it's asked if anyone else is this child's parent.
-pub fn Draft.is_ticked_parent(self, parent: Id, child: Id) -> Bool {
-  @kin(parent, child) == :parent and @people.any(it => it.id == parent and @is_asked_about_kin(it))
-}
-
-pub fn Draft.has_ticked_parent(self, child: Id) -> Bool {
-  @people.any(parent => @is_ticked_parent(parent.id, child))
-}
-
 // The first person to be added is the applicant. Adding someone twice does nothing.
 pub fn Draft.add(edit self, person: Person) {
   claim @people == if (old self).has(person.id) { old @people } else { old @people + [person] }
@@ -113,7 +99,7 @@ pub fn Draft.remove(edit self, id: Id) {
     every was in old @people {
       every now in @people {
         if now.id == was.id {
-          if (old self).is_ticked_parent(id, was.id) {
+          if is_ticked_parent(old self, id, was.id) {
             now.not_parents.is_empty()
           } else {
             now.not_parents == was.not_parents.filter(other => other != id)
@@ -125,30 +111,20 @@ pub fn Draft.remove(edit self, id: Id) {
 
   if @applicant_id == id { return }
 
-  // A ticked parent's children are asked again, even after a "Nobody else" that was chosen while
-  // that parent counted at another home.
-  was_shown = @people.any(person => person.id == id and @is_asked_about_kin(person))
+  // This comes first, since a parent is only ticked while they're listed.
+  @take_back_for_children_of(id)
   @costs.retain(cost => not cost.names(id))
-  @people.retain(person => person.id != id)
-  spec kept = @people
-  for edit person in @people {
-    person.forget(id, was_shown and @relationships.get((id, person.id)) == :parent)
-  }
-
-  prove every at, now in @people {
-    now.id == kept[at].id
-      and if (old self).is_ticked_parent(id, now.id) {
-        now.not_parents.is_empty()
-      } else {
-        now.not_parents == kept[at].not_parents.filter(other => other != id)
-      }
-  }
-
-  prove every was in old @people {
-    every it in kept { it.id != was.id or it == was }
-  }
-
+  unlist(edit @people, id)
   @relationships.retain((pair, _) => pair.0 != id and pair.1 != id)
+}
+
+// Everyone else stays, and loses just the answers that name this person.
+fn unlist(edit people: List<Person>, id: Id) {
+  spec kept = (old people).filter(person => person.id != id)
+  claim people.size == kept.size and every at, was in kept { has_forgotten(id, was, people[at]) }
+
+  people.retain(person => person.id != id)
+  for edit person in people { person.forget(id) }
 }
 
 pub fn Draft.save_bill(edit self, bill: Bill) {

@@ -157,7 +157,17 @@ pub fn Person.save_income(edit self, income: Income) {
   }
 }
 
-pub fn Person.forget(edit self, other: Id, was_ticked_parent: Bool) {
+// Erases the answers that name someone who has been removed.
+pub fn Person.forget(edit self, other: Id) {
+  claim has_forgotten(other, old self, self)
+
   if @caregiver == other { @caregiver = none }
-  @not_parents = if was_ticked_parent { [] } else { @not_parents.filter(id => id != other) }
+  @not_parents.retain(id => id != other)
+}
+
+// `now` has every answer that `was` has, but for those that name `other`.
+pub spec fn has_forgotten(other: Id, was: Person, now: Person) -> Bool {
+  now == Person { ..was, caregiver: now.caregiver, not_parents: now.not_parents }
+    and now.caregiver == (if was.caregiver == other { none } else { was.caregiver })
+    and now.not_parents == was.not_parents.filter(id => id != other)
 }

@@ -1,11 +1,30 @@
-// Who the Family step offers as someone's partner or parent, and when that needs an answer.
+// Whom the Family step shows, whom it offers as someone's partner or parent, and when that needs an
+// answer.
 import ./draft { Draft }
 import ./kin { Kin }
-import ./person { Person, independent_age }
+import ./person { Id, Person, independent_age }
+
+// The Family step asks about each resident but the applicant. A partner who turns out to count at
+// another home stays in view too, so that the couple can be undone.
+pub fn is_asked_about_kin(draft: Draft, person: Person) -> Bool {
+  not draft.is_applicant(person)
+    and (person.lives_here()
+      or draft.people.any(other => draft.kin(person.id, other.id) == :partner))
+}
+
+// Whether `parent` shows as ticked where it's asked if anyone else is this child's parent.
+pub fn is_ticked_parent(draft: Draft, parent: Id, child: Id) -> Bool {
+  draft.kin(parent, child) == :parent
+    and draft.people.any(it => it.id == parent and is_asked_about_kin(draft, it))
+}
+
+pub fn has_ticked_parent(draft: Draft, child: Id) -> Bool {
+  draft.people.any(parent => is_ticked_parent(draft, parent.id, child))
+}
 
 // Whether `other` is, or could be, this kin of `person`. The applicant is never offered.
 pub fn is_offered(draft: Draft, other: Person, kin: Kin, person: Person) -> Bool {
-  draft.is_asked_about_kin(other) and match draft.kin(other.id, person.id) {
+  is_asked_about_kin(draft, other) and match draft.kin(other.id, person.id) {
     some(given) => given == kin
     none => other.id != person.id
       and person.lives_here()
@@ -16,7 +35,7 @@ pub fn is_offered(draft: Draft, other: Person, kin: Kin, person: Person) -> Bool
 
 // "Nobody else" speaks only for those who were offered when it was chosen.
 pub fn has_nobody_else(draft: Draft, child: Person) -> Bool {
-  not draft.has_ticked_parent(child.id)
+  not has_ticked_parent(draft, child.id)
     and draft.people.all(
       other => not is_offered(draft, other, :parent, child) or child.not_parents.has(other.id)
     )
@@ -55,7 +74,7 @@ pub fn needs_answer_on_parents(draft: Draft, child: Person, applicant: Person) -
   claim result == not has_told_parents(draft, child, applicant)
 
   child.age < independent_age
-    and not draft.has_ticked_parent(child.id)
+    and not has_ticked_parent(draft, child.id)
     and not has_nobody_else(draft, child)
     and not is_in_ordinary_family(draft, child, applicant)
 }

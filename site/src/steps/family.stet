@@ -7,7 +7,7 @@ import ../rules/ties
 import ../state
 
 live residents = state.people.filter(person => person.lives_here())
-live others = state.people.filter(person => state.answers.is_asked_about_kin(person))
+live others = state.people.filter(person => relatives.is_asked_about_kin(state.answers, person))
 
 pub view FamilyStep() {
   <Heading title="How is everyone related?">
@@ -91,7 +91,7 @@ fn set_partner(person: Id, answer: Id?) {
 // A parent who has been named stays in view after an age is corrected, so that it can be undone.
 view Parents(child: Person) {
   offered = candidates(:parent, child)
-  is_ticked = state.answers.has_ticked_parent(child.id)
+  is_ticked = relatives.has_ticked_parent(state.answers, child.id)
 
   if offered.is_empty() or (child.age >= independent_age and not is_ticked) { return }
 

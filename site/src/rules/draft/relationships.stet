@@ -28,8 +28,8 @@ pub fn Draft.relate(edit self, person: Id, kin: Kin, other: Id) {
   }
 
   claim @people.size == (old @people).size and every at, was in old @people {
-    is_ticked = (kin == :parent and was.id == other and @is_ticked_parent(person, other))
-      or (kin == :child and was.id == person and @is_ticked_parent(other, person))
+    is_ticked = (kin == :parent and was.id == other and is_ticked_parent(self, person, other))
+      or (kin == :child and was.id == person and is_ticked_parent(self, other, person))
     @people[at] == if is_ticked { Person { ..was, not_parents: [] } } else { was }
   }
 
@@ -39,7 +39,7 @@ pub fn Draft.relate(edit self, person: Id, kin: Kin, other: Id) {
   @relationships[(person, other)] = kin
   @relationships[(other, person)] = kin.reversed()
   (parent, child) = if kin == :child { (other, person) } else { (person, other) }
-  if @is_ticked_parent(parent, child) { @set_not_parents(child, []) }
+  @take_back_nobody_else(parent, child)
 }
 
 pub fn Draft.unrelate(edit self, person: Id, other: Id) {
