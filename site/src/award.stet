@@ -48,12 +48,12 @@ view WorkingLines(figures: Figures, limit: Usd?, working: Working) {
     <Line
       says="Less a standard amount for every household"
       amount={off.standard}
-      note={shortfall(off.standard, standard_deduction)}
+      note={too_little_left_note(off.standard, standard_deduction)}
     />
     <Line
       says="Less child care"
       amount={off.child_care}
-      note={shortfall(off.child_care, figures.child_care)}
+      note={too_little_left_note(off.child_care, figures.child_care)}
     />
     <Line says="Less housing" amount={off.housing} note={housing_note(figures, working)}/>
     <Line says="Income that’s left" amount={working.left} is_sum/>
@@ -85,7 +85,7 @@ fn limit_note(limit: Usd?, figures: Figures) -> Text {
   "That’s within the limit of {dollars(most)} for a household of {figures.size}."
 }
 
-fn shortfall(taken: Usd, wanted: Usd) -> Text? {
+fn too_little_left_note(taken: Usd, wanted: Usd) -> Text? {
   if taken == wanted { return none }
   "That’s {dollars(wanted)}, but only {dollars(taken)} is left to take it from."
 }

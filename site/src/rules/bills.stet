@@ -193,15 +193,17 @@ pub spec fn sum_of_parts(bill_id: Int, entered: [Cost]) -> Int {
 
 // A whole bill that's more than its shares on the application would give away what an outsider
 // pays. Such a share reads as if it had been entered by hand.
-pub fn as_claimed(cost: Cost, counted: [Cost]) -> Cost {
-  claim result == as_printed(cost, counted)
+pub fn printed_cost(cost: Cost, counted: [Cost]) -> Cost {
+  claim result == printed_cost_by_rule(cost, counted)
 
   whole = cost.share_of else return cost
   if left_unpaid(whole, counted) == 0 { cost } else { Cost { ..cost, share_of: none } }
 }
 
-pub spec fn as_printed(cost: Cost, claimable: [Cost]) -> Cost {
-  is_all_there = cost.share_of?.amount.units == sum_of_parts(cost.bill_id(), claimable)
+// A cost is printed as it was saved, but that a share only gives its whole bill if the shares that
+// count add up to it.
+pub spec fn printed_cost_by_rule(cost: Cost, counted: [Cost]) -> Cost {
+  is_all_there = cost.share_of?.amount.units == sum_of_parts(cost.bill_id(), counted)
   if is_all_there { cost } else { Cost { ..cost, share_of: none } }
 }
 
@@ -213,7 +215,7 @@ pub fn Bill.leaves_out(self, people: [Person], household: [Person]) -> List<Pers
         and person.age >= 18
         and (every part in @parts { part.payer != person.id })
         and any part in @parts {
-          part.share_of is not none and costs.is_claimable(part, household)
+          part.share_of is not none and costs.counts_by_rule(part, household)
         })
   }
 

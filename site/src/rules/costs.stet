@@ -1,7 +1,10 @@
 // What people pay for their home and for child care, and which of it counts. What becomes of a
 // bill that's split is in bills.stet.
+//
+// A name that ends in `_by_rule` states a rule for the proofs, and never runs. The function that
+// carries the rule out claims to agree with it. Keep the two apart, or one slip would change both.
 import json { Json }
-import ./bills { as_claimed, as_printed, sum_of_parts }
+import ./bills { printed_cost, printed_cost_by_rule, sum_of_parts }
 import ./pay { Amount, Interval, Usd }
 import ./person { Id, Person }
 
@@ -56,8 +59,8 @@ pub spec fn have_distinct_ids(entered: [Cost]) -> Bool {
   }
 }
 
-// The payer is an adult member, and any child is a member under 13.
-pub spec fn is_claimable(cost: Cost, household: [Person]) -> Bool {
+// Rule 7: the payer is an adult member, and any child is a member under 13.
+pub spec fn counts_by_rule(cost: Cost, household: [Person]) -> Bool {
   (any payer in household { payer.id == cost.payer and payer.age >= 18 })
     and if cost.kind == :child_care {
       any child in household { child.id == cost.child and child.age < 13 }
@@ -65,7 +68,7 @@ pub spec fn is_claimable(cost: Cost, household: [Person]) -> Bool {
 }
 
 pub fn Cost.counts_for(self, household: [Person]) -> Bool {
-  claim result == is_claimable(self, household)
+  claim result == counts_by_rule(self, household)
 
   household.any(member => member.id == @payer and member.is_adult())
     and (@child is none or children_in_care(household).any(child => child.id == @child))
@@ -87,11 +90,11 @@ pub fn cost_lines(entered: [Cost], household: [Person]) -> List<CostLine> {
   claim every line in result {
     if line.cost.share_of is some(whole) {
       whole.amount.units
-        == sum_of_parts(whole.bill_id, entered.filter(cost => is_claimable(cost, household)))
+        == sum_of_parts(whole.bill_id, entered.filter(cost => counts_by_rule(cost, household)))
     }
   }
 
-  counted_in_order(entered, household).map(cost => CostLine {
+  printed_costs(entered, household).map(cost => CostLine {
     cost,
     payer: member_of(household, cost.payer).name,
     child: cost.child.map(id => member_of(household, id).name),
@@ -100,7 +103,7 @@ pub fn cost_lines(entered: [Cost], household: [Person]) -> List<CostLine> {
 
 // The lines have each cost that counts, once, and no other, with the right names.
 pub spec fn are_the_costs(lines: [CostLine], entered: [Cost], household: [Person]) -> Bool {
-  is_permutation(lines.map(line => line.cost), claimed_of(entered, household))
+  is_permutation(lines.map(line => line.cost), printed_costs_by_rule(entered, household))
     and every line in lines {
       (any payer in household { payer.id == line.cost.payer and payer.name == line.payer })
         and match line.child {
@@ -112,42 +115,44 @@ pub spec fn are_the_costs(lines: [CostLine], entered: [Cost], household: [Person
     }
 }
 
-// Each cost that counts is claimed as it was saved, but that a share only gives its whole bill if
-// the shares that count add up to it.
-pub spec fn claimed_of(entered: [Cost], household: [Person]) -> [Cost] {
-  claimable = entered.filter(cost => is_claimable(cost, household))
-  claimable.map(cost => as_printed(cost, claimable))
+// Each cost that counts is printed, and no other. This says nothing of their order.
+pub spec fn printed_costs_by_rule(entered: [Cost], household: [Person]) -> [Cost] {
+  counted = entered.filter(cost => counts_by_rule(cost, household))
+  counted.map(cost => printed_cost_by_rule(cost, counted))
 }
 
-pub spec fn have_same_claimable(entered: [Cost], other: [Cost], household: [Person]) -> Bool {
+pub spec fn agree_on_what_counts(entered: [Cost], other: [Cost], household: [Person]) -> Bool {
   every cost: Cost {
-    if is_claimable(cost, household) { entered.has(cost) == other.has(cost) }
+    if counts_by_rule(cost, household) { entered.has(cost) == other.has(cost) }
   }
 }
 
 // Neither the order of the costs nor those that don't count make any difference.
 pub proof fn same_costs_give_same_lines(entered: [Cost], other: [Cost], household: [Person]) {
   require have_distinct_ids(entered) and have_distinct_ids(other)
-  require have_same_claimable(entered, other, household)
+  require agree_on_what_counts(entered, other, household)
   require cost_lines(entered, household) returns _ and cost_lines(other, household) returns _
   claim cost_lines(entered, household) == cost_lines(other, household)
 
-  same_costs_are_claimed(entered, other, household)
+  same_costs_are_printed(entered, other, household)
   same_members_sorted(
-    counted_in_order(entered, household),
-    counted_in_order(other, household),
+    printed_costs(entered, household),
+    printed_costs(other, household),
     (a, b) => place_of(a, household) < place_of(b, household),
   )
 }
 
-proof fn same_costs_are_claimed(entered: [Cost], other: [Cost], household: [Person]) {
+proof fn same_costs_are_printed(entered: [Cost], other: [Cost], household: [Person]) {
   require have_distinct_ids(entered) and have_distinct_ids(other)
-  require have_same_claimable(entered, other, household)
-  claim is_permutation(claimed_of(entered, household), claimed_of(other, household))
+  require agree_on_what_counts(entered, other, household)
+  claim is_permutation(
+    printed_costs_by_rule(entered, household),
+    printed_costs_by_rule(other, household),
+  )
 
   // Sorting by id shows that the same costs count in both, so each bill's shares add up alike.
-  ours = entered.filter(cost => is_claimable(cost, household))
-  theirs = other.filter(cost => is_claimable(cost, household))
+  ours = entered.filter(cost => counts_by_rule(cost, household))
+  theirs = other.filter(cost => counts_by_rule(cost, household))
   same_members_sorted(
     ours.sorted_by(cost => cost.id),
     theirs.sorted_by(cost => cost.id),
@@ -155,25 +160,45 @@ proof fn same_costs_are_claimed(entered: [Cost], other: [Cost], household: [Pers
   )
   prove is_permutation(ours, theirs)
   prove every id: Int { sum_of_parts(id, ours) == sum_of_parts(id, theirs) }
-  prove ours.map(cost => as_printed(cost, ours)) == ours.map(cost => as_printed(cost, theirs))
-  permutation_map(ours, theirs, cost => as_printed(cost, theirs))
+  prove ours.map(cost => printed_cost_by_rule(cost, ours))
+    == ours.map(cost => printed_cost_by_rule(cost, theirs))
+  permutation_map(ours, theirs, cost => printed_cost_by_rule(cost, theirs))
 }
 
-// The id only decides between costs that read the same, so the order of entry never shows.
-fn counted_in_order(entered: [Cost], household: [Person]) -> List<Cost> {
-  claim is_permutation(result, claimed_of(entered, household))
+fn printed_costs(entered: [Cost], household: [Person]) -> List<Cost> {
+  claim is_permutation(result, printed_costs_by_rule(entered, household))
   claim if have_distinct_ids(entered) {
     result.strictly_sorted((a, b) => place_of(a, household) < place_of(b, household))
   }
 
   counted = entered.filter(cost => cost.counts_for(household))
-  counted.map(cost => as_claimed(cost, counted)).sorted_by(cost => place_of(cost, household))
+  counted.map(cost => printed_cost(cost, counted)).sorted_by(cost => place_of(cost, household))
 }
 
-fn place_of(cost: Cost, household: [Person]) -> (Int, Int, Int, Int, Int, Int, Int) {
-  (payer, child) = (position(cost.payer, household), position(cost.child, household))
-  whole = cost.share_of?.amount.units else 0
-  (payer, Int(cost.kind), child, cost.amount.units, Int(cost.interval), whole, cost.id)
+// Where a cost goes in the table, which is sorted by these fields in turn. The id only decides
+// between costs that read the same, so the order of entry never shows.
+data Place {
+  payer: Int,
+  kind: Int,
+  child: Int,
+  cents: Int,
+  interval: Int,
+  whole_cents: Int,
+  id: Int,
+}
+
+Place is Ordered
+
+fn place_of(cost: Cost, household: [Person]) -> Place {
+  Place {
+    payer: position(cost.payer, household),
+    kind: Int(cost.kind),
+    child: position(cost.child, household),
+    cents: cost.amount.units,
+    interval: Int(cost.interval),
+    whole_cents: cost.share_of?.amount.units else 0,
+    id: cost.id,
+  }
 }
 
 fn position(id: Id?, household: [Person]) -> Int {

@@ -210,7 +210,7 @@ pub proof fn cannot_be_split(draft: Draft, household: Household, part: [Person])
 }
 
 // The same people are together, whatever order they were entered in.
-pub proof fn order_does_not_matter(draft: Draft, shuffled: Draft, a: Person, b: Person) {
+pub proof fn entry_order_changes_no_household(draft: Draft, shuffled: Draft, a: Person, b: Person) {
   require is_permutation(shuffled.people, draft.people)
   require shuffled.relationships == draft.relationships
   require households(draft) returns _ and households(shuffled) returns _

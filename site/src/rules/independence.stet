@@ -17,7 +17,7 @@ spec fn agree_about(people: [Person], draft: Draft, other: Draft) -> Bool {
 pub proof fn outsiders_change_nothing(draft: Draft, other: Draft) {
   require prepare(draft) is not none and prepare(other) is not none
   require agree_about(own_household(draft), draft, other)
-  require costs.have_same_claimable(draft.costs, other.costs, own_household(draft))
+  require costs.agree_on_what_counts(draft.costs, other.costs, own_household(draft))
   require households.no_tie_leaves(own_household(draft), other.people, other)
   claim prepare(draft) == prepare(other)
 
@@ -28,7 +28,8 @@ pub proof fn outsiders_change_nothing(draft: Draft, other: Draft) {
   same_form(draft, other, household)
 }
 
-pub proof fn order_changes_nothing(draft: Draft, shuffled: Draft) {
+// The same answers give the same application, whatever order the people and the costs are in.
+pub proof fn entry_order_changes_no_application(draft: Draft, shuffled: Draft) {
   require is_permutation(shuffled.people, draft.people)
   require is_permutation(shuffled.costs, draft.costs)
   require shuffled.relationships == draft.relationships

@@ -36,21 +36,31 @@ pub proof fn a_higher_split_bill_never_lowers_the_estimate(
   if prepare(before) is some(was) and prepare(after) is some(now) {
     prove figures_of(now).size == figures_of(was).size
     prove figures_of(now).has_senior == figures_of(was).has_senior
-    figures_add_up_by_bill(was, before.costs, household, less.id)
-    figures_add_up_by_bill(now, after.costs, household, less.id)
+    figures_are_one_bill_plus_the_rest(was, before.costs, household, less.id)
+    figures_are_one_bill_plus_the_rest(now, after.costs, household, less.id)
     the_poorer_get_no_less(figures_of(now), figures_of(was))
   }
 }
 
-// The cents a month that count among these costs, for child care or else for housing.
-spec fn counted(entered: [Cost], household: [Person], is_care: Bool) -> Int {
-  entered.sum(cost => if costs.is_claimable(cost, household) { spent(cost, is_care) } else { 0 })
+// The two deductions that costs go toward.
+type CostDeduction = child_care | housing
+
+// What these costs put toward a deduction each month, leaving out any that don't count.
+spec fn cents_that_count(entered: [Cost], household: [Person], deduction: CostDeduction) -> Int {
+  entered.sum(cost => if costs.counts_by_rule(cost, household) {
+    cents_toward(cost, deduction)
+  } else {
+    0
+  })
 }
 
-spec fn spent(cost: Cost, is_care: Bool) -> Int {
-  if (cost.kind == :child_care) == is_care { cost.monthly().units } else { 0 }
+spec fn cents_toward(cost: Cost, deduction: CostDeduction) -> Int {
+  goes_toward: CostDeduction = if cost.kind == :child_care { :child_care } else { :housing }
+  if goes_toward == deduction { cost.monthly().units } else { 0 }
 }
 
+// The raised bill's own part of the argument: share by share, it puts no less toward housing, and
+// the same toward child care.
 proof fn higher_shares_count_for_no_less(less: [Cost], more: [Cost], household: [Person]) {
   require less.size == more.size and every at, was in less {
     (more[at].payer, more[at].kind, more[at].interval) == (was.payer, was.kind, was.interval)
@@ -58,15 +68,18 @@ proof fn higher_shares_count_for_no_less(less: [Cost], more: [Cost], household: 
       and more[at].amount >= was.amount
   }
 
-  claim counted(more, household, false) >= counted(less, household, false)
-  claim counted(more, household, true) == counted(less, household, true)
+  claim cents_that_count(more, household, :housing) >= cents_that_count(less, household, :housing)
+  claim cents_that_count(more, household, :child_care)
+    == cents_that_count(less, household, :child_care)
 
   if less.size > 0 {
     higher_shares_count_for_no_less(less[1..], more[1..], household)
   }
 }
 
-proof fn figures_add_up_by_bill(
+// The estimate's figures for costs are one bill's part plus all the other costs' part. So while the
+// others stay the same, the figures move only as that bill does.
+proof fn figures_are_one_bill_plus_the_rest(
   prepared: Application,
   entered: [Cost],
   household: [Person],
@@ -77,30 +90,37 @@ proof fn figures_add_up_by_bill(
   spec parts = parts_of(entered, id)
   spec others = other_costs(entered, id)
   claim figures_of(prepared).housing.units
-    == counted(parts, household, false) + counted(others, household, false)
+    == cents_that_count(parts, household, :housing) + cents_that_count(others, household, :housing)
   claim figures_of(prepared).child_care.units
-    == counted(parts, household, true) + counted(others, household, true)
+    == cents_that_count(parts, household, :child_care)
+      + cents_that_count(others, household, :child_care)
 
-  lines_add_up_by_bill(prepared.costs, entered, household, id, false)
-  lines_add_up_by_bill(prepared.costs, entered, household, id, true)
+  lines_are_one_bill_plus_the_rest(prepared.costs, entered, household, id, :housing)
+  lines_are_one_bill_plus_the_rest(prepared.costs, entered, household, id, :child_care)
 }
 
-proof fn lines_add_up_by_bill(
+// The step behind that, for one deduction: sorting the costs for the application, and leaving whole
+// bills off it, changes no sum.
+proof fn lines_are_one_bill_plus_the_rest(
   lines: [CostLine],
   entered: [Cost],
   household: [Person],
   id: Int,
-  is_care: Bool,
+  deduction: CostDeduction,
 ) {
   require costs.are_the_costs(lines, entered, household)
-  claim lines.sum(line => spent(line.cost, is_care))
-    == counted(parts_of(entered, id), household, is_care)
-      + counted(other_costs(entered, id), household, is_care)
+  claim lines.sum(line => cents_toward(line.cost, deduction))
+    == cents_that_count(parts_of(entered, id), household, deduction)
+      + cents_that_count(other_costs(entered, id), household, deduction)
 
-  claimed = costs.claimed_of(entered, household)
-  permutation_sum(lines.map(line => line.cost), claimed, cost => spent(cost, is_care))
-  prove lines.sum(line => spent(line.cost, is_care)) == claimed.sum(cost => spent(cost, is_care))
-  prove claimed.sum(cost => spent(cost, is_care))
-    == entered.filter(cost => costs.is_claimable(cost, household)).sum(cost => spent(cost, is_care))
-  prove claimed.sum(cost => spent(cost, is_care)) == counted(entered, household, is_care)
+  printed = costs.printed_costs_by_rule(entered, household)
+  permutation_sum(lines.map(line => line.cost), printed, cost => cents_toward(cost, deduction))
+  prove lines.sum(line => cents_toward(line.cost, deduction))
+    == printed.sum(cost => cents_toward(cost, deduction))
+  prove printed.sum(cost => cents_toward(cost, deduction))
+    == entered
+      .filter(cost => costs.counts_by_rule(cost, household))
+      .sum(cost => cents_toward(cost, deduction))
+  prove printed.sum(cost => cents_toward(cost, deduction))
+    == cents_that_count(entered, household, deduction)
 }
