@@ -51,7 +51,7 @@ test "what's left unpaid of a bill goes by its own shares alone" {
 
 type Cents = Int where 1 <= it <= 40
 
-// Lines the adults up as the ticket says, and deals the cents round them one at a time.
+// Lines the adults up in README.md's order for odd cents, and deals the cents round one at a time.
 fn dealt(cents: Int, payer: Id, draft: Draft) -> List<(Id, Int)>? {
   members = own_household(draft).map(member => member.id)
   var hands = draft.people

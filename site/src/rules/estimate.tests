@@ -15,7 +15,7 @@ fn one_person(income: Usd, earnings: Usd = 0, child_care: Usd = 0, housing: Usd 
   Figures { size: 1, has_senior: false, income, earnings, child_care, housing }
 }
 
-test "the example's working is the one in the ticket" {
+test "the example's working goes from its four deductions to an award of $289" {
   expect estimated(example.draft()).limit is none
   expect estimated(example.draft()).working == Working {
     off: Deductions { earnings: 750, standard: 200, child_care: 260, housing: 210 },
@@ -84,7 +84,7 @@ fn cents_a_month(amount: Amount, interval: Interval) -> Int {
   nearest(amount.units * [52, 26, 24, 12, 4, 1][Int(interval)], 12)
 }
 
-// The ticket's rules, worked from the draft in cents. It's none over the limit.
+// Rules 6 to 9 of README.md, worked from the draft in cents. It's none over the limit.
 fn model_award(draft: Draft) -> Int? {
   members = own_household(draft)
   var income = 0, from_work = 0, care = 0, shelter = 0

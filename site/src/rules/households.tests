@@ -49,7 +49,7 @@ test "ties form chains" {
   expect grouped(draft) == ["Ann Bo Cy Dot", "Eve"]
 }
 
-// The rules again, as the page's Rules screen words them, with nothing shared with ties.stet.
+// Rules 2 to 5 again, as README.md words them, with nothing shared with ties.stet.
 fn model_joins(draft: Draft, a: Person, b: Person) -> Bool {
   residents = draft.people.filter(person => person.lives_here())
   if not residents.has(a) or not residents.has(b) { return false }
