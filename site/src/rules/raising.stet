@@ -43,7 +43,7 @@ pub proof fn a_higher_split_bill_never_lowers_the_estimate(
 }
 
 // The two deductions that costs go toward.
-type CostDeduction = child_care | housing
+spec type CostDeduction = child_care | housing
 
 // What these costs put toward a deduction each month, leaving out any that don't count.
 spec fn cents_that_count(entered: [Cost], household: [Person], deduction: CostDeduction) -> Int {
