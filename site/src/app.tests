@@ -7,6 +7,43 @@ import ./rules/example
 
 with test_tabs
 
+test "the example in README.md goes as shown" {
+  set_time_limit(120s)
+  tab = open_tab("/")
+  tab.click("Start an application")
+  add_yourself(tab, "Ann Lee", "35")
+  add_person(tab, "Cy Lee", "6")
+  add_person(tab, "Bo Ray", "40")
+  tab.click("Next: Nights")
+  tab.click("Every night")
+  tab.click("Next: Family")
+  tab.type("Cy is your…", "Child or stepchild")
+  tab.type("Bo is your…", "Friend or housemate")
+  tab.click("Nobody else")
+  tab.click("Next: Meals")
+  tab.click("On their own")
+  tab.click("Next: Households")
+  expect pictured(tab) == "Your household: Ann, Cy. Separate household: Bo."
+  tab.click("Next: Income")
+  expect tab.texts(css(".name-tag h2")) == ["Ann Lee"]
+  for (what, amount, interval, next) in [
+    ("income", "600", "Every two weeks", "Costs"),
+    ("cost", "700", "Once a month", "Application"),
+  ] {
+    tab.click("Add {what} for Ann")
+    tab.type(css("#amount"), amount)
+    tab.click(interval)
+    tab.click("Save {what}")
+    tab.click("Next: {next}")
+  }
+
+  expect tab.is_visible("You may get about $352 a month.") and tab.is_visible("Household of 2")
+  expect printed_totals(tab) == ["$1,300.00", "$700.00"] and tab.is_visible("4 things to bring")
+  tab.type("Home address", "1 Elm Road")
+  tab.click("Print or save as PDF")
+  expect not tab.is_visible("Enter your address before you print.")
+}
+
 test "a family applies from start to finish, in either order of entry" {
   set_time_limit(120s)
   tab = open_tab("/")
